@@ -1,0 +1,2 @@
+# shadowsync
+Differential synchronization for any value that you can diff and patch.
