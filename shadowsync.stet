@@ -3,6 +3,14 @@
 
 pub module
 
-import ./src/differ
+part src/messages, src/peer, src/hub
 
-pub type Differ<T: Owned + Copy, Edit: Owned + Copy> = differ.Differ<T, Edit>
+import clock
+import ./src/differ as differs
+import ./src/link as links { Link }
+
+pub type Differ<T, Edit> = differs.Differ<T, Edit>
+pub type BadDiff = links.BadDiff
+pub type Report<Edit> = links.Report<Edit>
+pub type Update<Edit> = links.Update<Edit>
+pub type Version = links.Version

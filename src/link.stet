@@ -42,7 +42,7 @@ BadDiff is Shown {
   }
 }
 
-type Shadow<T: Owned + Copy> { value: T, checksum: u32 }
+pub data Shadow<T: Owned + Copy> { value: T, checksum: u32 }
 
 // Edits in flight, and the shadow that they lead to.
 type Batch<T: Owned + Copy, Edit: Owned + Copy> { edits: List<Edit>, shadow: Shadow<T> }
@@ -51,7 +51,7 @@ pub type Link<T: Owned + Copy, Edit: Owned + Copy> {
   side: Side,
   pub readonly version: Version = 0,
   // The shadow at that version. While a batch is in flight, this is the backup.
-  agreed: Shadow<T>,
+  pub readonly agreed: Shadow<T>,
   in_flight: Batch<T, Edit>? = none,
 }
 
@@ -60,10 +60,20 @@ pub fn Link.new(side: Side, differ: Differ<T, Edit>, take value: T) -> Link<T, E
   Link { side, agreed: Shadow { value, checksum } }
 }
 
+pub fn Link.has_batch_in_flight(self) -> Bool { @in_flight is not none }
+
+// Returns the changes that are in no batch yet.
+pub fn Link.unsent(self, differ: Differ<T, Edit>, working: T) -> List<Edit> {
+  match @in_flight {
+    some(batch) => differ.diff(batch.shadow.value, working)
+    none => differ.diff(@agreed.value, working)
+  }
+}
+
 // Returns the next update. If no batch is in flight, it first makes one of the unsent changes.
 pub fn Link.send(edit self, differ: Differ<T, Edit>, working: T) -> Update<Edit> fails BadDiff {
   if @in_flight is none {
-    edits = differ.diff(@agreed.value, working)
+    edits = @unsent(differ, working)
     if not edits.is_empty() {
       // Both ends get their shadows by patching. A copy of the working copy could differ in ways
       // that diff ignores and the checksum doesn't, such as the order of a Map.

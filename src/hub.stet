@@ -1,0 +1,106 @@
+// The end that many peers join. It has one working copy, and a shadow for each peer.
+
+part of shadowsync
+
+pub type HubOutcome<Edit: Owned + Copy> =
+  // The message was a repeat, was out of date, or had no news.
+  | ignored
+  | merged(Report<Edit>)
+  // The shadows disagree. The working copy is as it was, and `send` now asks for a full resync.
+  | out_of_step
+  // The peer has started a session, and `send` now gives it the whole value.
+  | joined
+
+type Session<T: Owned + Copy, Edit: Owned + Copy> {
+  id: Id,
+  // The peer's request that started it.
+  request: Id,
+  link: Link<T, Edit>,
+  // Each request gets one snapshot, so a peer that has gone away isn't sent one after another.
+  owes_snapshot: Bool = true,
+}
+
+// A Name is the caller's name for one Peer, such as the id of a device or a browser tab.
+pub type Hub<Name: Key + Owned + Copy, T: Owned + Copy, Edit: Owned + Copy> {
+  differ: Differ<T, Edit>,
+  next_session: Id,
+  sessions: Map<Name, Session<T, Edit>> = Map(),
+}
+
+pub fn Hub.new(take differ: Differ<T, Edit>) -> Hub<Name, T, Edit> uses Random {
+  Hub { differ, next_session: Id.first() }
+}
+
+// Takes a message from a peer, and brings its edits into `working`.
+pub fn Hub.receive(
+  edit self,
+  name: Name,
+  edit working: T,
+  message: ToHub<Edit>,
+) -> HubOutcome<Edit> {
+  match message {
+    :join(request) => @join(name, working, request)
+    :update(session, update) => @receive_update(name, edit working, session, update)
+  }
+}
+
+// Returns the next message for a peer, or none if the hub has nothing to do with it. Call it to
+// answer each of the peer's messages, or periodically, or both.
+pub fn Hub.send(edit self, name: Name, working: T) -> ToPeer<T, Edit>? fails BadDiff {
+  edit session = try @sessions.get(name)
+  if session.owes_snapshot {
+    session.owes_snapshot = false
+    return :snapshot(session.snapshot())
+  }
+
+  :update(session.id, session.link.send(@differ, working))
+}
+
+// Returns the peers that `send` has a message for.
+pub fn Hub.peers(self) -> List<Name> { @sessions.keys() }
+
+// Forgets a peer, and frees its shadows.
+pub fn Hub.remove(edit self, name: Name) { _ = @sessions.swap_remove(name) }
+
+fn Hub.join(edit self, name: Name, working: T, request: Id) -> HubOutcome<Edit> {
+  if edit @sessions.get(name) is some(session) {
+    if request.is_before(session.request) { return :ignored }
+    if request == session.request {
+      // The snapshot may have been lost, unless the session has moved on from it.
+      session.owes_snapshot = session.link.version == 0
+      return :ignored
+    }
+  }
+
+  @sessions[name] = Session { id: @next_session, request, link: Link.new(:hub, @differ, working) }
+  @next_session = @next_session.next()
+  :joined
+}
+
+fn Hub.receive_update(
+  edit self,
+  name: Name,
+  edit working: T,
+  id: Id,
+  update: Update<Edit>,
+) -> HubOutcome<Edit> {
+  edit session = @sessions.get(name) else return :ignored
+  if session.id != id { return :ignored }
+
+  // Only a peer that has the snapshot knows the session's id.
+  session.owes_snapshot = false
+  match session.link.receive(@differ, edit working, update) {
+    :ignored => :ignored
+    :merged(report) => :merged(report)
+    :out_of_step => :out_of_step
+  }
+}
+
+fn Session.snapshot(self) -> Snapshot<T> {
+  Snapshot {
+    request: @request,
+    session: @id,
+    value: @link.agreed.value,
+    checksum: @link.agreed.checksum,
+  }
+}

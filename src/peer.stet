@@ -1,0 +1,80 @@
+// The end that joins a hub, and takes the hub's value when it does.
+
+part of shadowsync
+
+pub type PeerOutcome<T: Owned + Copy, Edit: Owned + Copy> =
+  // The message was a repeat, was out of date, or had no news.
+  | ignored
+  | merged(Report<Edit>)
+  // The shadows disagree. The working copy is as it was, and `send` now asks for a full resync.
+  | out_of_step
+  // The working copy has been replaced with the hub's value.
+  | resynced(Resync<T, Edit>)
+
+// What a full resync took out of the working copy.
+pub data Resync<T: Owned + Copy, Edit: Owned + Copy> {
+  // Local changes that the hub hasn't applied, and never will. It's safe to apply them again.
+  unsent: List<Edit>,
+  // The working copy as it was.
+  replaced: T,
+}
+
+type State = joining | live(session: Id)
+
+pub type Peer<T: Owned + Copy, Edit: Owned + Copy> {
+  differ: Differ<T, Edit>,
+  // The latest request to join.
+  request: Id,
+  state: State = :joining,
+  // While the peer is joining, this only serves to tell which changes are unsent.
+  link: Link<T, Edit>,
+}
+
+// The hub's value will replace `working`, and changes made between now and then are handed back.
+pub fn Peer.new(take differ: Differ<T, Edit>, working: T) -> Peer<T, Edit> uses Random {
+  link = Link.new(:peer, differ, working)
+  Peer { differ, request: Id.first(), link }
+}
+
+// Returns the next message for the hub. Call it periodically, even if nothing has changed, since
+// that's how edits are acknowledged and lost messages are made up for.
+pub fn Peer.send(edit self, working: T) -> ToHub<Edit> fails BadDiff {
+  match @state {
+    :joining => :join(@request)
+    :live(session) => :update(session, @link.send(@differ, working))
+  }
+}
+
+// Takes a message from the hub, and brings its edits into `working`.
+pub fn Peer.receive(edit self, edit working: T, message: ToPeer<T, Edit>) -> PeerOutcome<T, Edit> {
+  match message {
+    :snapshot(snapshot) if @state == :joining and snapshot.request == @request =>
+      @start_session(edit working, snapshot)
+    :update(session, update) if @state == :live(session) => @receive_update(edit working, update)
+    :snapshot(_) | :update(_, _) => :ignored
+  }
+}
+
+// Whether the hub has acknowledged every local change.
+pub fn Peer.is_settled(self, working: T) -> Bool {
+  @state is :live(_)
+    and not @link.has_batch_in_flight()
+    and @link.unsent(@differ, working).is_empty()
+}
+
+fn Peer.receive_update(edit self, edit working: T, update: Update<Edit>) -> PeerOutcome<T, Edit> {
+  match @link.receive(@differ, edit working, update) {
+    :ignored => :ignored
+    :merged(report) => :merged(report)
+    :out_of_step => :out_of_step
+  }
+}
+
+fn Peer.start_session(edit self, edit working: T, snapshot: Snapshot<T>) -> PeerOutcome<T, Edit> {
+  link = Link.new(:peer, @differ, snapshot.value)
+  if link.agreed.checksum != snapshot.checksum { return :out_of_step }
+  unsent = @link.unsent(@differ, working)
+  @link = link
+  @state = :live(snapshot.session)
+  :resynced(Resync { unsent, replaced: replace(edit working, snapshot.value) })
+}

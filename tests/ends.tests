@@ -1,0 +1,41 @@
+// A hub and its peers as an app would hold them, each with its working copy.
+
+import shadowsync { Hub, HubOutcome, Peer, PeerOutcome, ToHub, ToPeer }
+import ./board { Board, Change, differ }
+
+pub data Server { hub: Hub<Text, Board, Change>, board: Board }
+pub data Client { name: Text, peer: Peer<Board, Change>, board: Board = Board {} }
+
+pub fn Server.new(take board: Board = Board {}) -> Server {
+  Server { hub: Hub.new(differ()), board }
+}
+
+pub fn Server.send(edit self, name: Str) -> ToPeer<Board, Change> {
+  @hub.send(name, @board) else panic("the hub has nothing for {name}")
+}
+
+pub fn Server.receive(edit self, name: Str, message: ToHub<Change>) -> HubOutcome<Change> {
+  @hub.receive(name, edit @board, message)
+}
+
+pub fn Client.new(name: Str) -> Client { Client { name, peer: Peer.new(differ(), Board {}) } }
+
+// Returns a client that has the server's board.
+pub fn Client.joined(name: Str, edit server: Server) -> Client {
+  var client = Client(name)
+  _ = client.sync(edit server)
+  client
+}
+
+pub fn Client.send(edit self) -> ToHub<Change> { @peer.send(@board) }
+
+pub fn Client.receive(edit self, message: ToPeer<Board, Change>) -> PeerOutcome<Board, Change> {
+  @peer.receive(edit @board, message)
+}
+
+// Makes one round trip in which nothing is lost.
+pub fn Client.sync(edit self, edit server: Server) -> PeerOutcome<Board, Change> {
+  message = @send()
+  _ = server.receive(@name, message)
+  @receive(server.send(@name))
+}
