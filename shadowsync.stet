@@ -7,7 +7,7 @@ part src/messages, src/peer, src/hub
 
 import clock
 import ./src/differ as differs
-import ./src/link as links { Link }
+import ./src/link as links { Leftovers, Link }
 
 pub type Differ<T, Edit> = differs.Differ<T, Edit>
 pub type BadDiff = links.BadDiff

@@ -10,12 +10,16 @@ pub type HubOutcome<Edit: Owned + Copy> =
   | out_of_step
   // The peer has started a session, and `send` now gives it the whole value.
   | joined
+  // The message is from a session that's over, or that the hub has forgotten. `send` now asks for a
+  // full resync, which the peer ignores if the message was only a late one.
+  | unknown_session
 
 type Session<T: Owned + Copy, Edit: Owned + Copy> {
   id: Id,
   // The peer's request that started it.
   request: Id,
   link: Link<T, Edit>,
+  previous: Ending?,
   // Each request gets one snapshot, so a peer that has gone away isn't sent one after another.
   owes_snapshot: Bool = true,
 }
@@ -25,6 +29,8 @@ pub type Hub<Name: Key + Owned + Copy, T: Owned + Copy, Edit: Owned + Copy> {
   differ: Differ<T, Edit>,
   next_session: Id,
   sessions: Map<Name, Session<T, Edit>> = Map(),
+  // The session that each peer's next message will ask it to leave.
+  resyncs_owed: Map<Name, Id> = Map(),
 }
 
 pub fn Hub.new(take differ: Differ<T, Edit>) -> Hub<Name, T, Edit> uses Random {
@@ -47,6 +53,7 @@ pub fn Hub.receive(
 // Returns the next message for a peer, or none if the hub has nothing to do with it. Call it to
 // answer each of the peer's messages, or periodically, or both.
 pub fn Hub.send(edit self, name: Name, working: T) -> ToPeer<T, Edit>? fails BadDiff {
+  if @resyncs_owed.swap_remove(name) is some(id) { return :resync(id) }
   edit session = try @sessions.get(name)
   if session.owes_snapshot {
     session.owes_snapshot = false
@@ -57,10 +64,15 @@ pub fn Hub.send(edit self, name: Name, working: T) -> ToPeer<T, Edit>? fails Bad
 }
 
 // Returns the peers that `send` has a message for.
-pub fn Hub.peers(self) -> List<Name> { @sessions.keys() }
+pub fn Hub.peers(self) -> List<Name> {
+  @sessions.keys() + @resyncs_owed.keys().filter(name => not @sessions.has(name))
+}
 
-// Forgets a peer, and frees its shadows.
-pub fn Hub.remove(edit self, name: Name) { _ = @sessions.swap_remove(name) }
+// Forgets a peer, and frees its shadows. If it comes back, it's resynced.
+pub fn Hub.remove(edit self, name: Name) {
+  _ = @sessions.swap_remove(name)
+  _ = @resyncs_owed.swap_remove(name)
+}
 
 fn Hub.join(edit self, name: Name, working: T, request: Id) -> HubOutcome<Edit> {
   if edit @sessions.get(name) is some(session) {
@@ -72,7 +84,10 @@ fn Hub.join(edit self, name: Name, working: T, request: Id) -> HubOutcome<Edit> 
     }
   }
 
-  @sessions[name] = Session { id: @next_session, request, link: Link.new(:hub, @differ, working) }
+  previous = @sessions.get(name).map(session => session.ending())
+  link = Link.new(:hub, @differ, working)
+  @sessions[name] = Session { id: @next_session, request, link, previous }
+  _ = @resyncs_owed.swap_remove(name)
   @next_session = @next_session.next()
   :joined
 }
@@ -84,15 +99,22 @@ fn Hub.receive_update(
   id: Id,
   update: Update<Edit>,
 ) -> HubOutcome<Edit> {
-  edit session = @sessions.get(name) else return :ignored
-  if session.id != id { return :ignored }
+  if @sessions.get(name)?.id != id {
+    @resyncs_owed[name] = id
+    return :unknown_session
+  }
+
+  edit session = @sessions[name]
 
   // Only a peer that has the snapshot knows the session's id.
   session.owes_snapshot = false
   match session.link.receive(@differ, edit working, update) {
     :ignored => :ignored
     :merged(report) => :merged(report)
-    :out_of_step => :out_of_step
+    :out_of_step => {
+      @resyncs_owed[name] = id
+      :out_of_step
+    }
   }
 }
 
@@ -102,5 +124,8 @@ fn Session.snapshot(self) -> Snapshot<T> {
     session: @id,
     value: @link.agreed.value,
     checksum: @link.agreed.checksum,
+    previous: @previous,
   }
 }
+
+fn Session.ending(self) -> Ending { Ending { session: @id, version: @link.version } }

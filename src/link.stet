@@ -33,6 +33,9 @@ pub data Report<Edit: Owned + Copy> {
 
 pub type Outcome<Edit: Owned + Copy> = ignored | merged(Report<Edit>) | out_of_step
 
+// The local changes that the other end isn't known to have when a session is over.
+pub data Leftovers<Edit: Owned + Copy> { unconfirmed: List<Edit> = [], unsent: List<Edit> }
+
 // The caller's patch refused an edit that the caller's diff had just made for that very value.
 pub data BadDiff {}
 
@@ -67,6 +70,23 @@ pub fn Link.unsent(self, differ: Differ<T, Edit>, working: T) -> List<Edit> {
   match @in_flight {
     some(batch) => differ.diff(batch.shadow.value, working)
     none => differ.diff(@agreed.value, working)
+  }
+}
+
+// Sorts out the peer's changes, given the version at which the hub ended the session, if it's
+// known.
+pub fn Link.leftovers(
+  self,
+  differ: Differ<T, Edit>,
+  working: T,
+  ended_at: Version?,
+) -> Leftovers<Edit> {
+  batch = @in_flight else return Leftovers { unsent: @unsent(differ, working) }
+  match ended_at {
+    none => Leftovers { unconfirmed: batch.edits, unsent: @unsent(differ, working) }
+    some(version) if version > @version => Leftovers { unsent: @unsent(differ, working) }
+    // The batch never arrived, so its changes count as unsent too.
+    some(_) => Leftovers { unsent: differ.diff(@agreed.value, working) }
   }
 }
 

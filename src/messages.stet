@@ -19,6 +19,18 @@ pub type ToHub<Edit: Owned + Copy> = join(request: Id) | update(session: Id, upd
 pub type ToPeer<T: Owned + Copy, Edit: Owned + Copy> =
   | snapshot(Snapshot<T>)
   | update(session: Id, update: Update<Edit>)
+  // Asks the peer to join again, if it's still in this session.
+  | resync(session: Id)
 
 // The hub's answer to a request to join. Its value is the new session's first shadow.
-pub data Snapshot<T: Owned + Copy> { request: Id, session: Id, value: T, checksum: u32 }
+pub data Snapshot<T: Owned + Copy> {
+  request: Id,
+  session: Id,
+  value: T,
+  checksum: u32,
+  // How the peer's previous session ended, if the hub still had it.
+  previous: Ending?,
+}
+
+// Where a session stood when the hub dropped it. The hub applies nothing from it after that.
+pub data Ending { session: Id, version: Version }

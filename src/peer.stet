@@ -13,19 +13,22 @@ pub type PeerOutcome<T: Owned + Copy, Edit: Owned + Copy> =
 
 // What a full resync took out of the working copy.
 pub data Resync<T: Owned + Copy, Edit: Owned + Copy> {
+  // Edits that were sent to a hub which has since restarted or forgotten this peer. They may or may
+  // not be in its value, so applying them again could apply them twice. They came before `unsent`.
+  unconfirmed: List<Edit>,
   // Local changes that the hub hasn't applied, and never will. It's safe to apply them again.
   unsent: List<Edit>,
   // The working copy as it was.
   replaced: T,
 }
 
-type State = joining | live(session: Id)
+type State = joining(previous_session: Id?) | live(session: Id)
 
 pub type Peer<T: Owned + Copy, Edit: Owned + Copy> {
   differ: Differ<T, Edit>,
   // The latest request to join.
   request: Id,
-  state: State = :joining,
+  state: State = :joining(none),
   // While the peer is joining, this only serves to tell which changes are unsent.
   link: Link<T, Edit>,
 }
@@ -40,7 +43,7 @@ pub fn Peer.new(take differ: Differ<T, Edit>, working: T) -> Peer<T, Edit> uses 
 // that's how edits are acknowledged and lost messages are made up for.
 pub fn Peer.send(edit self, working: T) -> ToHub<Edit> fails BadDiff {
   match @state {
-    :joining => :join(@request)
+    :joining(_) => :join(@request)
     :live(session) => :update(session, @link.send(@differ, working))
   }
 }
@@ -48,10 +51,12 @@ pub fn Peer.send(edit self, working: T) -> ToHub<Edit> fails BadDiff {
 // Takes a message from the hub, and brings its edits into `working`.
 pub fn Peer.receive(edit self, edit working: T, message: ToPeer<T, Edit>) -> PeerOutcome<T, Edit> {
   match message {
-    :snapshot(snapshot) if @state == :joining and snapshot.request == @request =>
-      @start_session(edit working, snapshot)
-    :update(session, update) if @state == :live(session) => @receive_update(edit working, update)
-    :snapshot(_) | :update(_, _) => :ignored
+    :snapshot(snapshot) if @state is :joining(previous) and snapshot.request == @request =>
+      @start_session(edit working, snapshot, previous)
+    :update(session, update) if @state == :live(session) =>
+      @receive_update(edit working, session, update)
+    :resync(session) if @state == :live(session) => @leave(session)
+    :snapshot(_) | :update(_, _) | :resync(_) => :ignored
   }
 }
 
@@ -62,19 +67,41 @@ pub fn Peer.is_settled(self, working: T) -> Bool {
     and @link.unsent(@differ, working).is_empty()
 }
 
-fn Peer.receive_update(edit self, edit working: T, update: Update<Edit>) -> PeerOutcome<T, Edit> {
+fn Peer.receive_update(
+  edit self,
+  edit working: T,
+  session: Id,
+  update: Update<Edit>,
+) -> PeerOutcome<T, Edit> {
   match @link.receive(@differ, edit working, update) {
     :ignored => :ignored
     :merged(report) => :merged(report)
-    :out_of_step => :out_of_step
+    :out_of_step => @leave(session)
   }
 }
 
-fn Peer.start_session(edit self, edit working: T, snapshot: Snapshot<T>) -> PeerOutcome<T, Edit> {
+fn Peer.leave(edit self, session: Id) -> PeerOutcome<T, Edit> {
+  @state = :joining(session)
+  @request = @request.next()
+  :out_of_step
+}
+
+fn Peer.start_session(
+  edit self,
+  edit working: T,
+  snapshot: Snapshot<T>,
+  previous_session: Id?,
+) -> PeerOutcome<T, Edit> {
   link = Link.new(:peer, @differ, snapshot.value)
   if link.agreed.checksum != snapshot.checksum { return :out_of_step }
-  unsent = @link.unsent(@differ, working)
+  ended_at = if snapshot.previous is some(ending) and ending.session == previous_session {
+    ending.version
+  } else {
+    none
+  }
+
+  Leftovers { unconfirmed, unsent } = @link.leftovers(@differ, working, ended_at)
   @link = link
   @state = :live(snapshot.session)
-  :resynced(Resync { unsent, replaced: replace(edit working, snapshot.value) })
+  :resynced(Resync { unconfirmed, unsent, replaced: replace(edit working, snapshot.value) })
 }

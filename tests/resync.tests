@@ -1,0 +1,125 @@
+import shadowsync { Resync, ToHub }
+import ./board { Board, Change, differ }
+import ./ends { Client, Server }
+
+fn with_wrong_checksum(take message: ToHub<Change>) -> ToHub<Change> {
+  if edit message is :update(_, update) { update.checksum ^= 1 }
+  message
+}
+
+// Makes the round trips in which the client learns that it's out of step, and then joins again.
+fn resync(edit client: Client, edit server: Server) -> Resync<Board, Change> {
+  message = with_wrong_checksum(client.send())
+  _ = server.receive(client.name, message)
+  expect client.receive(server.send(client.name)) == :out_of_step
+  rejoin(edit client, edit server)
+}
+
+fn rejoin(edit client: Client, edit server: Server) -> Resync<Board, Change> {
+  :resynced(handed_back) = client.sync(edit server) else panic("no snapshot came")
+  expect client.board == server.board
+  handed_back
+}
+
+// Has the client find that the hub's shadow disagrees with its own.
+fn disagree(edit client: Client, edit server: Server) {
+  var message = server.send(client.name)
+  if edit message is :update(_, update) { update.checksum ^= 1 }
+  expect client.receive(message) == :out_of_step
+}
+
+test "when the hub finds that the shadows disagree, the peer gets back all that wasn't applied" {
+  var server = Server(), ann = Client.joined("ann", edit server)
+  server.board.title = "Lunch"
+  ann.board.add("tea", 1)
+  _ = ann.send()
+  ann.board.add("jam", 1)
+  handed_back = resync(edit ann, edit server)
+  expect handed_back.unsent == [:add("tea", 1), :add("jam", 1)]
+  expect handed_back.unconfirmed.is_empty()
+
+  expect differ().apply(edit ann.board, handed_back.unsent).is_empty()
+  _ = ann.sync(edit server)
+  expect server.board == Board { title: "Lunch", tallies: Map.of_pairs([("tea", 1), ("jam", 1)]) }
+}
+
+test "an edit that the hub applied isn't handed back, though its acknowledgment was lost" {
+  var server = Server(), ann = Client.joined("ann", edit server)
+  ann.board.add("tea", 1)
+  _ = server.receive("ann", ann.send())
+  ann.board.add("jam", 1)
+  disagree(edit ann, edit server)
+  handed_back = rejoin(edit ann, edit server)
+  expect handed_back.unsent == [:add("jam", 1)] and handed_back.unconfirmed.is_empty()
+  expect ann.board.tally("tea") == 1
+}
+
+test "an edit that was handed back isn't applied if its message turns up later" {
+  var server = Server(), ann = Client.joined("ann", edit server)
+  ann.board.add("tea", 1)
+  late = ann.send()
+  disagree(edit ann, edit server)
+  expect rejoin(edit ann, edit server).unsent == [:add("tea", 1)]
+  expect server.receive("ann", late) == :unknown_session
+  expect server.board == Board {}
+  expect ann.receive(server.send("ann")) == :ignored
+}
+
+test "changes made while the peer waits for its snapshot are handed back too" {
+  var server = Server(), ann = Client.joined("ann", edit server)
+  disagree(edit ann, edit server)
+  _ = server.receive("ann", ann.send())
+  _ = server.send("ann")  // This is lost.
+  ann.board.add("tea", 1)
+  expect rejoin(edit ann, edit server).unsent == [:add("tea", 1)]
+}
+
+test "a hub that has lost the session can't confirm the edits in flight" {
+  var server = Server(), ann = Client.joined("ann", edit server)
+  ann.board.add("tea", 1)
+  _ = server.receive("ann", ann.send())
+  ann.board.add("jam", 1)
+  if each(true, false) { server = Server(server.board) } else { server.hub.remove("ann") }
+  expect server.receive("ann", ann.send()) == :unknown_session
+  expect server.hub.peers() == ["ann"]
+  expect ann.receive(server.send("ann")) == :out_of_step
+  expect server.hub.peers().is_empty()
+
+  handed_back = rejoin(edit ann, edit server)
+  expect handed_back.unconfirmed == [:add("tea", 1)] and handed_back.unsent == [:add("jam", 1)]
+  expect ann.board.tally("tea") == 1
+}
+
+test "replaying a whole session to a restarted hub applies nothing" {
+  var server = Server(), ann = Client("ann")
+  request = ann.send()
+  _ = ann.sync(edit server)
+  ann.board.add("tea", 1)
+  update = ann.send()
+  _ = server.receive("ann", update)
+
+  // With the tea gone, the checksums alone wouldn't stop the old update.
+  server = Server()
+  expect server.receive("ann", request) == :joined
+  expect server.receive("ann", update) == :unknown_session
+  expect server.board == Board {}
+}
+
+test "a restarted peer ignores the snapshot that its earlier run asked for" {
+  var server = Server(), ann = Client("ann")
+  _ = server.receive("ann", ann.send())
+  snapshot = server.send("ann")
+  server.board.title = "Lunch"
+  ann = Client("ann")
+  expect ann.receive(snapshot) == :ignored
+  expect rejoin(edit ann, edit server).unsent.is_empty()
+}
+
+test "a request from before the last resync doesn't cause another" {
+  var server = Server(), ann = Client("ann")
+  request = ann.send()
+  _ = ann.sync(edit server)
+  _ = resync(edit ann, edit server)
+  expect server.receive("ann", request) == :ignored
+  expect ann.sync(edit server) == :ignored
+}
