@@ -12,5 +12,7 @@ import ./src/link as links { Leftovers, Link }
 pub type Differ<T, Edit> = differs.Differ<T, Edit>
 pub type BadDiff = links.BadDiff
 pub type Report<Edit> = links.Report<Edit>
+pub type Receipt = links.Receipt
+pub type Positions = links.Positions
 pub type Update<Edit> = links.Update<Edit>
 pub type Version = links.Version

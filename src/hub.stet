@@ -128,4 +128,4 @@ fn Session.snapshot(self) -> Snapshot<T> {
   }
 }
 
-fn Session.ending(self) -> Ending { Ending { session: @id, version: @link.version } }
+fn Session.ending(self) -> Ending { Ending { session: @id, receipt: @link.receipt() } }

@@ -13,10 +13,18 @@ import ./differ { Differ }
 pub type Side = peer | hub
 pub type Version = Int where it >= 0
 
+// Picks out edits in a batch. Rejections are reported by position, so that no edit is sent back.
+pub type Positions = Set<Size>
+
+// An acknowledgment on its own, with the same meaning as in an Update.
+pub data Receipt { version: Version, rejected: Positions }
+
 // All that an end has to say, so that any update makes up for the ones that were lost before it.
 pub data Update<Edit: Owned + Copy> {
   // The version that the sender knows both ends have reached, which acknowledges earlier batches.
   version: Version,
+  // Which edits didn't fit, if the batch that led to that version was the receiver's.
+  rejected: Positions,
   // The batch in flight, which is empty if there isn't one.
   edits: List<Edit>,
   // Of the sender's shadow, which includes those edits.
@@ -29,12 +37,19 @@ pub data Report<Edit: Owned + Copy> {
   applied: List<Edit> = [],
   // The other end's edits that no longer fit this end's working copy.
   rejected_here: List<Edit> = [],
+  // This end's edits that no longer fit the other's. A later update undoes them here, if this one
+  // hasn't already.
+  rejected_there: List<Edit> = [],
 }
 
 pub type Outcome<Edit: Owned + Copy> = ignored | merged(Report<Edit>) | out_of_step
 
 // The local changes that the other end isn't known to have when a session is over.
-pub data Leftovers<Edit: Owned + Copy> { unconfirmed: List<Edit> = [], unsent: List<Edit> }
+pub data Leftovers<Edit: Owned + Copy> {
+  rejected: List<Edit> = [],
+  unconfirmed: List<Edit> = [],
+  unsent: List<Edit>,
+}
 
 // The caller's patch refused an edit that the caller's diff had just made for that very value.
 pub data BadDiff {}
@@ -55,6 +70,8 @@ pub type Link<T: Owned + Copy, Edit: Owned + Copy> {
   pub readonly version: Version = 0,
   // The shadow at that version. While a batch is in flight, this is the backup.
   pub readonly agreed: Shadow<T>,
+  // The edits that didn't fit, if the batch that led to that version was the other end's.
+  rejected: Positions = Set(),
   in_flight: Batch<T, Edit>? = none,
 }
 
@@ -65,6 +82,8 @@ pub fn Link.new(side: Side, differ: Differ<T, Edit>, take value: T) -> Link<T, E
 
 pub fn Link.has_batch_in_flight(self) -> Bool { @in_flight is not none }
 
+pub fn Link.receipt(self) -> Receipt { Receipt { version: @version, rejected: @rejected } }
+
 // Returns the changes that are in no batch yet.
 pub fn Link.unsent(self, differ: Differ<T, Edit>, working: T) -> List<Edit> {
   match @in_flight {
@@ -73,18 +92,20 @@ pub fn Link.unsent(self, differ: Differ<T, Edit>, working: T) -> List<Edit> {
   }
 }
 
-// Sorts out the peer's changes, given the version at which the hub ended the session, if it's
-// known.
+// Sorts out the peer's changes, given the hub's last receipt for the session, if there is one.
 pub fn Link.leftovers(
   self,
   differ: Differ<T, Edit>,
   working: T,
-  ended_at: Version?,
+  last_receipt: Receipt?,
 ) -> Leftovers<Edit> {
   batch = @in_flight else return Leftovers { unsent: @unsent(differ, working) }
-  match ended_at {
+  match last_receipt {
     none => Leftovers { unconfirmed: batch.edits, unsent: @unsent(differ, working) }
-    some(version) if version > @version => Leftovers { unsent: @unsent(differ, working) }
+    some(receipt) if receipt.version > @version => Leftovers {
+      rejected: edits_at(batch.edits, receipt.rejected),
+      unsent: @unsent(differ, working),
+    }
     // The batch never arrived, so its changes count as unsent too.
     some(_) => Leftovers { unsent: differ.diff(@agreed.value, working) }
   }
@@ -102,9 +123,11 @@ pub fn Link.send(edit self, differ: Differ<T, Edit>, working: T) -> Update<Edit>
     }
   }
 
-  match @in_flight {
-    some(batch) => Update { version: @version, edits: batch.edits, checksum: batch.shadow.checksum }
-    none => Update { version: @version, edits: [], checksum: @agreed.checksum }
+  Update {
+    version: @version,
+    rejected: @rejected,
+    edits: @in_flight?.edits else [],
+    checksum: @in_flight?.shadow.checksum else @agreed.checksum,
   }
 }
 
@@ -121,20 +144,39 @@ pub fn Link.receive(
   if update.edits.is_empty() {
     if base.checksum != update.checksum { return :out_of_step }
     if update.version == @version { return :ignored }
-    @agreed =
-      (@in_flight.take() else panic("only a batch in flight leads to a later version")).shadow
-    @version = update.version
-    return :merged(Report {})
+    return :merged(Report { rejected_there: @acknowledge(update) })
   }
 
   shadow = patched(differ, base.value, update.edits) else return :out_of_step
   if shadow.checksum != update.checksum { return :out_of_step }
 
-  // A batch that was in flight has either been acknowledged, or is the hub's and has lost.
+  var report = Report<Edit> {}
+  if update.version > @version { report.rejected_there = @acknowledge(update) }
+
+  // If a batch is still in flight, it's the hub's, and it has lost.
   @in_flight = none
   @agreed = shadow
-  @version = update.version + 1
-  :merged(merge(differ, edit working, update.edits))
+  @version += 1
+  @rejected.clear()
+  for position, change in update.edits {
+    if differ.patch(edit working, change) {
+      report.applied.push(change)
+    } else {
+      report.rejected_here.push(change)
+      _ = @rejected.add(position)
+    }
+  }
+
+  :merged(report)
+}
+
+// Moves past the batch in flight, and returns those of its edits that the other end rejected.
+fn Link.acknowledge(edit self, update: Update<Edit>) -> List<Edit> {
+  Batch { edits, shadow } = @in_flight.take() else panic("there's no batch to acknowledge")
+  @agreed = shadow
+  @version += 1
+  @rejected.clear()
+  edits_at(edits, update.rejected)
 }
 
 // Whether the hub sent this update before it had seen the batch that the peer has in flight.
@@ -167,19 +209,11 @@ fn patched<T: Owned + Copy, Edit: Owned + Copy>(
   Shadow { value, checksum }
 }
 
-fn merge<T: Owned + Copy, Edit: Owned + Copy>(
-  differ: Differ<T, Edit>,
-  edit working: T,
-  edits: [Edit],
-) -> Report<Edit> {
-  var report = Report<Edit> {}
-  for change in edits {
-    if differ.patch(edit working, change) {
-      report.applied.push(change)
-    } else {
-      report.rejected_here.push(change)
-    }
+fn edits_at<Edit: Owned + Copy>(edits: [Edit], positions: Positions) -> List<Edit> {
+  var picked = List<Edit>()
+  for position, change in edits {
+    if positions.has(position) { picked.push(change) }
   }
 
-  report
+  picked
 }

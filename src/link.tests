@@ -43,15 +43,46 @@ test "when batches cross, the hub goes back to its backup and sends its change a
   expect peer.board == hub.board
 }
 
-test "an edit that no longer fits is reported, and then undone for its author" {
+test "an edit that no longer fits is reported at both ends, and then undone for its author" {
   var peer = End(:peer), hub = End(:hub)
   peer.board.title = "Lunch"
   peer.board.add("tea", 1)
   hub.board.title = "Supper"
   expect hub.receive(peer.send())
     == :merged(Report { applied: [:add("tea", 1)], rejected_here: [:retitle("", "Lunch")] })
-  _ = peer.receive(hub.send())
+  _ = hub.send()  // This is lost.
+  answer = hub.send()
+  expect peer.receive(answer) == :merged(Report {
+    applied: [:retitle("Lunch", "Supper")],
+    rejected_there: [:retitle("", "Lunch")],
+  })
+
+  expect peer.receive(answer) == :ignored
   expect peer.board.title == "Supper" and peer.board == hub.board
+}
+
+test "a rejection isn't reported again for a later batch" {
+  var peer = End(:peer), hub = End(:hub)
+  peer.board.title = "Lunch"
+  hub.board.title = "Lunch"
+  _ = hub.receive(peer.send())
+  expect peer.receive(hub.send()) == :merged(Report { rejected_there: [:retitle("", "Lunch")] })
+  peer.board.add("tea", 1)
+  _ = hub.receive(peer.send())
+  expect peer.receive(hub.send()) == :merged(Report {})
+}
+
+test "the hub's edit may not fit changes that the peer hasn't sent yet" {
+  var peer = End(:peer), hub = End(:hub)
+  peer.board.title = "Lunch"
+  hub.board.title = "Supper"
+  expect peer.receive(hub.send()) == :merged(Report { rejected_here: [:retitle("", "Supper")] })
+  expect hub.receive(peer.send()) == :merged(Report {
+    applied: [:retitle("Supper", "Lunch")],
+    rejected_there: [:retitle("", "Supper")],
+  })
+
+  expect hub.board.title == "Lunch"
 }
 
 test "an update that disagrees with the shadow changes nothing" {

@@ -33,4 +33,4 @@ pub data Snapshot<T: Owned + Copy> {
 }
 
 // Where a session stood when the hub dropped it. The hub applies nothing from it after that.
-pub data Ending { session: Id, version: Version }
+pub data Ending { session: Id, receipt: Receipt }

@@ -13,6 +13,8 @@ pub type PeerOutcome<T: Owned + Copy, Edit: Owned + Copy> =
 
 // What a full resync took out of the working copy.
 pub data Resync<T: Owned + Copy, Edit: Owned + Copy> {
+  // Edits that no longer fit the hub's working copy, and hadn't been reported yet.
+  rejected_there: List<Edit>,
   // Edits that were sent to a hub which has since restarted or forgotten this peer. They may or may
   // not be in its value, so applying them again could apply them twice. They came before `unsent`.
   unconfirmed: List<Edit>,
@@ -94,14 +96,19 @@ fn Peer.start_session(
 ) -> PeerOutcome<T, Edit> {
   link = Link.new(:peer, @differ, snapshot.value)
   if link.agreed.checksum != snapshot.checksum { return :out_of_step }
-  ended_at = if snapshot.previous is some(ending) and ending.session == previous_session {
-    ending.version
+  last_receipt = if snapshot.previous is some(ending) and ending.session == previous_session {
+    ending.receipt
   } else {
     none
   }
 
-  Leftovers { unconfirmed, unsent } = @link.leftovers(@differ, working, ended_at)
+  Leftovers { rejected, unconfirmed, unsent } = @link.leftovers(@differ, working, last_receipt)
   @link = link
   @state = :live(snapshot.session)
-  :resynced(Resync { unconfirmed, unsent, replaced: replace(edit working, snapshot.value) })
+  :resynced(Resync {
+    rejected_there: rejected,
+    unconfirmed,
+    unsent,
+    replaced: replace(edit working, snapshot.value),
+  })
 }

@@ -54,6 +54,16 @@ test "an edit that the hub applied isn't handed back, though its acknowledgment 
   expect ann.board.tally("tea") == 1
 }
 
+test "a rejection is reported by the resync if its acknowledgment was lost" {
+  var server = Server(), ann = Client.joined("ann", edit server)
+  server.board.title = "Supper"
+  ann.board.title = "Lunch"
+  _ = server.receive("ann", ann.send())
+  disagree(edit ann, edit server)
+  handed_back = rejoin(edit ann, edit server)
+  expect handed_back.rejected_there == [:retitle("", "Lunch")] and handed_back.unsent.is_empty()
+}
+
 test "an edit that was handed back isn't applied if its message turns up later" {
   var server = Server(), ann = Client.joined("ann", edit server)
   ann.board.add("tea", 1)
