@@ -5,7 +5,9 @@ pub module
 
 part src/messages, src/peer, src/hub
 
+import bytes { Bytes }
 import clock
+import json { Json }
 import ./src/differ as differs
 import ./src/link as links { Leftovers, Link }
 

@@ -22,6 +22,11 @@ pub type ToPeer<T: Owned + Copy, Edit: Owned + Copy> =
   // Asks the peer to join again, if it's still in this session.
   | resync(session: Id)
 
+ToHub<Edit: Json> is Json
+ToHub<Edit: Bytes<For>> is Bytes
+ToPeer<T: Json, Edit: Json> is Json
+ToPeer<T: Bytes<For>, Edit: Bytes<For>> is Bytes
+
 // The hub's answer to a request to join. Its value is the new session's first shadow.
 pub data Snapshot<T: Owned + Copy> {
   request: Id,

@@ -1,13 +1,15 @@
 // The value that the tests share, with its diff and patch.
 
+import bytes { Bytes }
 import json { Json }
 import shadowsync { Differ }
 
 // Changes to the title can conflict. Changes to the tallies always fit, so one that was applied
 // twice would show.
-pub data Board is Json { title: Text = "", tallies: Map<Text, Int> = Map() }
+pub data Board is Json, Bytes { title: Text = "", tallies: Map<Text, Int> = Map() }
 
 pub type Change = retitle(before: Text, after: Text) | add(name: Text, amount: Int)
+pub Change is Json, Bytes
 
 pub fn Board.tally(self, name: Str) -> Int { @tallies.get(name) else 0 }
 

@@ -1,0 +1,26 @@
+import bytes
+import json
+import shadowsync { ToHub, ToPeer }
+import ./board { Board, Change }
+
+test "a message for the hub reads back as it was written" (message: ToHub<Change>) {
+  expect json.try_decode<ToHub<Change>>(json.encode(message)) == message
+  expect bytes.try_decode<ToHub<Change>>(bytes.encode(message)) == message
+}
+
+test "a message for a peer reads back as it was written" (message: ToPeer<Board, Change>) {
+  expect json.try_decode<ToPeer<Board, Change>>(json.encode(message)) == message
+  expect bytes.try_decode<ToPeer<Board, Change>>(bytes.encode(message)) == message
+}
+
+// Ends of different releases have to understand each other.
+const sample_update = `{"update":[{"run":7,"count":0},{"version":3,"rejected":[1],"edits":[{"add":["tea",2]}],"checksum":9}]}`
+
+test "an update's JSON stays the same" {
+  expect json.encode(json.decode_strict<ToHub<Change>>(sample_update)) == sample_update
+}
+
+test "a negative version can't be read" {
+  negative = sample_update.replace(`"version":3`, `"version":-3`)
+  expect json.try_decode<ToHub<Change>>(negative) is none
+}
