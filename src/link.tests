@@ -119,3 +119,10 @@ test "an edit that doesn't fit the sender's own shadow isn't sent" {
   expect peer.link.send(Differ { ..differ(), diff: wrong_diff }, peer.board) fails BadDiff {}
   expect peer.send().edits.is_empty()
 }
+
+test "an update can't acknowledge more than the batch in flight" {
+  var peer = End(:peer)
+  peer.board.add("tea", 1)
+  sent = peer.send()
+  expect peer.receive(Update { ..sent, version: 2, edits: [] }) == :out_of_step
+}

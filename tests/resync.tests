@@ -1,5 +1,5 @@
-import shadowsync { Resync, ToHub }
-import ./board { Board, Change, differ }
+import shadowsync { Differ, Hub, Resync, ToHub }
+import ./board { Board, Change, diff, differ, patch }
 import ./ends { Client, Server }
 
 fn with_wrong_checksum(take message: ToHub<Change>) -> ToHub<Change> {
@@ -41,6 +41,21 @@ test "when the hub finds that the shadows disagree, the peer gets back all that 
   expect differ().apply(edit ann.board, handed_back.unsent).is_empty()
   _ = ann.sync(edit server)
   expect server.board == Board { title: "Lunch", tallies: Map.of_pairs([("tea", 1), ("jam", 1)]) }
+}
+
+fn lowering_patch(edit board: Board, change: Change) -> Bool {
+  fits = patch(edit board, change)
+  board.title = board.title.lower_ascii()
+  fits
+}
+
+test "the checksum notices when the ends patch differently" {
+  var server = Server { hub: Hub.new(Differ.new(diff, lowering_patch)), board: Board {} }
+  var ann = Client.joined("ann", edit server)
+  ann.board.title = "Lunch"
+  expect ann.sync(edit server) == :out_of_step
+  expect server.board == Board {}
+  expect rejoin(edit ann, edit server).unsent == [:retitle("", "Lunch")]
 }
 
 test "an edit that the hub applied isn't handed back, though its acknowledgment was lost" {

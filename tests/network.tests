@@ -1,0 +1,222 @@
+// A hub and three peers that all edit at once, over a network that keeps every message and may
+// deliver any of them at any time, any number of times, or never.
+//
+// Each edit adds 1 to a tally that no other edit touches, and whose name starts with its author's.
+// So a tally of 2 was applied twice, and one that's missing was lost.
+
+import random { Rng }
+import shadowsync { ToHub, ToPeer }
+import ./board { Board, Change, differ }
+import ./ends { Client, Server }
+
+type Action =
+  | edit_peer
+  | edit_hub
+  | retitle_peer
+  | retitle_hub
+  | peer_sends
+  | hub_sends
+  | to_hub
+  | to_peer
+
+type Fault = damage_to_hub | damage_to_peer | restart_hub | restart_peer | remove_peer
+
+type Member {
+  client: Client,
+  to_hub: List<ToHub<Change>> = [],
+  to_peer: List<ToPeer<Board, Change>> = [],
+  resyncs: Int = 0,
+  // This peer's edits that didn't fit, as each end reported them.
+  hub_rejected: List<Change> = [],
+  told_rejected: List<Change> = [],
+}
+
+type World {
+  rng: Rng,
+  server: Server,
+  members: List<Member>,
+  edit_count: Int = 0,
+  // The tallies that have to be on every board in the end.
+  owed: Set<Text> = Set(),
+  alarms: Int = 0,
+  unconfirmed: Int = 0,
+}
+
+fn World.new(seed: u32) -> World {
+  members = ["ann", "bo", "cy"].map(name => Member { client: Client(name) })
+  World { rng: random.new(seed), server: Server(), members }
+}
+
+fn World.new_name(edit self, author: Str) -> Text {
+  @edit_count += 1
+  "{author} {@edit_count}"
+}
+
+// Mostly picks a recent message, so that the ends make progress.
+fn pick<M: Copy>(edit rng: Rng, messages: [M]) -> M? {
+  count = if rng.chance(0.75) { 2 } else { messages.size }
+  rng.choice(messages.last_items(count))
+}
+
+fn World.act(edit self, action: Action, who: Size) {
+  name = copy @members[who].client.name
+  match action {
+    :edit_peer => {
+      tally = @new_name(name)
+      @members[who].client.board.add(tally, 1)
+      _ = @owed.add(tally)
+    }
+    :edit_hub => {
+      tally = @new_name("hub")
+      @server.board.add(tally, 1)
+      _ = @owed.add(tally)
+    }
+    :retitle_peer => @members[who].client.board.title = @new_name(name)
+    :retitle_hub => @server.board.title = @new_name("hub")
+    :peer_sends => {
+      message = @members[who].client.send()
+      @members[who].to_hub.push(message)
+    }
+    :hub_sends => if @server.hub.send(name, @server.board) is some(message) {
+      @members[who].to_peer.push(message)
+    }
+    :to_hub => if pick(edit @rng, @members[who].to_hub) is some(message) {
+      @deliver_to_hub(who, message)
+    }
+    :to_peer => if pick(edit @rng, @members[who].to_peer) is some(message) {
+      @deliver_to_peer(who, message)
+    }
+  }
+}
+
+fn World.suffer(edit self, fault: Fault, who: Size) {
+  name = copy @members[who].client.name
+  match fault {
+    :damage_to_hub => if pick(edit @rng, @members[who].to_hub) is :update(session, update) {
+      var damaged = update
+      damaged.edits.push(:add("damage", 2))
+      @deliver_to_hub(who, :update(session, damaged))
+    }
+    :damage_to_peer => if pick(edit @rng, @members[who].to_peer) is :update(session, update) {
+      var damaged = update
+      damaged.edits.push(:add("damage", 2))
+      @deliver_to_peer(who, :update(session, damaged))
+    }
+    :restart_hub => @server = Server(@server.board)
+    :restart_peer => {
+      // The app loses its working copy, and with it whatever the hub doesn't have yet.
+      @owed.retain(tally => not tally.starts_with(name) or @server.board.tallies.has(tally))
+      @members[who].client = Client(name)
+    }
+    :remove_peer => @server.hub.remove(name)
+  }
+}
+
+fn World.deliver_to_hub(edit self, who: Size, message: ToHub<Change>) {
+  edit member = @members[who]
+  before = copy @server.board
+  outcome = @server.receive(member.client.name, message)
+  if outcome is :out_of_step | :unknown_session { @alarms += 1 }
+  if outcome is :merged(report) {
+    expect report.applied.all(
+      change => is_by(member.client.name, change) or change is :retitle(_, _)
+    )
+    member.hub_rejected.extend(report.rejected_here)
+  } else {
+    expect @server.board == before
+  }
+}
+
+fn World.deliver_to_peer(edit self, who: Size, message: ToPeer<Board, Change>) {
+  edit member = @members[who]
+  before = copy member.client.board
+  match member.client.receive(message) {
+    :ignored => { expect member.client.board == before }
+    :out_of_step => {
+      @alarms += 1
+      expect member.client.board == before
+    }
+    :merged(report) => {
+      received = report.applied + report.rejected_here
+      expect not received.any(change => is_by(member.client.name, change))
+      member.told_rejected.extend(report.rejected_there)
+    }
+    :resynced(resync) => {
+      member.resyncs += 1
+      @unconfirmed += resync.unconfirmed.size
+      _ = differ().apply(edit member.client.board, resync.unsent)
+      for change in resync.unconfirmed {
+        if change is :add(tally, _) { _ = @owed.swap_remove(tally) }
+      }
+    }
+  }
+}
+
+fn is_by(author: Str, change: Change) -> Bool {
+  change is :add(tally, _) and tally.starts_with(author)
+}
+
+fn World.boards(self) -> List<Board> {
+  @members.map(member => member.client.board) + [@server.board]
+}
+
+fn World.expect_nothing_twice(self) {
+  expect @boards().all(board => board.tallies.all((_, tally) => tally == 1))
+}
+
+// Lets a few round trips through for everyone, which has to be enough.
+fn World.settle(edit self) {
+  for _ in 0..8 {
+    for who in 0..@members.size {
+      request = @members[who].client.send()
+      @deliver_to_hub(who, request)
+      answer = @server.send(@members[who].client.name)
+      @deliver_to_peer(who, answer)
+    }
+  }
+
+  @expect_nothing_twice()
+  expect @boards().all(board => board == @server.board)
+  expect @owed.all(tally => @server.board.tallies.has(tally))
+  expect @members.all(member => member.client.peer.is_settled(member.client.board))
+}
+
+// Takes random steps, of which some are faults if any are given.
+fn World.run(edit self, faults: [Fault]) {
+  traffic: List<Action> = [:peer_sends, :hub_sends, :to_hub, :to_peer]
+  actions = Action.all + traffic + traffic
+  for _ in 0..600 {
+    who = @rng.below(@members.size)
+    if @rng.chance(0.05) and @rng.choice(faults) is some(fault) {
+      @suffer(fault, who)
+    } else {
+      action = actions[@rng.below(actions.size)]
+      @act(action, who)
+    }
+
+    @expect_nothing_twice()
+  }
+
+  @settle()
+}
+
+test "a bad network alone loses nothing, repeats nothing and causes no resync" (seed: u32) {
+  var world = World(seed)
+  world.run([])
+  expect world.alarms == 0
+  for member in world.members {
+    expect member.resyncs == 1
+    expect member.told_rejected == member.hub_rejected
+  }
+}
+
+test "resyncs with a hub that stays up lose nothing and repeat nothing" (seed: u32) {
+  var world = World(seed)
+  world.run([:damage_to_hub, :damage_to_peer])
+  expect world.unconfirmed == 0
+}
+
+test "restarts repeat nothing, and lose only what's reported as unconfirmed" (seed: u32) {
+  var world = World(seed)
+  world.run(Fault.all)
+}
