@@ -38,3 +38,24 @@ pub fn Differ.apply(self, edit value: T, edits: [Edit]) -> List<Edit> {
 
   rejected
 }
+
+// What a value becomes when each of the edits is tried on it once, in order.
+pub spec fn Differ.after(self, value: T, edits: [Edit]) -> T {
+  last = edits.last() else return value
+  @tried(@after(value, edits[..edits.size - 1]), last)
+}
+
+pub spec fn Differ.all_fit(self, value: T, edits: [Edit]) -> Bool {
+  every i, change in edits { @fits(@after(value, edits[..i]), change) }
+}
+
+fn Differ.fits(self, value: T, change: Edit) -> Bool {
+  var changed = copy value
+  @patch(edit changed, change)
+}
+
+fn Differ.tried(self, value: T, change: Edit) -> T {
+  var changed = copy value
+  _ = @patch(edit changed, change)
+  changed
+}

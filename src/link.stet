@@ -63,24 +63,22 @@ BadDiff is Shown {
 pub data Shadow<T: Owned + Copy> { value: T, checksum: u32 }
 
 // Edits in flight, and the shadow that they lead to.
-type Batch<T: Owned + Copy, Edit: Owned + Copy> { edits: List<Edit>, shadow: Shadow<T> }
+pub data Batch<T: Owned + Copy, Edit: Owned + Copy> { edits: List<Edit>, shadow: Shadow<T> }
 
 pub type Link<T: Owned + Copy, Edit: Owned + Copy> {
-  side: Side,
+  pub readonly side: Side,
   pub readonly version: Version = 0,
   // The shadow at that version. While a batch is in flight, this is the backup.
   pub readonly agreed: Shadow<T>,
   // The edits that didn't fit, if the batch that led to that version was the other end's.
   rejected: Positions = Set(),
-  in_flight: Batch<T, Edit>? = none,
+  pub readonly in_flight: Batch<T, Edit>? = none,
 }
 
 pub fn Link.new(side: Side, differ: Differ<T, Edit>, take value: T) -> Link<T, Edit> {
   checksum = differ.checksum(value)
   Link { side, agreed: Shadow { value, checksum } }
 }
-
-pub fn Link.has_batch_in_flight(self) -> Bool { @in_flight is not none }
 
 pub fn Link.receipt(self) -> Receipt { Receipt { version: @version, rejected: @rejected } }
 
@@ -138,6 +136,22 @@ pub fn Link.receive(
   edit working: T,
   update: Update<Edit>,
 ) -> Outcome<Edit> {
+  claim if result is not :merged(_) {
+    identical(self, old self) and identical(working, old working)
+  }
+
+  // Edits are only applied at the version that they were made for, which is then left behind.
+  claim if update.version < old @version { result is :ignored }
+  claim if result is :merged(_) {
+    @version > old @version and @version == update.version + min(update.edits.size, 1)
+  }
+
+  claim if result is :merged(_) { identical(working, differ.after(old working, update.edits)) }
+  claim if result is :merged(report) {
+    report.applied.size + report.rejected_here.size == update.edits.size
+      and @agreed.checksum == update.checksum
+  }
+
   if update.version < @version or @overrules(update) { return :ignored }
   base = @shadow_at(update.version) else return :out_of_step
 
@@ -159,6 +173,8 @@ pub fn Link.receive(
   @version += 1
   @rejected.clear()
   for position, change in update.edits {
+    invariant identical(working, differ.after(old working, update.edits[..position]))
+
     if differ.patch(edit working, change) {
       report.applied.push(change)
     } else {
@@ -200,8 +216,17 @@ fn patched<T: Owned + Copy, Edit: Owned + Copy>(
   base: T,
   edits: [Edit],
 ) -> Shadow<T>? {
+  claim (result is not none) == differ.all_fit(base, edits)
+  claim if result is some(shadow) {
+    identical(shadow.value, differ.after(base, edits))
+      and shadow.checksum == differ.checksum(shadow.value)
+  }
+
   var value = copy base
-  for change in edits {
+  for done, change in edits {
+    invariant identical(value, differ.after(base, edits[..done]))
+    invariant differ.all_fit(base, edits[..done])
+
     if not differ.patch(edit value, change) { return none }
   }
 

@@ -64,9 +64,7 @@ pub fn Peer.receive(edit self, edit working: T, message: ToPeer<T, Edit>) -> Pee
 
 // Whether the hub has acknowledged every local change.
 pub fn Peer.is_settled(self, working: T) -> Bool {
-  @state is :live(_)
-    and not @link.has_batch_in_flight()
-    and @link.unsent(@differ, working).is_empty()
+  @state is :live(_) and @link.in_flight is none and @link.unsent(@differ, working).is_empty()
 }
 
 fn Peer.receive_update(

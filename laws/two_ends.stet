@@ -1,0 +1,215 @@
+// Proves that the two ends of a session keep a pair of counters right, whatever the network does.
+
+import ../src/differ { Differ }
+import ../src/link { Link, Side, Update }
+
+// How many times each end's user has pressed a button.
+pub data Presses { peer: Size = 0, hub: Size = 0 }
+
+// An edit adds to those counts, so one that's applied twice or echoed makes a count too high.
+pub data Gain { peer: Difference, hub: Difference }
+pub type Difference = Int where -(1 << 56) <= it <= 1 << 56
+
+// An end may receive any update that the other has ever sent, in any order and any number of times.
+pub type Step = press | send | receive(which: Size)
+pub data Turn { side: Side, step: Step }
+
+pub data Ending {
+  at_peer: Presses,
+  at_hub: Presses,
+  // Neither end has anything unsent or unacknowledged.
+  is_settled: Bool,
+  // What the peer would be handed as unsent, if the hub ended the session now.
+  handed_back: List<Gain>,
+}
+
+// Takes the turns in order. Returns none if an end fails, or finds that the shadows disagree.
+pub fn run(turns: [Turn]) -> Ending? {
+  spec by_peer = presses_in(turns, :peer)
+  spec by_hub = presses_in(turns, :hub)
+
+  claim result is not none
+
+  claim if result is some(ending) {
+    // Nobody's own edit comes back, and nobody else's is applied twice.
+    ending.at_peer.peer == by_peer
+      and ending.at_hub.hub == by_hub
+      and ending.at_hub.peer <= by_peer
+      and ending.at_peer.hub <= by_hub
+  }
+
+  // Nothing is lost.
+  claim if result is some(ending) and ending.is_settled {
+    ending.at_hub.peer == by_peer and ending.at_peer.hub == by_hub
+  }
+
+  // A resync hands back exactly what the hub lacks.
+  claim if result is some(ending) {
+    ending.at_hub.peer + ending.handed_back.sum(gain => gain.peer) == by_peer
+      and ending.handed_back.all(gain => gain.hub == 0)
+  }
+
+  var peer = End(:peer), hub = End(:hub)
+  for done, turn in turns {
+    invariant are_in_step(peer, hub) and peer.link.side == :peer
+    invariant peer.working.peer == presses_in(turns[..done], :peer)
+    invariant hub.working.hub == presses_in(turns[..done], :hub)
+
+    is_fine = match turn.side {
+      :peer => peer.take_step(hub, turn.step)
+      :hub => hub.take_step(peer, turn.step)
+    }
+
+    if not is_fine { return none }
+  }
+
+  Ending {
+    at_peer: peer.working,
+    at_hub: hub.working,
+    is_settled: peer.is_settled() and hub.is_settled(),
+    handed_back: peer.link.leftovers(differ(), peer.working, hub.link.receipt()).unsent,
+  }
+}
+
+pub spec fn presses_in(turns: [Turn], side: Side) -> Int {
+  turns.count(turn => turn.side == side and turn.step == :press)
+}
+
+fn diff(before: Presses, after: Presses) -> List<Gain> {
+  if before == after { return [] }
+  [Gain { peer: after.peer - before.peer, hub: after.hub - before.hub }]
+}
+
+fn patch(edit presses: Presses, gain: Gain) -> Bool {
+  peer = Size.of(presses.peer + gain.peer) else return false
+  hub = Size.of(presses.hub + gain.hub) else return false
+  presses = Presses { peer, hub }
+  true
+}
+
+fn checksum(presses: Presses) -> u32 { u32.wrap(presses.peer ^ presses.hub) }
+
+fn differ() -> Differ<Presses, Gain> { Differ { diff, patch, checksum } }
+
+type End { link: Link<Presses, Gain>, working: Presses = Presses {}, sent: List<Update<Gain>> = [] }
+
+fn End.new(side: Side) -> End { End { link: Link.new(side, differ(), Presses {}) } }
+
+fn End.is_settled(self) -> Bool {
+  @link.in_flight is none and @link.unsent(differ(), @working).is_empty()
+}
+
+fn End.take_step(edit self, other: End, step: Step) -> Bool {
+  proved require are_in_step(self, other)
+
+  claim result and are_in_step(self, other) and @link.side == old @link.side
+  claim @own(@working) == old @own(@working) + if step == :press { 1 } else { 0 }
+
+  match step {
+    :press => if @link.side == :peer { @working.peer += 1 } else { @working.hub += 1 }
+    :send => return @send(other)
+    :receive(which) => if other.sent.get(which) is some(update) { return @receive(other, update) }
+  }
+
+  true
+}
+
+fn End.send(edit self, other: End) -> Bool {
+  proved require are_in_step(self, other)
+
+  claim result and are_in_step(self, other) and @link.side == old @link.side
+  claim @working == old @working
+
+  proof effect_of(@link.agreed.value, diff(@link.agreed.value, @working))
+  update = @link.send(differ(), @working) catch _ { return false }
+  @sent.push(update)
+  true
+}
+
+fn End.receive(edit self, other: End, update: Update<Gain>) -> Bool {
+  proved require are_in_step(self, other) and is_harmless(update, other, self)
+
+  claim result and are_in_step(self, other) and @link.side == old @link.side
+  claim @own(@working) == old @own(@working)
+
+  proof effect_of(@working, update.edits)
+  proof effect_of(other.link.agreed.value, update.edits)
+  @link.receive(differ(), edit @working, update) is not :out_of_step
+}
+
+proof fn effect_of(presses: Presses, edits: [Gain]) {
+  spec after = differ().after(presses, edits)
+
+  claim if edits.size == 0 { after == presses }
+  claim if edits is [gain]
+      and is_size(presses.peer + gain.peer)
+      and is_size(presses.hub + gain.hub) {
+    differ().all_fit(presses, edits)
+      and after.peer == presses.peer + gain.peer
+      and after.hub == presses.hub + gain.hub
+  }
+}
+
+spec fn is_size(n: Int) -> Bool { 0 <= n <= 1 << 56 }
+
+// The rest is the protocol's invariant.
+
+spec fn are_in_step(a: End, b: End) -> Bool {
+  a.link.side != b.link.side
+    and a.is_sound()
+    and b.is_sound()
+    and a.keeps_up_with(b)
+    and b.keeps_up_with(a)
+    and (every update in a.sent { is_harmless(update, a, b) })
+    and (every update in b.sent { is_harmless(update, b, a) })
+}
+
+spec fn End.own(self, presses: Presses) -> Int {
+  if @link.side == :peer { presses.peer } else { presses.hub }
+}
+
+spec fn End.others(self, presses: Presses) -> Int {
+  if @link.side == :peer { presses.hub } else { presses.peer }
+}
+
+// The working copy and the batch in flight differ from the backup only by this end's own presses.
+spec fn End.is_sound(self) -> Bool {
+  agreed = @link.agreed.value
+  @link.agreed.checksum == checksum(agreed)
+    and @others(@working) == @others(agreed)
+    and @own(agreed) <= @own(@working)
+    and if @link.in_flight is some(batch) {
+      sent = batch.shadow.value
+      batch.shadow.checksum == checksum(sent)
+        and batch.edits.size == 1
+        and batch.edits[0].peer == sent.peer - agreed.peer
+        and batch.edits[0].hub == sent.hub - agreed.hub
+        and @others(sent) == @others(agreed)
+        and @own(agreed) <= @own(sent) <= @own(@working)
+    }
+}
+
+// The other end is only ever ahead by this end's batch in flight.
+spec fn End.keeps_up_with(self, other: End) -> Bool {
+  (if other.link.version == @link.version { @link.agreed.value == other.link.agreed.value })
+    and if other.link.version > @link.version {
+      other.link.version == @link.version + 1
+        and @link.in_flight is some(batch)
+        and batch.shadow.value == other.link.agreed.value
+    }
+}
+
+// An update that was once sent either will be ignored, or still describes its sender.
+spec fn is_harmless(update: Update<Gain>, from: End, to: End) -> Bool {
+  if update.version > from.link.version { return false }
+  if update.version < to.link.version { return true }
+  if update.version < from.link.version {
+    if update.edits.is_empty() { return update.checksum == to.link.agreed.checksum }
+    return from.link.side == :hub  // Only the hub withdraws a batch.
+  }
+
+  if update.edits.is_empty() { return update.checksum == from.link.agreed.checksum }
+  from.link.in_flight is some(batch)
+    and update.edits == batch.edits
+    and update.checksum == batch.shadow.checksum
+}

@@ -1,0 +1,3 @@
+// This file is only here for its proofs, which are about many calls. Users can't import it.
+
+import ./laws/two_ends
