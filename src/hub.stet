@@ -32,6 +32,8 @@ pub type Hub<Name: Key + Owned + Copy, T: Owned + Copy, Edit: Owned + Copy> {
   // The session that each peer's next message will ask it to leave.
   resyncs_owed: Map<Name, Id> = Map(),
 }
+  // So no id is given out twice.
+  claim every _, session in @sessions { session.id.is_before(@next_session) }
 
 pub fn Hub.new(take differ: Differ<T, Edit>) -> Hub<Name, T, Edit> uses Random {
   Hub { differ, next_session: Id.first() }
@@ -44,6 +46,15 @@ pub fn Hub.receive(
   edit working: T,
   message: ToHub<Edit>,
 ) -> HubOutcome<Edit> {
+  claim if result is not :merged(_) { identical(working, old working) }
+  claim if result is :merged(_) {
+    message is :update(_, update) and identical(working, @differ.after(old working, update.edits))
+  }
+
+  claim if result is :out_of_step | :unknown_session {
+    message is :update(id, _) and @resyncs_owed.get(name) == id
+  }
+
   match message {
     :join(request) => @join(name, working, request)
     :update(session, update) => @receive_update(name, edit working, session, update)
@@ -53,6 +64,10 @@ pub fn Hub.receive(
 // Returns the next message for a peer, or none if the hub has nothing to do with it. Call it to
 // answer each of the peer's messages, or periodically, or both.
 pub fn Hub.send(edit self, name: Name, working: T) -> ToPeer<T, Edit>? fails BadDiff {
+  claim if (old @resyncs_owed).get(name) is some(id) {
+    succeeds and result is :resync(asked) and asked == id
+  }
+
   if @resyncs_owed.swap_remove(name) is some(id) { return :resync(id) }
   edit session = try @sessions.get(name)
   if session.owes_snapshot {
@@ -129,3 +144,11 @@ fn Session.snapshot(self) -> Snapshot<T> {
 }
 
 fn Session.ending(self) -> Ending { Ending { session: @id, receipt: @link.receipt() } }
+
+// Whether a session has reached a version or has ended. Either is final.
+internal spec fn Hub.has_reached(self, name: Name, id: Id, version: Int) -> Bool {
+  id.is_before(@next_session)
+    and if @sessions.get(name) is some(session) and session.id == id {
+      session.link.version >= version
+    }
+}

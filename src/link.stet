@@ -31,6 +31,9 @@ pub data Update<Edit: Owned + Copy> {
   checksum: u32,
 }
 
+// The version of an end that has merged this update.
+pub spec fn Update.version_after(self) -> Int { @version + min(@edits.size, 1) }
+
 // What became of the edits that an update settled.
 pub data Report<Edit: Owned + Copy> {
   // The other end's edits that are now in this end's working copy.
@@ -143,7 +146,7 @@ pub fn Link.receive(
   // Edits are only applied at the version that they were made for, which is then left behind.
   claim if update.version < old @version { result is :ignored }
   claim if result is :merged(_) {
-    @version > old @version and @version == update.version + min(update.edits.size, 1)
+    @version > old @version and @version == update.version_after()
   }
 
   claim if result is :merged(_) { identical(working, differ.after(old working, update.edits)) }

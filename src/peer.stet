@@ -44,6 +44,8 @@ pub fn Peer.new(take differ: Differ<T, Edit>, working: T) -> Peer<T, Edit> uses 
 // Returns the next message for the hub. Call it periodically, even if nothing has changed, since
 // that's how edits are acknowledged and lost messages are made up for.
 pub fn Peer.send(edit self, working: T) -> ToHub<Edit> fails BadDiff {
+  claim if @state is :joining(_) { succeeds and result is :join(_) }
+
   match @state {
     :joining(_) => :join(@request)
     :live(session) => :update(session, @link.send(@differ, working))
@@ -52,6 +54,18 @@ pub fn Peer.send(edit self, working: T) -> ToHub<Edit> fails BadDiff {
 
 // Takes a message from the hub, and brings its edits into `working`.
 pub fn Peer.receive(edit self, edit working: T, message: ToPeer<T, Edit>) -> PeerOutcome<T, Edit> {
+  claim if result is :ignored | :out_of_step { identical(working, old working) }
+  claim if result is :merged(_) {
+    message is :update(_, update) and identical(working, @differ.after(old working, update.edits))
+  }
+
+  claim if result is :out_of_step { @state is :joining(_) }
+  claim if result is :resynced(resync) {
+    message is :snapshot(snapshot)
+      and identical(working, snapshot.value)
+      and identical(resync.replaced, old working)
+  }
+
   match message {
     :snapshot(snapshot) if @state is :joining(previous) and snapshot.request == @request =>
       @start_session(edit working, snapshot, previous)
@@ -109,4 +123,16 @@ fn Peer.start_session(
     unsent,
     replaced: replace(edit working, snapshot.value),
   })
+}
+
+internal spec fn Peer.latest_request(self) -> Id { @request }
+
+// Whether the session that a request started has reached a version or has ended. Either is
+// final.
+internal spec fn Peer.has_reached(self, request: Id, id: Id, version: Int) -> Bool {
+  if @request == request {
+    @state == :live(id) and @link.version >= version
+  } else {
+    request.is_before(@request) and @state != :live(id)
+  }
 }
