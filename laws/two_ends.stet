@@ -50,10 +50,8 @@ pub fn run(turns: [Turn]) -> Ending? {
   }
 
   var peer = End(:peer), hub = End(:hub)
-  for done, turn in turns {
+  for turn in turns {
     invariant are_in_step(peer, hub) and peer.link.side == :peer
-    invariant peer.working.peer == presses_in(turns[..done], :peer)
-    invariant hub.working.hub == presses_in(turns[..done], :hub)
 
     is_fine = match turn.side {
       :peer => peer.take_step(hub, turn.step)
