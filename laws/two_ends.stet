@@ -17,10 +17,10 @@ pub data Turn { side: Side, step: Step }
 pub data Ending {
   at_peer: Presses,
   at_hub: Presses,
-  // Neither end has anything unsent or unacknowledged.
-  is_settled: Bool,
   // What the peer would be handed as unsent, if the hub ended the session now.
   handed_back: List<Gain>,
+  // The two working copies after two more round trips, in which nothing is lost.
+  settled: (Presses, Presses),
 }
 
 // Takes the turns in order. Returns none if an end fails, or finds that the shadows disagree.
@@ -38,9 +38,11 @@ pub fn run(turns: [Turn]) -> Ending? {
       and ending.at_peer.hub <= by_hub
   }
 
-  // Nothing is lost.
-  claim if result is some(ending) and ending.is_settled {
-    ending.at_hub.peer == by_peer and ending.at_peer.hub == by_hub
+  // Nothing is lost, and the ends can always catch up.
+  claim if result is some(ending) {
+    ending.settled.0 == ending.settled.1
+      and ending.settled.0.peer == by_peer
+      and ending.settled.0.hub == by_hub
   }
 
   // A resync hands back exactly what the hub lacks.
@@ -61,12 +63,11 @@ pub fn run(turns: [Turn]) -> Ending? {
     if not is_fine { return none }
   }
 
-  Ending {
-    at_peer: peer.working,
-    at_hub: hub.working,
-    is_settled: peer.is_settled() and hub.is_settled(),
-    handed_back: peer.link.leftovers(differ(), peer.working, hub.link.receipt()).unsent,
-  }
+  at_peer = peer.working
+  at_hub = hub.working
+  handed_back = peer.link.leftovers(differ(), peer.working, hub.link.receipt()).unsent
+  if not (round_trip(edit peer, edit hub) and round_trip(edit peer, edit hub)) { return none }
+  Ending { at_peer, at_hub, handed_back, settled: (peer.working, hub.working) }
 }
 
 pub spec fn presses_in(turns: [Turn], side: Side) -> Int {
@@ -93,9 +94,27 @@ type End { link: Link<Presses, Gain>, working: Presses = Presses {}, sent: List<
 
 fn End.new(side: Side) -> End { End { link: Link.new(side, differ(), Presses {}) } }
 
-fn End.is_settled(self) -> Bool {
-  @link.in_flight is none and @link.unsent(differ(), @working).is_empty()
+// The first round trip delivers the batches that were in flight, and the second delivers the rest.
+fn round_trip(edit peer: End, edit hub: End) -> Bool {
+  proved require are_in_step(peer, hub) and peer.link.side == :peer
+
+  claim result and are_in_step(peer, hub) and peer.link.side == :peer
+  claim peer.working.peer == old peer.working.peer and hub.working.hub == old hub.working.hub
+  claim has_nothing_on_the_way(peer, hub)
+  claim if has_nothing_on_the_way(old peer, old hub) { peer.working == hub.working }
+
+  peer.send(hub)
+    and hub.receive(peer, peer.last_sent())
+    and hub.send(peer)
+    and peer.receive(hub, hub.last_sent())
 }
+
+spec fn has_nothing_on_the_way(peer: End, hub: End) -> Bool {
+  peer.link.in_flight is none
+    and (hub.link.in_flight is none or peer.link.version > hub.link.version)
+}
+
+fn End.last_sent(self) -> Update<Gain> { @sent[@sent.size - 1] }
 
 fn End.take_step(edit self, other: End, step: Step) -> Bool {
   proved require are_in_step(self, other)
@@ -117,6 +136,13 @@ fn End.send(edit self, other: End) -> Bool {
 
   claim result and are_in_step(self, other) and @link.side == old @link.side
   claim @working == old @working
+  claim @link.version == old @link.version and @link.agreed == old @link.agreed
+  claim @sent.last() is some(update)
+    and update.version == @link.version
+    and update.edits.is_empty() == (@link.in_flight is none)
+  claim if old @link.in_flight is none {
+    (@link.in_flight?.shadow.value else @link.agreed.value) == @working
+  }
 
   proof effect_of(@link.agreed.value, diff(@link.agreed.value, @working))
   update = @link.send(differ(), @working) catch _ { return false }
@@ -129,6 +155,15 @@ fn End.receive(edit self, other: End, update: Update<Gain>) -> Bool {
 
   claim result and are_in_step(self, other) and @link.side == old @link.side
   claim @own(@working) == old @own(@working)
+
+  spec is_overruled = old @link.side == :peer
+    and old @link.in_flight is not none
+    and update.version == old @link.version
+  claim if update.version_after() > old @link.version and not is_overruled {
+    @link.version == update.version_after() and @link.in_flight is none
+  } else {
+    identical(self, old self)
+  }
 
   proof effect_of(@working, update.edits)
   proof effect_of(other.link.agreed.value, update.edits)
