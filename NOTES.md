@@ -17,3 +17,14 @@
 4. Once everyone stops editing and messages get through, all the copies are the same.
 5. If the shadows disagree, the message changes nothing and a full resync follows. A bad network
    alone never causes one.
+
+## Other rules
+- An end has one batch of edits in flight at a time. Later changes wait in the working copy until
+  that batch is acknowledged, so nothing piles up while an end is offline.
+- If the hub's edit doesn't fit a change that a peer hasn't sent yet, the peer's change wins. If the
+  peer's edit reaches the hub first and doesn't fit, the hub's value wins.
+- What a working copy held when its Peer was made isn't a local change. The first snapshot replaces
+  it, and it's handed back only as `replaced`.
+- The hub sends one snapshot for each request that it receives, and doesn't repeat it unasked.
+- A snapshot whose checksum is wrong is refused, and asked for again.
+- A late request to join, from before a peer restarted, costs that peer one more resync.
