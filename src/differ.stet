@@ -5,8 +5,9 @@ import xxh
 
 // The functions have to be the same at both ends.
 pub data Differ<T: Owned + Copy, Edit: Owned + Copy> {
-  // Returns the edits that turn the first value into the second when they're applied in order, and
-  // none if the two are the same. Each edit fits or is rejected on its own, so keep them small.
+  // Returns the edits that turn the first value into the second when they're applied in order. The
+  // list has to be empty if the two are the same. Each edit fits or is rejected on its own, so keep
+  // them small.
   diff: fn(T, T) -> List<Edit>,
 
   // Applies an edit and returns true, or else leaves the value alone and returns false. The value
@@ -18,8 +19,8 @@ pub data Differ<T: Owned + Copy, Edit: Owned + Copy> {
   checksum: fn(T) -> u32,
 }
 
-// Makes a Differ whose checksum is a hash of the value's JSON. For a value that has no JSON, write
-// `Differ { diff, patch, checksum }`.
+// Makes a Differ whose checksum is a hash of the value's JSON. For a value that has no JSON or that
+// contains itself, write `Differ { diff, patch, checksum }`.
 pub fn Differ.new<T: Owned + Copy + Json, Edit: Owned + Copy>(
   take diff: fn(T, T) -> List<Edit>,
   take patch: fn(edit T, Edit) -> Bool,

@@ -61,7 +61,7 @@ pub fn Hub.receive(
   }
 }
 
-// Returns the next message for a peer, or none if the hub has nothing to do with it. Call it to
+// Returns the next message for a peer, or none if it isn't one of `peers()`. Call it to
 // answer each of the peer's messages, or periodically, or both.
 pub fn Hub.send(edit self, name: Name, working: T) -> ToPeer<T, Edit>? fails BadDiff {
   claim if (old @resyncs_owed).get(name) is some(id) {

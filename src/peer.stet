@@ -44,7 +44,7 @@ pub fn Peer.new(take differ: Differ<T, Edit>, working: T) -> Peer<T, Edit> uses 
 // Returns the next message for the hub. Call it periodically, even if nothing has changed, since
 // that's how edits are acknowledged and lost messages are made up for.
 pub fn Peer.send(edit self, working: T) -> ToHub<Edit> fails BadDiff {
-  claim if @state is :joining(_) { succeeds and result is :join(_) }
+  claim if old @state is :joining(_) { succeeds and result is :join(_) }
 
   match @state {
     :joining(_) => :join(@request)
