@@ -32,8 +32,14 @@ fn json_checksum<T: Json>(value: T) -> u32 { xxh.xxh32(json.encode(value)) }
 
 // Applies each edit that fits, in order, and returns those that don't.
 pub fn Differ.apply(self, edit value: T, edits: [Edit]) -> List<Edit> {
+  claim identical(value, @after(old value, edits))
+  claim identical(result, @refused(old value, edits))
+
   var rejected = List<Edit>()
-  for change in edits {
+  for done, change in edits {
+    invariant identical(value, @after(old value, edits[..done]))
+    invariant identical(rejected, @refused(old value, edits[..done]))
+
     if not @patch(edit value, change) { rejected.push(change) }
   }
 
@@ -46,8 +52,27 @@ pub spec fn Differ.after(self, value: T, edits: [Edit]) -> T {
   @tried(@after(value, edits[..edits.size - 1]), last)
 }
 
+// The edits that fit when their turn comes.
+pub spec fn Differ.accepted(self, value: T, edits: [Edit]) -> [Edit] {
+  last = edits.last() else return []
+  earlier = @accepted(value, edits[..edits.size - 1])
+  if @fits_at(value, edits, edits.size - 1) { earlier + [last] } else { earlier }
+}
+
+// The edits that don't.
+pub spec fn Differ.refused(self, value: T, edits: [Edit]) -> [Edit] {
+  last = edits.last() else return []
+  earlier = @refused(value, edits[..edits.size - 1])
+  if @fits_at(value, edits, edits.size - 1) { earlier } else { earlier + [last] }
+}
+
 pub spec fn Differ.all_fit(self, value: T, edits: [Edit]) -> Bool {
   every i, change in edits { @fits(@after(value, edits[..i]), change) }
+}
+
+// Whether there's an edit at that position, and it fits when its turn comes.
+pub spec fn Differ.fits_at(self, value: T, edits: [Edit], position: Int) -> Bool {
+  edits.get(position) is some(change) and @fits(@after(value, edits[..position]), change)
 }
 
 fn Differ.fits(self, value: T, change: Edit) -> Bool {

@@ -74,7 +74,7 @@ pub type Link<T: Owned + Copy, Edit: Owned + Copy> {
   // The shadow at that version. While a batch is in flight, this is the backup.
   pub readonly agreed: Shadow<T>,
   // The edits that didn't fit, if the batch that led to that version was the other end's.
-  rejected: Positions = Set(),
+  pub readonly rejected: Positions = Set(),
   pub readonly in_flight: Batch<T, Edit>? = none,
 }
 
@@ -100,6 +100,8 @@ pub fn Link.leftovers(
   working: T,
   last_receipt: Receipt?,
 ) -> Leftovers<Edit> {
+  claim @is_sorted_out(result, differ, working, last_receipt)
+
   batch = @in_flight else return Leftovers { unsent: @unsent(differ, working) }
   match last_receipt {
     none => Leftovers { unconfirmed: batch.edits, unsent: @unsent(differ, working) }
@@ -112,8 +114,40 @@ pub fn Link.leftovers(
   }
 }
 
+// Whether the batch in flight is handed back according to its fate. If the hub merged it, only the
+// edits that didn't fit are. If it didn't, they're all unsent. Without a receipt, nobody knows.
+pub spec fn Link.is_sorted_out(
+  self,
+  leftovers: Leftovers<Edit>,
+  differ: Differ<T, Edit>,
+  working: T,
+  last_receipt: Receipt?,
+) -> Bool {
+  receipt = last_receipt
+    else return leftovers.rejected.is_empty()
+      and identical(leftovers.unconfirmed, @edits_in_flight())
+      and identical(leftovers.unsent, differ.diff(@latest_shadow().value, working))
+
+  leftovers.unconfirmed.is_empty()
+    and if receipt.version > @version {
+      identical(leftovers.rejected, picked(@edits_in_flight(), receipt.rejected))
+        and identical(leftovers.unsent, differ.diff(@latest_shadow().value, working))
+    } else {
+      leftovers.rejected.is_empty()
+        and identical(leftovers.unsent, differ.diff(@agreed.value, working))
+    }
+}
+
 // Returns the next update. If no batch is in flight, it first makes one of the unsent changes.
 pub fn Link.send(edit self, differ: Differ<T, Edit>, working: T) -> Update<Edit> fails BadDiff {
+  spec changes = differ.diff((old @agreed).value, working)
+
+  claim fails == (old @in_flight is none and not differ.all_fit(@agreed.value, changes))
+  claim if fails or old @in_flight is not none { identical(self, old self) }
+  claim identical(self, Link { ..old self, in_flight: @in_flight })
+  claim if succeeds and old @in_flight is none { identical(@edits_in_flight(), changes) }
+  claim if succeeds { @is_described_by(result) }
+
   if @in_flight is none {
     edits = @unsent(differ, working)
     if not edits.is_empty() {
@@ -130,6 +164,13 @@ pub fn Link.send(edit self, differ: Differ<T, Edit>, working: T) -> Update<Edit>
     edits: @in_flight?.edits else [],
     checksum: @in_flight?.shadow.checksum else @agreed.checksum,
   }
+}
+
+pub spec fn Link.is_described_by(self, update: Update<Edit>) -> Bool {
+  update.version == @version
+    and identical(update.rejected, @rejected)
+    and identical(update.edits, @edits_in_flight())
+    and update.checksum == @latest_shadow().checksum
 }
 
 // Takes an update from the other end. Unless it returns `:merged`, nothing has changed.
@@ -155,6 +196,26 @@ pub fn Link.receive(
       and @agreed.checksum == update.checksum
   }
 
+  claim if result is :merged(report) {
+    (old self).is_true_report(report, differ, old working, update)
+  }
+
+  // The author will be told of exactly the edits that were rejected here, and of no older ones.
+  claim if result is :merged(_) {
+    every position: Size {
+      @rejected.has(position)
+        == (position < update.edits.size
+          and not differ.fits_at(old working, update.edits, position))
+    }
+  }
+
+  claim if result is :merged(report) {
+    identical(picked(update.edits, @rejected), report.rejected_here)
+  }
+
+  claim (result is :out_of_step) == (old self).disagrees_with(differ, update)
+  claim (result is :merged(_)) == (old self).can_merge(differ, update)
+
   if update.version < @version or @overrules(update) { return :ignored }
   base = @shadow_at(update.version) else return :out_of_step
 
@@ -177,6 +238,11 @@ pub fn Link.receive(
   @rejected.clear()
   for position, change in update.edits {
     invariant identical(working, differ.after(old working, update.edits[..position]))
+    invariant identical(report.applied, differ.accepted(old working, update.edits[..position]))
+    invariant identical(report.rejected_here, differ.refused(old working, update.edits[..position]))
+    invariant every at: Size {
+      @rejected.has(at) == (at < position and not differ.fits_at(old working, update.edits, at))
+    }
 
     if differ.patch(edit working, change) {
       report.applied.push(change)
@@ -186,7 +252,54 @@ pub fn Link.receive(
     }
   }
 
+  proof picks_refused(differ, old working, update.edits, @rejected, update.edits.size)
   :merged(report)
+}
+
+// Whether a report says what became of each edit, when this link merges an update into `working`.
+pub spec fn Link.is_true_report(
+  self,
+  report: Report<Edit>,
+  differ: Differ<T, Edit>,
+  working: T,
+  update: Update<Edit>,
+) -> Bool {
+  identical(report.applied, differ.accepted(working, update.edits))
+    and identical(report.rejected_here, differ.refused(working, update.edits))
+    and if update.version > @version {
+      identical(report.rejected_there, picked(@edits_in_flight(), update.rejected))
+    } else {
+      report.rejected_there.is_empty()
+    }
+}
+
+// Whether an update has news, and was made for the shadow that this end has.
+pub spec fn Link.can_merge(self, differ: Differ<T, Edit>, update: Update<Edit>) -> Bool {
+  not @is_past(update) and update.version_after() > @version and not @disagrees_with(differ, update)
+}
+
+// Whether an update that isn't out of date was made for a shadow that this end doesn't have.
+pub spec fn Link.disagrees_with(self, differ: Differ<T, Edit>, update: Update<Edit>) -> Bool {
+  if @is_past(update) { return false }
+  if update.version > @version + if @in_flight is none { 0 } else { 1 } { return true }
+  base = if update.version == @version { @agreed } else { @latest_shadow() }
+  if update.edits.is_empty() { return update.checksum != base.checksum }
+  not differ.all_fit(base.value, update.edits)
+    or update.checksum != differ.checksum(differ.after(base.value, update.edits))
+}
+
+// Whether an update is for an earlier version, or has a batch of the hub's that lost to the peer's.
+spec fn Link.is_past(self, update: Update<Edit>) -> Bool {
+  do_batches_cross = update.version == @version and update.edits.size > 0 and @in_flight is not none
+  update.version < @version or (do_batches_cross and @side == :peer)
+}
+
+pub spec fn Link.edits_in_flight(self) -> [Edit] {
+  if @in_flight is some(batch) { batch.edits } else { [] }
+}
+
+pub spec fn Link.latest_shadow(self) -> Shadow<T> {
+  if @in_flight is some(batch) { batch.shadow } else { @agreed }
 }
 
 // Moves past the batch in flight, and returns those of its edits that the other end rejected.
@@ -238,10 +351,36 @@ fn patched<T: Owned + Copy, Edit: Owned + Copy>(
 }
 
 fn edits_at<Edit: Owned + Copy>(edits: [Edit], positions: Positions) -> List<Edit> {
-  var picked = List<Edit>()
+  claim identical(result, picked(edits, positions))
+
+  var found = List<Edit>()
   for position, change in edits {
-    if positions.has(position) { picked.push(change) }
+    invariant identical(found, picked(edits[..position], positions))
+
+    if positions.has(position) { found.push(change) }
   }
 
-  picked
+  found
+}
+
+// The edits at those positions, in order.
+pub spec fn picked<Edit: Exact>(edits: [Edit], positions: Positions) -> [Edit] {
+  last = edits.last() else return []
+  earlier = picked(edits[..edits.size - 1], positions)
+  if positions.has(edits.size - 1) { earlier + [last] } else { earlier }
+}
+
+// Among the first `count` edits, those at the positions that didn't fit are the refused ones.
+proof fn picks_refused<T: Owned + Copy, Edit: Owned + Copy>(
+  differ: Differ<T, Edit>,
+  value: T,
+  edits: [Edit],
+  positions: Positions,
+  count: Int,
+) {
+  require 0 <= count <= edits.size
+  require every at in 0..count { positions.has(at) == not differ.fits_at(value, edits, at) }
+  claim identical(picked(edits[..count], positions), differ.refused(value, edits[..count]))
+
+  if count > 0 { picks_refused(differ, value, edits, positions, count - 1) }
 }

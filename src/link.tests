@@ -72,6 +72,18 @@ test "a rejection isn't reported again for a later batch" {
   expect peer.receive(hub.send()) == :merged(Report {})
 }
 
+test "an end stops repeating a rejection once its own batch is acknowledged" {
+  var peer = End(:peer), hub = End(:hub)
+  peer.board.title = "Lunch"
+  hub.board.title = "Supper"
+  _ = hub.receive(peer.send())
+  answer = hub.send()
+  expect answer.rejected.keys() == [0]
+  _ = peer.receive(answer)
+  expect hub.receive(peer.send()) == :merged(Report {})
+  expect hub.send().rejected.is_empty() and hub.link.receipt().rejected.is_empty()
+}
+
 test "the hub's edit may not fit changes that the peer hasn't sent yet" {
   var peer = End(:peer), hub = End(:hub)
   peer.board.title = "Lunch"

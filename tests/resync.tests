@@ -79,6 +79,19 @@ test "a rejection is reported by the resync if its acknowledgment was lost" {
   expect handed_back.rejected_there == [:retitle("", "Lunch")] and handed_back.unsent.is_empty()
 }
 
+test "a resync reports only the part of a batch that was rejected" {
+  var server = Server(), ann = Client.joined("ann", edit server)
+  server.board.title = "Supper"
+  ann.board.title = "Lunch"
+  ann.board.add("tea", 1)
+  _ = server.receive("ann", ann.send())
+  disagree(edit ann, edit server)
+  handed_back = rejoin(edit ann, edit server)
+  expect handed_back.rejected_there == [:retitle("", "Lunch")]
+  expect handed_back.unsent.is_empty() and handed_back.unconfirmed.is_empty()
+  expect ann.board.tally("tea") == 1
+}
+
 test "an edit that was handed back isn't applied if its message turns up later" {
   var server = Server(), ann = Client.joined("ann", edit server)
   ann.board.add("tea", 1)
