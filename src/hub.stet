@@ -51,6 +51,26 @@ pub fn Hub.receive(
     message is :update(_, update) and identical(working, @differ.after(old working, update.edits))
   }
 
+  claim if message is :update(id, update) {
+    if (old @sessions).get(name) is some(session) and session.id == id {
+      (result is :merged(_)) == session.link.can_merge(@differ, update)
+        and (result is :out_of_step) == session.link.disagrees_with(@differ, update)
+        and result is not :joined | :unknown_session
+        and if result is :merged(report) {
+          session.link.is_true_report(report, @differ, old working, update)
+        }
+    } else {
+      result is :unknown_session
+    }
+  }
+
+  // The session's receipt names the edits that this end has just reported.
+  claim if result is :merged(report) and message is :update(_, update) {
+    @sessions.get(name) is some(session)
+      and session.link.version == update.version_after()
+      and identical(links.picked(update.edits, session.link.rejected), report.rejected_here)
+  }
+
   claim if result is :out_of_step | :unknown_session {
     message is :update(id, _) and @resyncs_owed.get(name) == id
   }
@@ -66,6 +86,12 @@ pub fn Hub.receive(
 pub fn Hub.send(edit self, name: Name, working: T) -> ToPeer<T, Edit>? fails BadDiff {
   claim if (old @resyncs_owed).get(name) is some(id) {
     succeeds and result is :resync(asked) and asked == id
+  }
+
+  claim if succeeds and result is :update(id, update) {
+    @sessions.get(name) is some(session)
+      and session.id == id
+      and session.link.is_described_by(update)
   }
 
   if @resyncs_owed.swap_remove(name) is some(id) { return :resync(id) }

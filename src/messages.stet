@@ -37,5 +37,11 @@ pub data Snapshot<T: Owned + Copy> {
   previous: Ending?,
 }
 
+// Returns the hub's last receipt for the session that a peer was in, if the hub knows it.
+fn Snapshot.receipt_for(self, session: Id?) -> Receipt? {
+  ending = try @previous
+  if ending.session == session { ending.receipt } else { none }
+}
+
 // Where a session stood when the hub dropped it. The hub applies nothing from it after that.
 pub data Ending { session: Id, receipt: Receipt }

@@ -24,6 +24,10 @@ pub data Resync<T: Owned + Copy, Edit: Owned + Copy> {
   replaced: T,
 }
 
+spec fn Resync.leftovers(self) -> Leftovers<Edit> {
+  Leftovers { rejected: @rejected_there, unconfirmed: @unconfirmed, unsent: @unsent }
+}
+
 type State = joining(previous_session: Id?) | live(session: Id)
 
 pub type Peer<T: Owned + Copy, Edit: Owned + Copy> {
@@ -45,6 +49,9 @@ pub fn Peer.new(take differ: Differ<T, Edit>, working: T) -> Peer<T, Edit> uses 
 // that's how edits are acknowledged and lost messages are made up for.
 pub fn Peer.send(edit self, working: T) -> ToHub<Edit> fails BadDiff {
   claim if old @state is :joining(_) { succeeds and result is :join(_) }
+  claim if old @state is :live(session) and succeeds {
+    result is :update(id, update) and id == session and @link.is_described_by(update)
+  }
 
   match @state {
     :joining(_) => :join(@request)
@@ -59,11 +66,43 @@ pub fn Peer.receive(edit self, edit working: T, message: ToPeer<T, Edit>) -> Pee
     message is :update(_, update) and identical(working, @differ.after(old working, update.edits))
   }
 
+  claim if message is :update(session, update) {
+    if old @state == :live(session) {
+      (result is :merged(_)) == (old @link).can_merge(@differ, update)
+        and (result is :out_of_step) == (old @link).disagrees_with(@differ, update)
+        and if result is :merged(report) {
+          (old @link).is_true_report(report, @differ, old working, update)
+            and @link.version == update.version_after()
+            and identical(links.picked(update.edits, @link.rejected), report.rejected_here)
+        }
+    } else {
+      result is :ignored
+    }
+  }
+
+  claim if result is :ignored { identical(self, old self) }
   claim if result is :out_of_step { @state is :joining(_) }
   claim if result is :resynced(resync) {
     message is :snapshot(snapshot)
       and identical(working, snapshot.value)
       and identical(resync.replaced, old working)
+  }
+
+  claim (result is :resynced(_))
+    == (message is :snapshot(snapshot)
+      and old @state is :joining(_)
+      and snapshot.request == old @request
+      and snapshot.checksum == @differ.checksum(snapshot.value))
+
+  claim if result is :resynced(resync)
+      and message is :snapshot(snapshot)
+      and old @state is :joining(previous) {
+    (old @link).is_sorted_out(
+      resync.leftovers(),
+      @differ,
+      old working,
+      snapshot.receipt_for(previous),
+    )
   }
 
   match message {
@@ -108,12 +147,7 @@ fn Peer.start_session(
 ) -> PeerOutcome<T, Edit> {
   link = Link.new(:peer, @differ, snapshot.value)
   if link.agreed.checksum != snapshot.checksum { return :out_of_step }
-  last_receipt = if snapshot.previous is some(ending) and ending.session == previous_session {
-    ending.receipt
-  } else {
-    none
-  }
-
+  last_receipt = snapshot.receipt_for(previous_session)
   Leftovers { rejected, unconfirmed, unsent } = @link.leftovers(@differ, working, last_receipt)
   @link = link
   @state = :live(snapshot.session)

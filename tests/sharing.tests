@@ -23,6 +23,32 @@ test "an edit reaches the other peers, and isn't echoed to its author" {
   expect ann.board == server.board and bo.board == server.board
 }
 
+test "both ends report a peer's edit that doesn't fit" {
+  var server = Server(), ann = Client.joined("ann", edit server)
+  server.board.title = "Supper"
+  ann.board.title = "Lunch"
+  ann.board.add("tea", 1)
+  expect server.receive("ann", ann.send())
+    == :merged(Report { applied: [:add("tea", 1)], rejected_here: [:retitle("", "Lunch")] })
+  expect ann.receive(server.send("ann")) == :merged(Report {
+    applied: [:retitle("Lunch", "Supper")],
+    rejected_there: [:retitle("", "Lunch")],
+  })
+}
+
+test "both ends report a hub's edit that doesn't fit" {
+  var server = Server(), ann = Client.joined("ann", edit server)
+  ann.board.title = "Lunch"
+  server.board.title = "Supper"
+  server.board.add("jam", 1)
+  expect ann.receive(server.send("ann"))
+    == :merged(Report { applied: [:add("jam", 1)], rejected_here: [:retitle("", "Supper")] })
+  expect server.receive("ann", ann.send()) == :merged(Report {
+    applied: [:retitle("Supper", "Lunch")],
+    rejected_there: [:retitle("", "Supper")],
+  })
+}
+
 test "a peer that never stops editing still gets the others' edits" {
   var server = Server(), ann = Client.joined("ann", edit server)
   for round in 1..=5 {
