@@ -35,6 +35,11 @@ pub type Hub<Name: Key + Owned + Copy, T: Owned + Copy, Edit: Owned + Copy> {
   // So no id is given out twice.
   claim every _, session in @sessions { session.id.is_before(@next_session) }
 
+  // So a snapshot is always the first shadow of its session.
+  claim every _, session in @sessions {
+    if session.owes_snapshot { session.link.version == 0 }
+  }
+
 pub fn Hub.new(take differ: Differ<T, Edit>) -> Hub<Name, T, Edit> uses Random {
   Hub { differ, next_session: Id.first() }
 }
@@ -75,6 +80,32 @@ pub fn Hub.receive(
     message is :update(id, _) and @resyncs_owed.get(name) == id
   }
 
+  claim if result is :ignored | :merged(_) { identical(@resyncs_owed, old @resyncs_owed) }
+
+  // Any request starts a session, unless it's the one that started this session or is older.
+  claim if message is :join(request) {
+    if (old @sessions).get(name) is some(session)
+        and (request == session.request or request.is_before(session.request)) {
+      result is :ignored
+    } else {
+      result is :joined
+    }
+  }
+
+  claim if result is :joined {
+    not @resyncs_owed.has(name)
+      and @sessions.get(name) is some(session)
+      and session.owes_snapshot
+      and identical(session.link.agreed.value, working)
+  }
+
+  // A peer that's heard from in its session has the snapshot already.
+  claim if message is :update(id, _) and @sessions.get(name) is some(session) and session.id == id {
+    not session.owes_snapshot
+  }
+
+  claim @differs_only_for(name, old self)
+
   match message {
     :join(request) => @join(name, working, request)
     :update(session, update) => @receive_update(name, edit working, session, update)
@@ -94,6 +125,18 @@ pub fn Hub.send(edit self, name: Name, working: T) -> ToPeer<T, Edit>? fails Bad
       and session.link.is_described_by(update)
   }
 
+  claim (succeeds and result is none) == not (old self).knows(name)
+  claim (succeeds and result is :resync(_)) == (old @resyncs_owed).has(name)
+  claim not @resyncs_owed.has(name)
+
+  // An owed snapshot is sent once, after any request for a resync.
+  claim if not (old @resyncs_owed).has(name) and (old @sessions).get(name) is some(session) {
+    (succeeds and result is :snapshot(_)) == session.owes_snapshot
+      and not @sessions[name].owes_snapshot
+  }
+
+  claim @differs_only_for(name, old self)
+
   if @resyncs_owed.swap_remove(name) is some(id) { return :resync(id) }
   edit session = try @sessions.get(name)
   if session.owes_snapshot {
@@ -106,11 +149,18 @@ pub fn Hub.send(edit self, name: Name, working: T) -> ToPeer<T, Edit>? fails Bad
 
 // Returns the peers that `send` has a message for.
 pub fn Hub.peers(self) -> List<Name> {
+  claim every name: Name { result.has(name) == @knows(name) }
+  claim every i in 0..result.size {
+    every j in 0..i { result[i] != result[j] }
+  }
+
   @sessions.keys() + @resyncs_owed.keys().filter(name => not @sessions.has(name))
 }
 
 // Forgets a peer, and frees its shadows. If it comes back, it's resynced.
 pub fn Hub.remove(edit self, name: Name) {
+  claim not @knows(name) and @differs_only_for(name, old self)
+
   _ = @sessions.swap_remove(name)
   _ = @resyncs_owed.swap_remove(name)
 }
@@ -170,6 +220,18 @@ fn Session.snapshot(self) -> Snapshot<T> {
 }
 
 fn Session.ending(self) -> Ending { Ending { session: @id, receipt: @link.receipt() } }
+
+spec fn Hub.knows(self, name: Name) -> Bool { @sessions.has(name) or @resyncs_owed.has(name) }
+
+// Whether every other peer's session, and what it's owed, is as it was.
+spec fn Hub.differs_only_for(self, name: Name, before: Hub<Name, T, Edit>) -> Bool {
+  every other: Name {
+    if other != name {
+      identical(@sessions.get(other), before.sessions.get(other))
+        and @resyncs_owed.get(other) == before.resyncs_owed.get(other)
+    }
+  }
+}
 
 // Whether a session has reached a version or has ended. Either is final.
 internal spec fn Hub.has_reached(self, name: Name, id: Id, version: Int) -> Bool {

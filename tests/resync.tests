@@ -161,3 +161,25 @@ test "a request from before the last resync doesn't cause another" {
   expect server.receive("ann", request) == :ignored
   expect ann.sync(edit server) == :ignored
 }
+
+fn server_owing_resync() -> Server {
+  var server = Server(), ann = Client.joined("ann", edit server)
+  expect server.receive("ann", with_wrong_checksum(ann.send())) == :out_of_step
+  server
+}
+
+test "a peer that has a session and is owed a resync is listed once" {
+  expect server_owing_resync().hub.peers() == ["ann"]
+}
+
+test "a peer that has joined again isn't asked to resync" {
+  var server = server_owing_resync(), ann = Client("ann")
+  expect server.receive("ann", ann.send()) == :joined
+  expect server.send("ann") is :snapshot(_)
+}
+
+test "a peer that has been removed isn't asked to resync" {
+  var server = server_owing_resync()
+  server.hub.remove("ann")
+  expect server.hub.peers().is_empty() and server.hub.send("ann", server.board) is none
+}

@@ -88,6 +88,16 @@ test "a repeated request or snapshot doesn't disturb the session" {
   expect ann.board.tally("tea") == 1
 }
 
+test "a peer that's heard from in its session isn't sent the snapshot again" {
+  var server = Server(), ann = Client("ann")
+  request = ann.send()
+  _ = ann.sync(edit server)
+  expect server.receive("ann", request) == :ignored
+  if each(true, false) { ann.board.add("tea", 1) }
+  _ = server.receive("ann", ann.send())
+  expect server.send("ann") is :update(_, _)
+}
+
 test "a damaged snapshot doesn't replace the working copy" {
   var server = Server(Board { title: "Lunch" }), ann = Client("ann")
   _ = server.receive("ann", ann.send())
