@@ -27,4 +27,5 @@
   it, and it's handed back only as `replaced`.
 - The hub sends one snapshot for each request that it receives, and doesn't repeat it unasked.
 - A snapshot whose checksum is wrong is refused, and asked for again.
-- A late request to join, from before a peer restarted, costs that peer one more resync.
+- A late request to join, from before a peer restarted, costs that peer one more resync. Its edits in
+  flight aren't `unconfirmed` for that: only a hub that restarts or removes the peer makes them so.

@@ -19,7 +19,9 @@ type Session<T: Owned + Copy, Edit: Owned + Copy> {
   // The peer's request that started it.
   request: Id,
   link: Link<T, Edit>,
+  // These two are as in a Snapshot.
   previous: Ending?,
+  first_session: Id,
   // Each request gets one snapshot, so a peer that has gone away isn't sent one after another.
   owes_snapshot: Bool = true,
 }
@@ -175,9 +177,10 @@ fn Hub.join(edit self, name: Name, working: T, request: Id) -> HubOutcome<Edit> 
     }
   }
 
-  previous = @sessions.get(name).map(session => session.ending())
+  previous = if @sessions.get(name) is some(session) { session.last_used() } else { none }
+  first_session = @sessions.get(name)?.first_session else @next_session
   link = Link.new(:hub, @differ, working)
-  @sessions[name] = Session { id: @next_session, request, link, previous }
+  @sessions[name] = Session { id: @next_session, request, link, previous, first_session }
   _ = @resyncs_owed.swap_remove(name)
   @next_session = @next_session.next()
   :joined
@@ -216,10 +219,15 @@ fn Session.snapshot(self) -> Snapshot<T> {
     value: @link.agreed.value,
     checksum: @link.agreed.checksum,
     previous: @previous,
+    first_session: @first_session,
   }
 }
 
-fn Session.ending(self) -> Ending { Ending { session: @id, receipt: @link.receipt() } }
+// A session in which nothing was merged may be one that the peer never heard of, so it mustn't push
+// out the receipt that the peer is waiting for.
+fn Session.last_used(self) -> Ending? {
+  if @link.version == 0 { @previous } else { Ending { session: @id, receipt: @link.receipt() } }
+}
 
 spec fn Hub.knows(self, name: Name) -> Bool { @sessions.has(name) or @resyncs_owed.has(name) }
 

@@ -33,14 +33,25 @@ pub data Snapshot<T: Owned + Copy> {
   session: Id,
   value: T,
   checksum: u32,
-  // How the peer's previous session ended, if the hub still had it.
+  // How the peer's last session ended, of those since `first_session` in which the hub merged
+  // anything. There may be unused ones after it, which a late request can start.
   previous: Ending?,
+  // The earliest session that the hub remembers under this peer's name. A hub of an older release
+  // leaves it out.
+  first_session: Id? = none,
 }
 
 // Returns the hub's last receipt for the session that a peer was in, if the hub knows it.
-fn Snapshot.receipt_for(self, session: Id?) -> Receipt? {
-  ending = try @previous
-  if ending.session == session { ending.receipt } else { none }
+// `first_session` is from the snapshot that started that session.
+fn Snapshot.receipt_for(self, session: Id?, first_session: Id?) -> Receipt? {
+  id = try session
+  if @previous is some(ending) and not ending.session.is_before(id) {
+    return if ending.session == id { ending.receipt } else { none }
+  }
+
+  // If the hub has remembered this peer all along, then it merged nothing in that session.
+  is_remembered = first_session is not none and first_session == @first_session
+  if is_remembered { Receipt { version: 0, rejected: Set() } } else { none }
 }
 
 // Where a session stood when the hub dropped it. The hub applies nothing from it after that.

@@ -35,6 +35,8 @@ pub type Peer<T: Owned + Copy, Edit: Owned + Copy> {
   // The latest request to join.
   request: Id,
   state: State = :joining(none),
+  // From the latest snapshot that it took.
+  first_session: Id? = none,
   // While the peer is joining, this only serves to tell which changes are unsent.
   link: Link<T, Edit>,
 }
@@ -101,7 +103,7 @@ pub fn Peer.receive(edit self, edit working: T, message: ToPeer<T, Edit>) -> Pee
       resync.leftovers(),
       @differ,
       old working,
-      snapshot.receipt_for(previous),
+      snapshot.receipt_for(previous, old @first_session),
     )
   }
 
@@ -147,10 +149,11 @@ fn Peer.start_session(
 ) -> PeerOutcome<T, Edit> {
   link = Link.new(:peer, @differ, snapshot.value)
   if link.agreed.checksum != snapshot.checksum { return :out_of_step }
-  last_receipt = snapshot.receipt_for(previous_session)
+  last_receipt = snapshot.receipt_for(previous_session, @first_session)
   Leftovers { rejected, unconfirmed, unsent } = @link.leftovers(@differ, working, last_receipt)
   @link = link
   @state = :live(snapshot.session)
+  @first_session = snapshot.first_session
   :resynced(Resync {
     rejected_there: rejected,
     unconfirmed,

@@ -153,6 +153,66 @@ test "a restarted peer ignores the snapshot that its earlier run asked for" {
   expect rejoin(edit ann, edit server).unsent.is_empty()
 }
 
+// Returns a request to join from one of ann's earlier runs.
+fn stale_request() -> ToHub<Change> {
+  var earlier_run = Client("ann")
+  earlier_run.send()
+}
+
+test "late requests from earlier runs don't hide what became of the edits in flight" {
+  var server = Server(), ann = Client.joined("ann", edit server)
+  if each(true, false) {
+    ann.board.add("jam", 1)
+    _ = ann.sync(edit server)
+  }
+
+  server.board.title = "Supper"
+  ann.board.title = "Lunch"
+  ann.board.add("tea", 1)
+  update = ann.send()
+  has_arrived = each(true, false)
+  if has_arrived { _ = server.receive("ann", update) }
+  for _ in 0..each(1, 3) { expect server.receive("ann", stale_request()) == :joined }
+
+  expect ann.sync(edit server) == :out_of_step
+  handed_back = rejoin(edit ann, edit server)
+  expect handed_back.unconfirmed.is_empty()
+  if has_arrived {
+    expect handed_back.rejected_there == [:retitle("", "Lunch")] and handed_back.unsent.is_empty()
+  } else {
+    expect handed_back.unsent == [:retitle("", "Lunch"), :add("tea", 1)]
+  }
+}
+
+test "a session that the hub forgot stays unconfirmed, whatever sessions came after it" {
+  var server = Server(), ann = Client.joined("ann", edit server)
+  ann.board.add("tea", 1)
+  _ = server.receive("ann", ann.send())
+  if each(true, false) { server = Server(server.board) } else { server.hub.remove("ann") }
+  _ = server.receive("ann", stale_request())
+  expect ann.sync(edit server) == :out_of_step
+  handed_back = rejoin(edit ann, edit server)
+  expect handed_back.unconfirmed == [:add("tea", 1)] and handed_back.unsent.is_empty()
+}
+
+test "an applied edit isn't called unsent, even if an app mixes up its peers' names" {
+  var server = Server(), bo = Client.joined("bo", edit server)
+  var ann = Client.joined("ann", edit server)
+  ann.board.add("tea", 1)
+  _ = server.receive("ann", ann.send())
+  if each(true, false) {
+    ann.name = "bo"
+  } else {
+    bo = Client.joined("ann", edit server)
+    bo.board.add("jam", 1)
+    _ = bo.sync(edit server)
+  }
+
+  expect ann.sync(edit server) == :out_of_step
+  handed_back = rejoin(edit ann, edit server)
+  expect handed_back.unconfirmed == [:add("tea", 1)] and handed_back.unsent.is_empty()
+}
+
 test "a request from before the last resync doesn't cause another" {
   var server = Server(), ann = Client("ann")
   request = ann.send()

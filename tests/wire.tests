@@ -20,6 +20,13 @@ test "an update's JSON stays the same" {
   expect json.encode(json.decode_strict<ToHub<Change>>(sample_update)) == sample_update
 }
 
+const older_snapshot = `{"snapshot":{"request":{"run":5,"count":1},"session":{"run":7,"count":2},"value":{"title":"","tallies":{}},"checksum":9}}`
+
+test "a snapshot from before `first_session` was added can still be read" {
+  expect json.decode_strict<ToPeer<Board, Change>>(older_snapshot) is :snapshot(snapshot)
+    and snapshot.first_session is none
+}
+
 test "a negative version can't be read" {
   negative = sample_update.replace(`"version":3`, `"version":-3`)
   expect json.try_decode<ToHub<Change>>(negative) is none
