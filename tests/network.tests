@@ -2,12 +2,14 @@
 // deliver any of them at any time, any number of times, or never.
 //
 // Each edit adds 1 to a tally that no other edit touches, and whose name starts with its author's.
-// So a tally of 2 was applied twice, and one that's missing was lost.
+// So a tally of 2 was applied twice, and one that's missing was lost. Titles are named in the same
+// way, and can conflict. A Ledger checks each report against what the other end did.
 
 import random { Rng }
 import shadowsync { ToHub, ToPeer }
 import ./board { Board, Change, differ }
 import ./ends { Client, Server }
+import ./ledger { Ledger }
 
 type Action =
   | edit_peer
@@ -26,9 +28,9 @@ type Member {
   to_hub: List<ToHub<Change>> = [],
   to_peer: List<ToPeer<Board, Change>> = [],
   resyncs: Int = 0,
-  // This peer's edits that didn't fit, as each end reported them.
-  hub_rejected: List<Change> = [],
-  told_rejected: List<Change> = [],
+  ledger: Ledger = Ledger.new(),
+  // The titles that this peer's user has set, which the hub hasn't applied and nobody has reported.
+  open_titles: Set<Text> = Set(),
 }
 
 type World {
@@ -38,6 +40,8 @@ type World {
   edit_count: Int = 0,
   // The tallies that have to be on every board in the end.
   owed: Set<Text> = Set(),
+  // The peers' titles that the hub has applied.
+  titles: Set<Text> = Set(),
   alarms: Int = 0,
   unconfirmed: Int = 0,
 }
@@ -71,15 +75,13 @@ fn World.act(edit self, action: Action, who: Size) {
       @server.board.add(tally, 1)
       _ = @owed.add(tally)
     }
-    :retitle_peer => @members[who].client.board.title = @new_name(name)
+    :retitle_peer => {
+      title = @new_name(name)
+      @members[who].retitle(title)
+    }
     :retitle_hub => @server.board.title = @new_name("hub")
-    :peer_sends => {
-      message = @members[who].client.send()
-      @members[who].to_hub.push(message)
-    }
-    :hub_sends => if @server.hub.send(name, @server.board) is some(message) {
-      @members[who].to_peer.push(message)
-    }
+    :peer_sends => _ = @members[who].send()
+    :hub_sends => _ = @send_to(who)
     :to_hub => if pick(edit @rng, @members[who].to_hub) is some(message) {
       @deliver_to_hub(who, message)
     }
@@ -87,6 +89,46 @@ fn World.act(edit self, action: Action, who: Size) {
       @deliver_to_peer(who, message)
     }
   }
+}
+
+fn Member.retitle(edit self, title: Str) {
+  // A title that was never sent is its author's to overwrite.
+  if not @ledger.is_in_flight(@client.board.title) {
+    _ = @open_titles.swap_remove(@client.board.title)
+  }
+
+  @client.board.title = title
+  _ = @open_titles.add(title)
+}
+
+fn Member.close_titles(edit self, changes: [Change]) {
+  for title in titles_in(changes) { _ = @open_titles.swap_remove(title) }
+}
+
+fn Member.send(edit self) -> ToHub<Change> {
+  message = @client.send()
+  if message is :update(_, update) {
+    expect update.edits.all(change => is_by(@client.name, change))
+  }
+
+  @ledger.peer_sent(message)
+  @to_hub.push(message)
+  message
+}
+
+fn World.send_to(edit self, who: Size) -> ToPeer<Board, Change>? {
+  edit member = @members[who]
+  listings = @server.hub.peers().count(name => name == member.client.name)
+  answer = @server.hub.send(member.client.name, @server.board)
+  expect listings == if answer is none { 0 } else { 1 }
+  message = try answer
+  if message is :update(_, update) {
+    expect not update.edits.any(change => is_by(member.client.name, change))
+  }
+
+  member.ledger.hub_sent(message)
+  member.to_peer.push(message)
+  message
 }
 
 fn World.suffer(edit self, fault: Fault, who: Size) {
@@ -102,13 +144,21 @@ fn World.suffer(edit self, fault: Fault, who: Size) {
       damaged.edits.push(:add("damage", 2))
       @deliver_to_peer(who, :update(session, damaged))
     }
-    :restart_hub => @server = Server(@server.board)
+    :restart_hub => {
+      @server = Server(@server.board)
+      for edit member in @members { member.ledger.hub_forgot() }
+    }
     :restart_peer => {
       // The app loses its working copy, and with it whatever the hub doesn't have yet.
       @owed.retain(tally => not tally.starts_with(name) or @server.board.tallies.has(tally))
       @members[who].client = Client(name)
+      @members[who].open_titles.clear()
+      @members[who].ledger.peer_restarted()
     }
-    :remove_peer => @server.hub.remove(name)
+    :remove_peer => {
+      @server.hub.remove(name)
+      @members[who].ledger.hub_forgot()
+    }
   }
 }
 
@@ -118,10 +168,10 @@ fn World.deliver_to_hub(edit self, who: Size, message: ToHub<Change>) {
   outcome = @server.receive(member.client.name, message)
   if outcome is :out_of_step | :unknown_session { @alarms += 1 }
   if outcome is :merged(report) {
-    expect report.applied.all(
-      change => is_by(member.client.name, change) or change is :retitle(_, _)
-    )
-    member.hub_rejected.extend(report.rejected_here)
+    expect report.applied.all(change => is_by(member.client.name, change))
+    member.ledger.hub_merged(message, report, before, @server.board)
+    member.close_titles(report.applied)
+    for title in titles_in(report.applied) { expect @titles.add(title) }
   } else {
     expect @server.board == before
   }
@@ -139,21 +189,41 @@ fn World.deliver_to_peer(edit self, who: Size, message: ToPeer<Board, Change>) {
     :merged(report) => {
       received = report.applied + report.rejected_here
       expect not received.any(change => is_by(member.client.name, change))
-      member.told_rejected.extend(report.rejected_there)
+      member.ledger.peer_merged(message, report, before, member.client.board)
+      member.close_titles(report.rejected_there)
     }
     :resynced(resync) => {
       member.resyncs += 1
       @unconfirmed += resync.unconfirmed.size
-      _ = differ().apply(edit member.client.board, resync.unsent)
+
+      // A batch that never arrived is folded into the later changes, which may overwrite its title.
+      for title in titles_in(member.ledger.undelivered()) {
+        if title != before.title { _ = member.open_titles.swap_remove(title) }
+      }
+
+      member.ledger.peer_resynced(resync)
+      expect resync.replaced == before
+      expect resync.unsent.all(change => is_by(member.client.name, change))
+      expect not titles_in(resync.unsent).any(title => @titles.has(title))
+      rejected = differ().apply(edit member.client.board, resync.unsent)
+      member.close_titles(resync.rejected_there + resync.unconfirmed + rejected)
       for change in resync.unconfirmed {
-        if change is :add(tally, _) { _ = @owed.swap_remove(tally) }
+        if change is :add(tally, _) and not @server.board.tallies.has(tally) {
+          _ = @owed.swap_remove(tally)
+        }
       }
     }
   }
 }
 
 fn is_by(author: Str, change: Change) -> Bool {
-  change is :add(tally, _) and tally.starts_with(author)
+  match change {
+    :add(name, _) | :retitle(_, name) => name.starts_with(author)
+  }
+}
+
+fn titles_in(changes: [Change]) -> List<Text> {
+  changes.filter_map(change => if change is :retitle(_, title) { title } else { none })
 }
 
 fn World.boards(self) -> List<Board> {
@@ -168,9 +238,9 @@ fn World.expect_nothing_twice(self) {
 fn World.settle(edit self) {
   for _ in 0..8 {
     for who in 0..@members.size {
-      request = @members[who].client.send()
+      request = @members[who].send()
       @deliver_to_hub(who, request)
-      answer = @server.send(@members[who].client.name)
+      answer = @send_to(who) else panic("the hub can answer any peer that it has heard from")
       @deliver_to_peer(who, answer)
     }
   }
@@ -178,6 +248,7 @@ fn World.settle(edit self) {
   @expect_nothing_twice()
   expect @boards().all(board => board == @server.board)
   expect @owed.all(tally => @server.board.tallies.has(tally))
+  expect @members.all(member => member.open_titles.is_empty())
   expect @members.all(member => member.client.peer.is_settled(member.client.board))
 }
 
@@ -206,13 +277,19 @@ test "a bad network alone loses nothing, repeats nothing and causes no resync" (
   expect world.alarms == 0
   for member in world.members {
     expect member.resyncs == 1
-    expect member.told_rejected == member.hub_rejected
+    expect member.ledger.is_all_told()
   }
 }
 
 test "resyncs with a hub that stays up lose nothing and repeat nothing" (seed: u32) {
   var world = World(seed)
   world.run([:damage_to_hub, :damage_to_peer])
+  expect world.unconfirmed == 0
+}
+
+test "peers that restart leave nothing unconfirmed while the hub stays up" (seed: u32) {
+  var world = World(seed)
+  world.run([:damage_to_hub, :damage_to_peer, :restart_peer])
   expect world.unconfirmed == 0
 }
 
