@@ -2,3 +2,4 @@
 
 import ./laws/two_ends
 import ./laws/repeats
+import ./laws/resyncs

@@ -14,25 +14,25 @@ pub type HubOutcome<Edit: Owned + Copy> =
   // full resync, which the peer ignores if the message was only a late one.
   | unknown_session
 
-type Session<T: Owned + Copy, Edit: Owned + Copy> {
-  id: Id,
+internal type Session<T: Owned + Copy, Edit: Owned + Copy> {
+  internal readonly id: Id,
   // The peer's request that started it.
-  request: Id,
-  link: Link<T, Edit>,
+  internal readonly request: Id,
+  internal readonly link: Link<T, Edit>,
   // These two are as in a Snapshot.
-  previous: Ending?,
-  first_session: Id,
+  internal readonly previous: Ending?,
+  internal readonly first_session: Id,
   // Each request gets one snapshot, so a peer that has gone away isn't sent one after another.
   owes_snapshot: Bool = true,
 }
 
 // A Name is the caller's name for one Peer, such as the id of a device or a browser tab.
 pub type Hub<Name: Key + Owned + Copy, T: Owned + Copy, Edit: Owned + Copy> {
-  differ: Differ<T, Edit>,
-  next_session: Id,
-  sessions: Map<Name, Session<T, Edit>> = Map(),
+  internal readonly differ: Differ<T, Edit>,
+  internal readonly next_session: Id,
+  internal readonly sessions: Map<Name, Session<T, Edit>> = Map(),
   // The session that each peer's next message will ask it to leave.
-  resyncs_owed: Map<Name, Id> = Map(),
+  internal readonly resyncs_owed: Map<Name, Id> = Map(),
 }
   // So no id is given out twice.
   claim every _, session in @sessions { session.id.is_before(@next_session) }
@@ -74,7 +74,8 @@ pub fn Hub.receive(
   // The session's receipt names the edits that this end has just reported.
   claim if result is :merged(report) and message is :update(_, update) {
     @sessions.get(name) is some(session)
-      and session.link.version == update.version_after()
+      and (old @sessions).get(name) is some(before)
+      and session.link.has_merged(update, @differ, before.link)
       and identical(links.picked(update.edits, session.link.rejected), report.rejected_here)
   }
 

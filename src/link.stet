@@ -200,6 +200,8 @@ pub fn Link.receive(
     (old self).is_true_report(report, differ, old working, update)
   }
 
+  claim if result is :merged(_) { @has_merged(update, differ, old self) }
+
   // The author will be told of exactly the edits that were rejected here, and of no older ones.
   claim if result is :merged(_) {
     every position: Size {
@@ -271,6 +273,21 @@ pub spec fn Link.is_true_report(
     } else {
       report.rejected_there.is_empty()
     }
+}
+
+// Whether this link is where `before` gets to by merging an update.
+pub spec fn Link.has_merged(
+  self,
+  update: Update<Edit>,
+  differ: Differ<T, Edit>,
+  before: Link<T, Edit>,
+) -> Bool {
+  base = if update.version == before.version { before.agreed } else { before.latest_shadow() }
+  @side == before.side
+    and @version == update.version_after()
+    and @in_flight is none
+    and identical(@agreed.value, differ.after(base.value, update.edits))
+    and @agreed.checksum == update.checksum
 }
 
 // Whether an update has news, and was made for the shadow that this end has.

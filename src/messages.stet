@@ -12,7 +12,7 @@ fn Id.first() -> Id { Id { run: clock.random_id(1 << 53), count: 0 } }
 fn Id.next(self) -> Id { Id { run: @run, count: @count + 1 } }
 
 // Ids of different runs have no order.
-fn Id.is_before(self, other: Id) -> Bool { @run == other.run and @count < other.count }
+internal fn Id.is_before(self, other: Id) -> Bool { @run == other.run and @count < other.count }
 
 pub type ToHub<Edit: Owned + Copy> = join(request: Id) | update(session: Id, update: Update<Edit>)
 

@@ -28,17 +28,17 @@ spec fn Resync.leftovers(self) -> Leftovers<Edit> {
   Leftovers { rejected: @rejected_there, unconfirmed: @unconfirmed, unsent: @unsent }
 }
 
-type State = joining(previous_session: Id?) | live(session: Id)
+internal type State = joining(previous_session: Id?) | live(session: Id)
 
 pub type Peer<T: Owned + Copy, Edit: Owned + Copy> {
-  differ: Differ<T, Edit>,
+  internal readonly differ: Differ<T, Edit>,
   // The latest request to join.
-  request: Id,
-  state: State = :joining(none),
+  internal readonly request: Id,
+  internal readonly state: State = :joining(none),
   // From the latest snapshot that it took.
-  first_session: Id? = none,
+  internal readonly first_session: Id? = none,
   // While the peer is joining, this only serves to tell which changes are unsent.
-  link: Link<T, Edit>,
+  internal readonly link: Link<T, Edit>,
 }
 
 // The hub's value will replace `working`, and changes made between now and then are handed back.
@@ -74,7 +74,7 @@ pub fn Peer.receive(edit self, edit working: T, message: ToPeer<T, Edit>) -> Pee
         and (result is :out_of_step) == (old @link).disagrees_with(@differ, update)
         and if result is :merged(report) {
           (old @link).is_true_report(report, @differ, old working, update)
-            and @link.version == update.version_after()
+            and @link.has_merged(update, @differ, old @link)
             and identical(links.picked(update.edits, @link.rejected), report.rejected_here)
         }
     } else {

@@ -1,0 +1,339 @@
+// Proves that a Peer and a Hub account for every edit through conflicts and resyncs, when the app
+// applies `unsent` again as the README tells it to.
+
+part resyncs_invariant
+
+import ../shadowsync { Differ, Hub, Id, Peer, Session, Snapshot, ToHub, ToPeer, Update }
+import ../src/link { Link }
+import ./two_ends { Difference, Presses }
+
+// An edit adds to the counts, so one that's applied twice or echoed makes a count too high. The
+// peer's presses conflict with any of the hub's that it hadn't seen.
+pub data Gain { peer: Difference, hub: Difference, seen: Size }
+
+pub type Name = ours | other(Int)
+
+// An end may receive any message that the other has ever sent, in any order and any number of
+// times.
+pub type Step =
+  | peer_presses
+  | hub_presses
+  | peer_sends
+  | hub_sends
+  | to_hub(which: Size)
+  | to_peer(which: Size)
+  | other_peer(name: Int, Traffic)
+  | fault(Fault)
+
+// What the hub does for other peers, whose edits would count as the hub's presses.
+pub type Traffic = receive(ToHub<Gain>) | send | remove
+
+pub type Fault =
+  // The message arrives with another checksum, as if the shadows disagreed.
+  | damaged_to_hub(which: Size, checksum: u32)
+  | damaged_to_peer(which: Size, checksum: u32)
+  // A request from another run of the peer, or an update from a session that's over.
+  | stray(ToHub<Gain>)
+  | remove_peer
+  | restart_hub
+
+// How many of the peer's presses its app has been told of, and in what way.
+pub data Told { rejected: Int = 0, unconfirmed: Int = 0, echoed: Int = 0 }
+
+pub data View { at_peer: Presses, at_hub: Presses, told: Told }
+
+// How things stand after the steps.
+pub data Ending { now: View }
+
+// Takes the steps in order. Returns none if an end fails.
+pub fn run(steps: [Step]) -> Ending? {
+  spec by_peer = steps.count(step => step is :peer_presses)
+  spec by_hub = steps.count(step => step is :hub_presses)
+  spec forgettings = steps.count(step => step is :fault(:remove_peer | :restart_hub))
+
+  claim result is not none
+
+  // No press is applied twice or echoed, and the hub has none that was reported as rejected.
+  claim if result is some(ending) {
+    ending.now.at_hub.peer + ending.now.told.rejected <= by_peer
+      and ending.now.at_hub.hub == by_hub
+      and ending.now.at_peer.peer <= by_peer
+      and ending.now.at_peer.hub <= by_hub
+      and ending.now.told.echoed == 0
+  }
+
+  // Only a hub that has forgotten the peer leaves it in doubt.
+  claim if result is some(ending) and forgettings == 0 { ending.now.told.unconfirmed == 0 }
+
+  var world = World.new()
+  for done, step in steps {
+    invariant world.is_sound()
+    invariant world.pressed == steps[..done].count(each_step => each_step is :peer_presses)
+    invariant world.at_hub.hub == steps[..done].count(each_step => each_step is :hub_presses)
+    invariant world.has_forgotten
+      == (steps[..done].count(each_step => each_step is :fault(:remove_peer | :restart_hub)) > 0)
+
+    if not world.take_step(step) { return none }
+  }
+
+  Ending { now: world.view() }
+}
+
+fn diff(before: Presses, after: Presses) -> List<Gain> {
+  if before == after { return [] }
+  [Gain { peer: after.peer - before.peer, hub: after.hub - before.hub, seen: before.hub }]
+}
+
+fn patch(edit presses: Presses, gain: Gain) -> Bool {
+  if gain.peer > 0 and gain.seen != presses.hub { return false }
+  peer = Size.of(presses.peer + gain.peer) else return false
+  hub = Size.of(presses.hub + gain.hub) else return false
+  presses = Presses { peer, hub }
+  true
+}
+
+fn checksum(presses: Presses) -> u32 { u32.wrap(presses.peer ^ presses.hub) }
+
+fn differ() -> Differ<Presses, Gain> { Differ { diff, patch, checksum } }
+
+fn peer_presses_in(gains: [Gain]) -> Int { gains.sum(gain => gain.peer) }
+
+type World {
+  hub: Hub<Name, Presses, Gain>,
+  peer: Peer<Presses, Gain>,
+  at_hub: Presses = Presses {},
+  at_peer: Presses = Presses {},
+  to_hub: List<ToHub<Gain>> = [],
+  to_peer: List<ToPeer<Presses, Gain>> = [],
+  told: Told = Told {},
+  pressed: Size = 0,
+  has_forgotten: Bool = false,
+  // Each session that the peer has been given, as the hub last had it.
+  sessions: Map<Id, Session<Presses, Gain>> = Map(),
+}
+
+fn World.new() -> World {
+  claim result.is_sound()
+
+  World { hub: Hub.new(differ()), peer: Peer.new(differ(), Presses {}) }
+}
+
+fn World.view(self) -> View { View { at_peer: @at_peer, at_hub: @at_hub, told: @told } }
+
+fn World.take_step(edit self, step: Step) -> Bool {
+  proved require @is_sound()
+
+  claim result and @is_sound()
+  claim @pressed == old @pressed + if step is :peer_presses { 1 } else { 0 }
+  claim @at_hub.hub == old @at_hub.hub + if step is :hub_presses { 1 } else { 0 }
+  claim @has_forgotten == (old @has_forgotten or step is :fault(:remove_peer | :restart_hub))
+
+  match step {
+    :peer_presses => @peer_presses()
+    :hub_presses => @hub_presses()
+    :peer_sends => return @peer_sends()
+    :hub_sends => return @hub_sends()
+    :to_hub(which) => if @to_hub.get(which) is some(message) { @hub_receives(message) }
+    :to_peer(which) => if @to_peer.get(which) is some(message) { @peer_receives(message) }
+    :other_peer(name, traffic) => @serve_other(:other(name), traffic)
+    :fault(fault) => @suffer(fault)
+  }
+
+  true
+}
+
+fn World.peer_presses(edit self) {
+  proved require @is_sound()
+  claim @is_sound()
+
+  @at_peer.peer += 1
+  @pressed += 1
+}
+
+fn World.hub_presses(edit self) {
+  proved require @is_sound()
+  claim @is_sound()
+
+  @at_hub.hub += 1
+}
+
+fn World.peer_sends(edit self) -> Bool {
+  proved require @is_sound()
+  claim result and @is_sound()
+
+  proof effect_of(@peer.link.agreed.value, diff(@peer.link.agreed.value, @at_peer))
+  message = @peer.send(@at_peer) catch _ { return false }
+  @to_hub.push(message)
+  true
+}
+
+fn World.hub_sends(edit self) -> Bool {
+  proved require @is_sound()
+  claim result and @is_sound()
+
+  spec base = @hub.sessions.get(:ours)?.link.agreed.value else @at_hub
+  proof effect_of(base, diff(base, @at_hub))
+  answer = @hub.send(:ours, @at_hub) catch _ { return false }
+  if answer is some(message) { @to_peer.push(message) }
+  @note_session()
+  true
+}
+
+fn World.hub_receives(edit self, message: ToHub<Gain>) {
+  proved require @is_sound() and @may_reach_hub(message)
+  claim @is_sound() and @at_hub.hub == old @at_hub.hub
+
+  match message {
+    :join(request) => @hub_receives_request(request)
+    :update(id, update) => @hub_receives_update(id, update)
+  }
+}
+
+fn World.hub_receives_request(edit self, request: Id) {
+  proved require @is_sound() and @may_reach_hub(:join(request))
+  claim @is_sound() and @at_hub.hub == old @at_hub.hub
+
+  _ = @hub.receive(:ours, edit @at_hub, :join(request))
+  @note_session()
+}
+
+fn World.hub_receives_update(edit self, id: Id, update: Update<Gain>) {
+  proved require @is_sound() and @may_reach_hub(:update(id, update))
+  claim @is_sound() and @at_hub.hub == old @at_hub.hub
+
+  spec before = self
+  proof effect_of(@at_hub, update.edits)
+  proof effect_of(@peer.link.agreed.value, update.edits)
+  outcome = @hub.receive(:ours, edit @at_hub, :update(id, update))
+  @note_session()
+  if outcome is not :merged(_) { return }
+
+  spec link = @sessions[id].link
+  prove before.peer_session() == id and before.is_open(id) and @is_open(id)
+  prove is_merge(before.sessions[id].link, link, @peer.link, update)
+  prove @at_hub.hub == before.at_hub.hub
+  prove if update.edits.size == 1 and not link.rejected.has(0) {
+    @at_hub.peer == before.at_hub.peer + update.edits[0].peer
+  } else {
+    @at_hub.peer == before.at_hub.peer
+  }
+
+  prove @is_peer_sound()
+  prove @is_hub_sound()
+  prove every key, session in @sessions { session.id == key and @is_session_sound(session) }
+  prove every sent in @to_hub { @may_reach_hub(sent) }
+  prove every sent in @to_peer { @may_reach_peer(sent) }
+  prove @is_accounted_for()
+  prove if not @has_forgotten { @is_all_remembered() }
+}
+
+fn World.note_session(edit self) {
+  if @hub.sessions.get(:ours) is some(session) { @sessions[session.id] = session }
+}
+
+fn World.peer_receives(edit self, message: ToPeer<Presses, Gain>) {
+  proved require @is_sound() and @may_reach_peer(message)
+  claim @is_sound()
+
+  match message {
+    :snapshot(snapshot) => @peer_receives_snapshot(snapshot)
+    :update(id, update) => @peer_receives_update(id, update)
+    :resync(_) => _ = @peer.receive(edit @at_peer, message)
+  }
+}
+
+fn World.peer_receives_update(edit self, id: Id, update: Update<Gain>) {
+  proved require @is_sound() and @may_reach_peer(:update(id, update))
+  claim @is_sound()
+
+  spec before = self
+  spec far = @sessions[id].link
+  proof effect_of(@at_peer, update.edits)
+  proof effect_of(far.agreed.value, update.edits)
+  :merged(report) = @peer.receive(edit @at_peer, :update(id, update)) else return
+  prove before.peer.state == :live(id) and @peer.state == :live(id)
+  prove @peer.request == before.peer.request and @peer.first_session == before.peer.first_session
+  prove update.version == far.version and describes(update, far)
+  prove is_merge(before.peer.link, @peer.link, far, update)
+  @told.rejected += peer_presses_in(report.rejected_there)
+  @told.echoed += max(peer_presses_in(report.applied), 0)
+  prove @is_peer_sound()
+  prove @is_hub_sound()
+  prove every key, session in @sessions { session.id == key and @is_session_sound(session) }
+  prove every sent in @to_hub { @may_reach_hub(sent) }
+  prove every sent in @to_peer { @may_reach_peer(sent) }
+  prove @is_accounted_for()
+  prove if not @has_forgotten { @is_all_remembered() }
+}
+
+fn World.peer_receives_snapshot(edit self, snapshot: Snapshot<Presses>) {
+  proved require @is_sound() and @may_reach_peer(:snapshot(snapshot))
+  claim @is_sound()
+
+  :resynced(resync) = @peer.receive(edit @at_peer, :snapshot(snapshot)) else return
+  proof effect_of(@at_peer, resync.unsent)
+  rejected = differ().apply(edit @at_peer, resync.unsent)
+  @told.rejected += peer_presses_in(resync.rejected_there) + peer_presses_in(rejected)
+  @told.unconfirmed += peer_presses_in(resync.unconfirmed)
+}
+
+fn World.serve_other(edit self, name: Name, traffic: Traffic) {
+  proved require @is_sound() and name != :ours
+  claim @is_sound()
+
+  var scratch = copy @at_hub
+  match traffic {
+    :receive(message) => _ = @hub.receive(name, edit scratch, message)
+    :send => _ = @hub.send(name, scratch) catch _ { return }
+    :remove => @hub.remove(name)
+  }
+}
+
+fn World.suffer(edit self, fault: Fault) {
+  proved require @is_sound()
+  claim @is_sound() and @at_hub.hub == old @at_hub.hub
+  claim @has_forgotten == (old @has_forgotten or fault is :remove_peer | :restart_hub)
+
+  match fault {
+    :damaged_to_hub(which, wrong) => @damage_to_hub(which, wrong)
+    :damaged_to_peer(which, wrong) => @damage_to_peer(which, wrong)
+    :stray(:join(request)) => if request.run != @peer.request.run { @hub_receives_request(request) }
+    :stray(:update(id, update)) => if @hub.sessions.get(:ours)?.id != id {
+      _ = @hub.receive(:ours, edit @at_hub, :update(id, update))
+    }
+    :remove_peer => {
+      @hub.remove(:ours)
+      @has_forgotten = true
+    }
+    :restart_hub => {
+      hub = Hub<Name, Presses, Gain>.new(differ())
+      @has_forgotten = true
+
+      // The package relies on never drawing the same random id twice.
+      if @sessions.all((id, _) => id.run != hub.next_session.run) { @hub = hub }
+    }
+  }
+}
+
+fn World.damage_to_hub(edit self, which: Size, wrong: u32) {
+  proved require @is_sound()
+  claim @is_sound() and @at_hub.hub == old @at_hub.hub
+
+  :update(id, update) = @to_hub.get(which) else return
+  if wrong == update.checksum { return }
+  proof effect_of(@peer.link.agreed.value, update.edits)
+  outcome = @hub.receive(:ours, edit @at_hub, :update(id, Update { ..update, checksum: wrong }))
+  prove outcome is not :merged(_)
+  @note_session()
+}
+
+fn World.damage_to_peer(edit self, which: Size, wrong: u32) {
+  proved require @is_sound()
+  claim @is_sound()
+
+  :update(id, update) = @to_peer.get(which) else return
+  if wrong == update.checksum { return }
+  proof effect_of(@sessions[id].link.agreed.value, update.edits)
+  outcome = @peer.receive(edit @at_peer, :update(id, Update { ..update, checksum: wrong }))
+  prove outcome is not :merged(_)
+}

@@ -1,0 +1,244 @@
+// What stays true of a Peer, a Hub and the messages between them.
+
+part of resyncs
+
+spec fn World.is_sound(self) -> Bool {
+  identical(@hub.differ, differ())
+    and identical(@peer.differ, differ())
+    and @is_peer_sound()
+    and @is_hub_sound()
+    and (every id, session in @sessions { session.id == id and @is_session_sound(session) })
+    and (every message in @to_hub { @may_reach_hub(message) })
+    and (every message in @to_peer { @may_reach_peer(message) })
+    and @is_accounted_for()
+    and if not @has_forgotten { @is_all_remembered() }
+}
+
+// The session that the peer is in, or has just left.
+spec fn World.peer_session(self) -> Id? {
+  match @peer.state {
+    :live(id) => id
+    :joining(previous) => previous
+  }
+}
+
+spec fn World.is_open(self, id: Id) -> Bool {
+  @hub.sessions.get(:ours) is some(session) and session.id == id
+}
+
+// Whether the peer would take this session's snapshot.
+spec fn World.is_on_offer(self, session: Session<Presses, Gain>) -> Bool {
+  @peer.state is :joining(_) and session.request == @peer.request
+}
+
+// Each press is at the hub, is still on its way there, or has been reported.
+spec fn World.is_accounted_for(self) -> Bool {
+  link = @peer.link
+  has_landed = @peer_session() is some(id)
+    and @sessions.get(id) is some(session)
+    and session.link.version > link.version
+    and not session.link.rejected.has(0)
+  delivered = if has_landed { link.latest_shadow().value.peer } else { link.agreed.value.peer }
+  known = @at_hub.peer + (@at_peer.peer - delivered) + @told.rejected
+  @pressed - @told.unconfirmed <= known <= @pressed and @told.rejected >= 0 and @told.echoed == 0
+}
+
+// The peer's working copy and its batch differ from the backup only by its own presses.
+spec fn World.is_peer_sound(self) -> Bool {
+  link = @peer.link
+  agreed = link.agreed.value
+  latest = link.latest_shadow().value
+  link.side == :peer
+    and is_well_formed(link)
+    and agreed.hub == latest.hub == @at_peer.hub
+    and @at_peer.hub <= @at_hub.hub
+    and agreed.peer <= latest.peer <= @at_peer.peer <= @pressed
+    and if @peer_session() is some(id) {
+      @sessions.get(id) is some(session)
+        and @peer.first_session == session.first_session
+        and keeps_up_with(link, session.link)
+        and keeps_up_with(session.link, link)
+    } else {
+      link.in_flight is none
+    }
+}
+
+spec fn World.is_hub_sound(self) -> Bool {
+  open = @hub.sessions.get(:ours) else return true
+  @sessions.get(open.id) is some(noted)
+    and identical(noted, open)
+    and @at_hub.peer <= open.link.latest_shadow().value.peer
+    and (if open.link.version > 0 { @peer_session() == open.id })
+    and every id, session in @sessions {
+      tells_truth(open, session)
+        and if session.first_session == open.first_session { is_up_to(id, open.id) }
+    }
+}
+
+// The hub's batches add its own presses, and take away those of the peer's that it rejected.
+spec fn World.is_session_sound(self, session: Session<Presses, Gain>) -> Bool {
+  agreed = session.link.agreed.value
+  latest = session.link.latest_shadow().value
+  session.link.side == :hub
+    and is_well_formed(session.link)
+    and latest.peer <= agreed.peer
+    and agreed.hub <= latest.hub <= @at_hub.hub
+    and not is_up_to(@hub.next_session, session.id)
+    and is_up_to(session.first_session, session.id)
+    and (if session.previous is some(ending) { ending.session.is_before(session.id) })
+    and not @peer.request.is_before(session.request)
+    and if @is_on_offer(session) {
+      session.link.version == 0
+        and agreed.peer <= @at_hub.peer
+        and if @peer_session() is some(id) {
+          id != session.id
+            and not @is_open(id)
+            and @sessions.get(id) is some(left)
+            and tells_truth(session, left)
+        }
+    }
+}
+
+// Whether a session's snapshot would give the right receipt for an earlier session, if it gave any.
+spec fn tells_truth(session: Session<Presses, Gain>, earlier: Session<Presses, Gain>) -> Bool {
+  if session.previous is some(ending) and not ending.session.is_before(earlier.id) {
+    return if ending.session == earlier.id {
+      ending.receipt.version == earlier.link.version
+        and ending.receipt.rejected.has(0) == earlier.link.rejected.has(0)
+    } else {
+      true
+    }
+  }
+
+  earlier.first_session != session.first_session
+    or earlier.id == session.id
+    or earlier.link.version == 0
+}
+
+// So any snapshot that the peer takes has a receipt for the session that it left.
+spec fn World.is_all_remembered(self) -> Bool {
+  @told.unconfirmed == 0 and every id, session in @sessions {
+    @hub.sessions.get(:ours) is some(open)
+      and session.first_session == open.first_session
+      and (if session.previous is some(ending) {
+        @peer_session() is some(own) and is_up_to(ending.session, own)
+      })
+      and if @is_on_offer(session) and @peer_session() is some(own) { own.is_before(id) }
+  }
+}
+
+spec fn is_up_to(id: Id, last: Id) -> Bool { id.run == last.run and id.count <= last.count }
+
+spec fn World.may_reach_hub(self, message: ToHub<Gain>) -> Bool {
+  match message {
+    :join(request) => not @peer.request.is_before(request)
+    :update(id, update) => @sessions.get(id) is some(session)
+      and if @peer_session() == id {
+        is_harmless(update, @peer.link, session.link)
+      } else {
+        not @is_open(id) and not @is_on_offer(session)
+      }
+  }
+}
+
+spec fn World.may_reach_peer(self, message: ToPeer<Presses, Gain>) -> Bool {
+  match message {
+    :resync(_) => true
+    :snapshot(snapshot) => @sessions.get(snapshot.session) is some(session)
+      and snapshot.request == session.request
+      and identical(snapshot.previous, session.previous)
+      and snapshot.first_session == session.first_session
+      and snapshot.checksum == checksum(snapshot.value)
+      and if session.link.version == 0 { snapshot.value == session.link.agreed.value }
+    :update(id, update) => @sessions.get(id) is some(session)
+      and (if @peer_session() == id { is_harmless(update, session.link, @peer.link) })
+      and if @is_on_offer(session) { update.version == 0 and describes(update, session.link) }
+  }
+}
+
+// The checksums are right, and the batch leads from the backup to the shadow.
+spec fn is_well_formed(link: Link<Presses, Gain>) -> Bool {
+  agreed = link.agreed.value
+  link.agreed.checksum == checksum(agreed)
+    and if link.in_flight is some(batch) {
+      sent = batch.shadow.value
+      batch.shadow.checksum == checksum(sent)
+        and batch.edits.size == 1
+        and batch.edits[0].peer == sent.peer - agreed.peer
+        and batch.edits[0].hub == sent.hub - agreed.hub
+        and batch.edits[0].seen == agreed.hub
+    }
+}
+
+// The other end is only ever ahead by this end's batch in flight.
+spec fn keeps_up_with(link: Link<Presses, Gain>, other: Link<Presses, Gain>) -> Bool {
+  (if other.version == link.version { link.agreed.value == other.agreed.value })
+    and if other.version > link.version {
+      other.version == link.version + 1
+        and link.in_flight is some(batch)
+        and batch.shadow.value == other.agreed.value
+    }
+}
+
+// An update that was once sent either will be ignored, or still describes its sender.
+spec fn is_harmless(
+  update: Update<Gain>,
+  from: Link<Presses, Gain>,
+  to: Link<Presses, Gain>,
+) -> Bool {
+  if update.version > from.version { return false }
+  if update.version < to.version { return true }
+  if update.version == from.version { return describes(update, from) }
+  if update.edits.is_empty() { return update.checksum == to.agreed.checksum }
+  from.side == :hub  // Only the hub withdraws a batch.
+}
+
+spec fn describes(update: Update<Gain>, link: Link<Presses, Gain>) -> Bool {
+  update.rejected.has(0) == link.rejected.has(0)
+    and if update.edits.is_empty() {
+      update.checksum == link.agreed.checksum
+    } else {
+      link.in_flight is some(batch)
+        and update.edits == batch.edits
+        and update.checksum == batch.shadow.checksum
+    }
+}
+
+proof fn effect_of(presses: Presses, edits: [Gain]) {
+  spec after = differ().after(presses, edits)
+
+  claim if edits.size == 0 { after == presses }
+  claim if edits is [gain] {
+    if (gain.peer <= 0 or gain.seen == presses.hub)
+        and is_size(presses.peer + gain.peer)
+        and is_size(presses.hub + gain.hub) {
+      differ().all_fit(presses, edits)
+        and differ().fits_at(presses, edits, 0)
+        and after.peer == presses.peer + gain.peer
+        and after.hub == presses.hub + gain.hub
+    } else {
+      not differ().fits_at(presses, edits, 0) and after == presses
+    }
+  }
+}
+
+spec fn is_size(n: Int) -> Bool { 0 <= n <= 1 << 56 }
+
+// An end that merges an update catches up with the sender's latest shadow, or with its backup if
+// the update only acknowledges.
+spec fn is_merge(
+  before: Link<Presses, Gain>,
+  after: Link<Presses, Gain>,
+  sender: Link<Presses, Gain>,
+  update: Update<Gain>,
+) -> Bool {
+  update.version == sender.version
+    and describes(update, sender)
+    and after.side == before.side
+    and after.in_flight is none
+    and after.version > before.version
+    and after.version == update.version_after()
+    and after.agreed.checksum == checksum(after.agreed.value)
+    and after.agreed.value
+      == if update.edits.is_empty() { sender.agreed.value } else { sender.latest_shadow().value }
+}
