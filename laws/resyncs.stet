@@ -42,8 +42,8 @@ pub data Told { rejected: Int = 0, unconfirmed: Int = 0, echoed: Int = 0 }
 
 pub data View { at_peer: Presses, at_hub: Presses, told: Told }
 
-// How things stand after the steps.
-pub data Ending { now: View }
+// How things stand after the steps, and again after four round trips in which nothing goes wrong.
+pub data Ending { now: View, settled: View }
 
 // Takes the steps in order. Returns none if an end fails.
 pub fn run(steps: [Step]) -> Ending? {
@@ -62,8 +62,19 @@ pub fn run(steps: [Step]) -> Ending? {
       and ending.now.told.echoed == 0
   }
 
+  // The ends can always catch up. Then they have each press that wasn't reported, exactly once.
+  claim if result is some(Ending { settled, .. }) {
+    kept = by_peer - settled.told.rejected
+    settled.at_peer == settled.at_hub
+      and settled.at_hub.hub == by_hub
+      and kept - settled.told.unconfirmed <= settled.at_hub.peer <= kept
+      and settled.told.echoed == 0
+  }
+
   // Only a hub that has forgotten the peer leaves it in doubt.
-  claim if result is some(ending) and forgettings == 0 { ending.now.told.unconfirmed == 0 }
+  claim if result is some(ending) and forgettings == 0 {
+    ending.now.told.unconfirmed == 0 and ending.settled.told.unconfirmed == 0
+  }
 
   var world = World.new()
   for done, step in steps {
@@ -76,7 +87,16 @@ pub fn run(steps: [Step]) -> Ending? {
     if not world.take_step(step) { return none }
   }
 
-  Ending { now: world.view() }
+  now = world.view()
+  for trips in 0..4 {
+    invariant world.is_sound() and world.trips_needed() <= 4 - trips
+    invariant world.pressed == by_peer and world.at_hub.hub == by_hub
+    invariant world.has_forgotten == (forgettings > 0)
+
+    if not world.round_trip() { return none }
+  }
+
+  Ending { now, settled: world.view() }
 }
 
 fn diff(before: Presses, after: Presses) -> List<Gain> {
@@ -142,6 +162,44 @@ fn World.take_step(edit self, step: Step) -> Bool {
   true
 }
 
+fn World.round_trip(edit self) -> Bool {
+  proved require @is_sound()
+
+  claim result and @is_sound() and @at_hub.hub == old @at_hub.hub
+  claim @trips_needed() <= max((old self).trips_needed() - 1, 0)
+
+  @ask() and @answer()
+}
+
+fn World.ask(edit self) -> Bool {
+  proved require @is_sound()
+
+  claim result and @is_sound() and @at_hub.hub == old @at_hub.hub
+  claim @is_answer_due()
+  claim if (old self).trips_needed() <= 3 { not @hub.resyncs_owed.has(:ours) }
+  claim if (old self).trips_needed() <= 2 { @peer.state is :live(_) }
+  claim if (old self).trips_needed() <= 1 { @is_hub_idle() }
+
+  if not @peer_sends() { return false }
+  @hub_receives(@to_hub[@to_hub.size - 1])
+  true
+}
+
+fn World.answer(edit self) -> Bool {
+  proved require @is_sound() and @is_answer_due()
+
+  claim result and @is_sound() and @at_hub.hub == old @at_hub.hub
+  claim @trips_needed() <= 3
+  claim if not (old @hub.resyncs_owed).has(:ours) {
+    @trips_needed()
+      <= if old @peer.state is :joining(_) { 2 } else if (old self).is_hub_idle() { 0 } else { 1 }
+  }
+
+  if not @hub_sends() { return false }
+  @peer_receives(@to_peer[@to_peer.size - 1])
+  true
+}
+
 fn World.peer_presses(edit self) {
   proved require @is_sound()
   claim @is_sound()
@@ -160,6 +218,11 @@ fn World.hub_presses(edit self) {
 fn World.peer_sends(edit self) -> Bool {
   proved require @is_sound()
   claim result and @is_sound()
+  claim @to_hub.last() is some(sent) and @is_peers_latest(sent)
+  claim @peer.state == old @peer.state and @peer.link.version == old @peer.link.version
+  claim if @peer.state is :live(_) and old @peer.link.in_flight is none {
+    @peer.link.latest_shadow().value == @at_peer
+  }
 
   proof effect_of(@peer.link.agreed.value, diff(@peer.link.agreed.value, @at_peer))
   message = @peer.send(@at_peer) catch _ { return false }
@@ -169,7 +232,24 @@ fn World.peer_sends(edit self) -> Bool {
 
 fn World.hub_sends(edit self) -> Bool {
   proved require @is_sound()
-  claim result and @is_sound()
+  claim result and @is_sound() and not @hub.resyncs_owed.has(:ours)
+  claim if (old self).is_answer_due() {
+    @to_peer.last() is some(sent)
+      and if (old @hub.resyncs_owed).get(:ours) is some(id) {
+        sent is :resync(asked) and asked == id
+      } else {
+        @is_hubs_latest(sent)
+      }
+  }
+
+  claim every id: Id { @is_open(id) == (old self).is_open(id) }
+  claim if (old self).is_hub_idle()
+      and not (old @hub.resyncs_owed).has(:ours)
+      and (old self).is_answer_due()
+      and @peer.state is :live(id) {
+    @sessions[id].link.latest_shadow().value == @at_hub
+      and @sessions[id].link.agreed.value == @at_peer
+  }
 
   spec base = @hub.sessions.get(:ours)?.link.agreed.value else @at_hub
   proof effect_of(base, diff(base, @at_hub))
@@ -192,6 +272,8 @@ fn World.hub_receives(edit self, message: ToHub<Gain>) {
 fn World.hub_receives_request(edit self, request: Id) {
   proved require @is_sound() and @may_reach_hub(:join(request))
   claim @is_sound() and @at_hub.hub == old @at_hub.hub
+  claim if @is_peers_latest(:join(request)) { @is_answer_due() }
+  claim if @hub.resyncs_owed.has(:ours) { (old @hub.resyncs_owed).has(:ours) }
 
   _ = @hub.receive(:ours, edit @at_hub, :join(request))
   @note_session()
@@ -200,6 +282,16 @@ fn World.hub_receives_request(edit self, request: Id) {
 fn World.hub_receives_update(edit self, id: Id, update: Update<Gain>) {
   proved require @is_sound() and @may_reach_hub(:update(id, update))
   claim @is_sound() and @at_hub.hub == old @at_hub.hub
+  claim if @is_peers_latest(:update(id, update)) { @is_answer_due() }
+  claim if (old self).is_open(id) {
+    @is_open(id)
+      and identical(@hub.resyncs_owed, old @hub.resyncs_owed)
+      and if update.version_after() > (old @sessions)[id].link.version {
+        is_merge((old @sessions)[id].link, @sessions[id].link, @peer.link, update)
+      } else {
+        identical(@sessions[id].link, (old @sessions)[id].link)
+      }
+  }
 
   spec before = self
   proof effect_of(@at_hub, update.edits)
@@ -245,6 +337,14 @@ fn World.peer_receives(edit self, message: ToPeer<Presses, Gain>) {
 fn World.peer_receives_update(edit self, id: Id, update: Update<Gain>) {
   proved require @is_sound() and @may_reach_peer(:update(id, update))
   claim @is_sound()
+  claim @peer.state == old @peer.state
+  claim if (old self).is_hubs_latest(:update(id, update)) {
+    far = @sessions[id].link
+    @peer.link.in_flight is none
+      and @peer.link.version == far.version + (if far.in_flight is none { 0 } else { 1 })
+      and @peer.link.agreed.value == far.latest_shadow().value
+      and if old @at_peer == far.agreed.value { @at_peer == far.latest_shadow().value }
+  }
 
   spec before = self
   spec far = @sessions[id].link
@@ -269,6 +369,7 @@ fn World.peer_receives_update(edit self, id: Id, update: Update<Gain>) {
 fn World.peer_receives_snapshot(edit self, snapshot: Snapshot<Presses>) {
   proved require @is_sound() and @may_reach_peer(:snapshot(snapshot))
   claim @is_sound()
+  claim if (old self).is_hubs_latest(:snapshot(snapshot)) { @peer.state == :live(snapshot.session) }
 
   :resynced(resync) = @peer.receive(edit @at_peer, :snapshot(snapshot)) else return
   proof effect_of(@at_peer, resync.unsent)

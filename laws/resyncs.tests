@@ -30,3 +30,10 @@ test "a press in flight is unconfirmed only if the hub forgets the session" {
   steps = exchange(0) + [:peer_presses, :fault(fault)] + exchange(1) + exchange(2)
   expect run(steps)?.now.told.unconfirmed == if fault == stray { 0 } else { 1 }
 }
+
+test "four round trips bring the ends level after a resync" {
+  steps = exchange(0) + [:peer_presses, :peer_sends, :peer_presses, :fault(:restart_hub)]
+  level = Presses { peer: 1 }
+  expect run(steps)?.settled
+    == View { at_peer: level, at_hub: level, told: Told { unconfirmed: 1 } }
+}

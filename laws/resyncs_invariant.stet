@@ -127,6 +127,56 @@ spec fn World.is_all_remembered(self) -> Bool {
   }
 }
 
+// At worst, it takes one round trip to leave a session, one to join, one to deliver the batches
+// that were in flight, and one to deliver the rest.
+spec fn World.trips_needed(self) -> Int {
+  if @hub.resyncs_owed.has(:ours) { return 4 }
+  :live(id) = @peer.state else return 3
+  far = @sessions.get(id)?.link else return 4
+  if not @is_open(id) { return 4 }
+  if @peer.link.in_flight is not none { return 2 }
+  if far.in_flight is not none and far.version >= @peer.link.version { return 2 }
+  if @at_peer == @at_hub and @at_peer == @peer.link.agreed.value { 0 } else { 1 }
+}
+
+spec fn World.is_peers_latest(self, message: ToHub<Gain>) -> Bool {
+  match message {
+    :join(request) => @peer.state is :joining(_) and request == @peer.request
+    :update(id, update) => @peer.state == :live(id) and @peer.link.is_described_by(update)
+  }
+}
+
+// Whether a message is the hub's answer to the peer's latest, when it owes no resync.
+spec fn World.is_hubs_latest(self, message: ToPeer<Presses, Gain>) -> Bool {
+  open = @hub.sessions.get(:ours) else return false
+  match message {
+    :resync(_) => false
+    :snapshot(snapshot) => snapshot.session == open.id and @is_on_offer(open)
+    :update(id, update) => id == open.id
+      and @peer.state == :live(id)
+      and open.link.is_described_by(update)
+      and open.link.version == @peer.link.version + if @peer.link.in_flight is none { 0 } else { 1 }
+  }
+}
+
+// How things stand when the hub has just received the peer's latest message.
+spec fn World.is_answer_due(self) -> Bool {
+  :live(id) = @peer.state
+    else return @hub.sessions.get(:ours) is some(open) and @is_on_offer(open) and open.owes_snapshot
+
+  if not @is_open(id) { return @hub.resyncs_owed.get(:ours) == id }
+  open = @hub.sessions[:ours]
+  not open.owes_snapshot
+    and open.link.version == @peer.link.version + if @peer.link.in_flight is none { 0 } else { 1 }
+}
+
+// Whether the hub has merged all the peer's changes, and is free to send all of its own.
+spec fn World.is_hub_idle(self) -> Bool {
+  @hub.sessions.get(:ours) is some(open)
+    and open.link.in_flight is none
+    and open.link.agreed.value == @at_peer
+}
+
 spec fn is_up_to(id: Id, last: Id) -> Bool { id.run == last.run and id.count <= last.count }
 
 spec fn World.may_reach_hub(self, message: ToHub<Gain>) -> Bool {

@@ -23,7 +23,7 @@ internal type Session<T: Owned + Copy, Edit: Owned + Copy> {
   internal readonly previous: Ending?,
   internal readonly first_session: Id,
   // Each request gets one snapshot, so a peer that has gone away isn't sent one after another.
-  owes_snapshot: Bool = true,
+  internal readonly owes_snapshot: Bool = true,
 }
 
 // A Name is the caller's name for one Peer, such as the id of a device or a browser tab.
