@@ -40,7 +40,8 @@ pub type Fault =
 // How many of the peer's presses its app has been told of, and in what way.
 pub data Told { rejected: Int = 0, unconfirmed: Int = 0, echoed: Int = 0 }
 
-pub data View { at_peer: Presses, at_hub: Presses, told: Told }
+// `resyncs` counts the snapshots that the peer has taken, including its first.
+pub data View { at_peer: Presses, at_hub: Presses, told: Told, resyncs: Int }
 
 // How things stand after the steps, and again after four round trips in which nothing goes wrong.
 pub data Ending { now: View, settled: View }
@@ -50,6 +51,7 @@ pub fn run(steps: [Step]) -> Ending? {
   spec by_peer = steps.count(step => step is :peer_presses)
   spec by_hub = steps.count(step => step is :hub_presses)
   spec forgettings = steps.count(step => step is :fault(:remove_peer | :restart_hub))
+  spec faults = steps.count(step => step is :fault(_))
 
   claim result is not none
 
@@ -76,6 +78,9 @@ pub fn run(steps: [Step]) -> Ending? {
     ending.now.told.unconfirmed == 0 and ending.settled.told.unconfirmed == 0
   }
 
+  // A bad network alone never causes a resync.
+  claim if result is some(ending) and faults == 0 { ending.settled.resyncs == 1 }
+
   var world = World.new()
   for done, step in steps {
     invariant world.is_sound()
@@ -83,6 +88,7 @@ pub fn run(steps: [Step]) -> Ending? {
     invariant world.at_hub.hub == steps[..done].count(each_step => each_step is :hub_presses)
     invariant world.has_forgotten
       == (steps[..done].count(each_step => each_step is :fault(:remove_peer | :restart_hub)) > 0)
+    invariant world.has_suffered == (steps[..done].count(each_step => each_step is :fault(_)) > 0)
 
     if not world.take_step(step) { return none }
   }
@@ -91,7 +97,7 @@ pub fn run(steps: [Step]) -> Ending? {
   for trips in 0..4 {
     invariant world.is_sound() and world.trips_needed() <= 4 - trips
     invariant world.pressed == by_peer and world.at_hub.hub == by_hub
-    invariant world.has_forgotten == (forgettings > 0)
+    invariant world.has_forgotten == (forgettings > 0) and world.has_suffered == (faults > 0)
 
     if not world.round_trip() { return none }
   }
@@ -127,6 +133,8 @@ type World {
   to_peer: List<ToPeer<Presses, Gain>> = [],
   told: Told = Told {},
   pressed: Size = 0,
+  resyncs: Int = 0,
+  has_suffered: Bool = false,
   has_forgotten: Bool = false,
   // Each session that the peer has been given, as the hub last had it.
   sessions: Map<Id, Session<Presses, Gain>> = Map(),
@@ -138,7 +146,9 @@ fn World.new() -> World {
   World { hub: Hub.new(differ()), peer: Peer.new(differ(), Presses {}) }
 }
 
-fn World.view(self) -> View { View { at_peer: @at_peer, at_hub: @at_hub, told: @told } }
+fn World.view(self) -> View {
+  View { at_peer: @at_peer, at_hub: @at_hub, told: @told, resyncs: @resyncs }
+}
 
 fn World.take_step(edit self, step: Step) -> Bool {
   proved require @is_sound()
@@ -147,6 +157,7 @@ fn World.take_step(edit self, step: Step) -> Bool {
   claim @pressed == old @pressed + if step is :peer_presses { 1 } else { 0 }
   claim @at_hub.hub == old @at_hub.hub + if step is :hub_presses { 1 } else { 0 }
   claim @has_forgotten == (old @has_forgotten or step is :fault(:remove_peer | :restart_hub))
+  claim @has_suffered == (old @has_suffered or step is :fault(_))
 
   match step {
     :peer_presses => @peer_presses()
@@ -372,6 +383,7 @@ fn World.peer_receives_snapshot(edit self, snapshot: Snapshot<Presses>) {
   claim if (old self).is_hubs_latest(:snapshot(snapshot)) { @peer.state == :live(snapshot.session) }
 
   :resynced(resync) = @peer.receive(edit @at_peer, :snapshot(snapshot)) else return
+  @resyncs += 1
   proof effect_of(@at_peer, resync.unsent)
   rejected = differ().apply(edit @at_peer, resync.unsent)
   @told.rejected += peer_presses_in(resync.rejected_there) + peer_presses_in(rejected)
@@ -395,6 +407,7 @@ fn World.suffer(edit self, fault: Fault) {
   claim @is_sound() and @at_hub.hub == old @at_hub.hub
   claim @has_forgotten == (old @has_forgotten or fault is :remove_peer | :restart_hub)
 
+  @has_suffered = true
   match fault {
     :damaged_to_hub(which, wrong) => @damage_to_hub(which, wrong)
     :damaged_to_peer(which, wrong) => @damage_to_peer(which, wrong)
@@ -417,7 +430,7 @@ fn World.suffer(edit self, fault: Fault) {
 }
 
 fn World.damage_to_hub(edit self, which: Size, wrong: u32) {
-  proved require @is_sound()
+  proved require @is_sound() and @has_suffered
   claim @is_sound() and @at_hub.hub == old @at_hub.hub
 
   :update(id, update) = @to_hub.get(which) else return
@@ -429,7 +442,7 @@ fn World.damage_to_hub(edit self, which: Size, wrong: u32) {
 }
 
 fn World.damage_to_peer(edit self, which: Size, wrong: u32) {
-  proved require @is_sound()
+  proved require @is_sound() and @has_suffered
   claim @is_sound()
 
   :update(id, update) = @to_peer.get(which) else return

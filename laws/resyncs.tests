@@ -8,7 +8,8 @@ fn exchange(earlier: Size) -> List<Step> {
 test "a press that conflicts is reported and undone" {
   steps = exchange(0) + [:hub_presses, :peer_presses] + exchange(1)
   level = Presses { hub: 1 }
-  expect run(steps)?.now == View { at_peer: level, at_hub: level, told: Told { rejected: 1 } }
+  expect run(steps)?.now
+    == View { at_peer: level, at_hub: level, told: Told { rejected: 1 }, resyncs: 1 }
 }
 
 test "a press whose message was damaged is handed back, and then arrives" {
@@ -21,7 +22,7 @@ test "a press whose message was damaged is handed back, and then arrives" {
   ]
   level = Presses { peer: 1 }
   expect run(exchange(0) + damaged + exchange(2) + exchange(3))?.now
-    == View { at_peer: level, at_hub: level, told: Told {} }
+    == View { at_peer: level, at_hub: level, told: Told {}, resyncs: 2 }
 }
 
 test "a press in flight is unconfirmed only if the hub forgets the session" {
@@ -35,5 +36,5 @@ test "four round trips bring the ends level after a resync" {
   steps = exchange(0) + [:peer_presses, :peer_sends, :peer_presses, :fault(:restart_hub)]
   level = Presses { peer: 1 }
   expect run(steps)?.settled
-    == View { at_peer: level, at_hub: level, told: Told { unconfirmed: 1 } }
+    == View { at_peer: level, at_hub: level, told: Told { unconfirmed: 1 }, resyncs: 2 }
 }

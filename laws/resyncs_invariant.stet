@@ -11,7 +11,8 @@ spec fn World.is_sound(self) -> Bool {
     and (every message in @to_hub { @may_reach_hub(message) })
     and (every message in @to_peer { @may_reach_peer(message) })
     and @is_accounted_for()
-    and if not @has_forgotten { @is_all_remembered() }
+    and (@has_forgotten or @is_all_remembered())
+    and (@has_suffered or @is_calm())
 }
 
 // The session that the peer is in, or has just left.
@@ -127,6 +128,14 @@ spec fn World.is_all_remembered(self) -> Bool {
   }
 }
 
+// There has only been one request, and at most one session.
+spec fn World.is_calm(self) -> Bool {
+  not @hub.resyncs_owed.has(:ours)
+    and @peer.state is not :joining(some(_))
+    and @resyncs == (if @peer.state is :live(_) { 1 } else { 0 })
+    and every id, session in @sessions { @is_open(id) and session.request == @peer.request }
+}
+
 // At worst, it takes one round trip to leave a session, one to join, one to deliver the batches
 // that were in flight, and one to deliver the rest.
 spec fn World.trips_needed(self) -> Int {
@@ -181,7 +190,8 @@ spec fn is_up_to(id: Id, last: Id) -> Bool { id.run == last.run and id.count <= 
 
 spec fn World.may_reach_hub(self, message: ToHub<Gain>) -> Bool {
   match message {
-    :join(request) => not @peer.request.is_before(request)
+    :join(request) =>
+      request == @peer.request or (@has_suffered and not @peer.request.is_before(request))
     :update(id, update) => @sessions.get(id) is some(session)
       and if @peer_session() == id {
         is_harmless(update, @peer.link, session.link)
@@ -193,7 +203,7 @@ spec fn World.may_reach_hub(self, message: ToHub<Gain>) -> Bool {
 
 spec fn World.may_reach_peer(self, message: ToPeer<Presses, Gain>) -> Bool {
   match message {
-    :resync(_) => true
+    :resync(_) => @has_suffered
     :snapshot(snapshot) => @sessions.get(snapshot.session) is some(session)
       and snapshot.request == session.request
       and identical(snapshot.previous, session.previous)
