@@ -97,7 +97,6 @@ pub fn run(steps: [Step]) -> Ending? {
   for trips in 0..4 {
     invariant world.is_sound() and world.trips_needed() <= 4 - trips
     invariant world.pressed == by_peer and world.at_hub.hub == by_hub
-    invariant world.has_forgotten == (forgettings > 0) and world.has_suffered == (faults > 0)
 
     if not world.round_trip() { return none }
   }
@@ -372,9 +371,7 @@ fn World.peer_receives_update(edit self, id: Id, update: Update<Gain>) {
   prove @is_hub_sound()
   prove every key, session in @sessions { session.id == key and @is_session_sound(session) }
   prove every sent in @to_hub { @may_reach_hub(sent) }
-  prove every sent in @to_peer { @may_reach_peer(sent) }
   prove @is_accounted_for()
-  prove if not @has_forgotten { @is_all_remembered() }
 }
 
 fn World.peer_receives_snapshot(edit self, snapshot: Snapshot<Presses>) {

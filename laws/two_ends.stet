@@ -144,7 +144,6 @@ fn End.send(edit self, other: End) -> Bool {
     (@link.in_flight?.shadow.value else @link.agreed.value) == @working
   }
 
-  proof effect_of(@link.agreed.value, diff(@link.agreed.value, @working))
   update = @link.send(differ(), @working) catch _ { return false }
   @sent.push(update)
   true

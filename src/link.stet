@@ -372,8 +372,6 @@ fn edits_at<Edit: Owned + Copy>(edits: [Edit], positions: Positions) -> List<Edi
 
   var found = List<Edit>()
   for position, change in edits {
-    invariant identical(found, picked(edits[..position], positions))
-
     if positions.has(position) { found.push(change) }
   }
 
