@@ -23,6 +23,8 @@
   that batch is acknowledged, so nothing piles up while an end is offline.
 - If the hub's edit doesn't fit a change that a peer hasn't sent yet, the peer's change wins. If the
   peer's edit reaches the hub first and doesn't fit, the hub's value wins.
+- The hub isn't told that its edit didn't fit if a resync comes first. The snapshot then carries that
+  edit, and the peer's own change is handed back as `unsent`.
 - What a working copy held when its Peer was made isn't a local change. The first snapshot replaces
   it, and it's handed back only as `replaced`.
 - The hub sends one snapshot for each request that it receives, and doesn't repeat it unasked.

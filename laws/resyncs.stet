@@ -181,6 +181,7 @@ fn World.round_trip(edit self) -> Bool {
   @ask() and @answer()
 }
 
+// The peer sends a message, and it arrives.
 fn World.ask(edit self) -> Bool {
   proved require @is_sound()
 
@@ -195,6 +196,7 @@ fn World.ask(edit self) -> Bool {
   true
 }
 
+// The hub sends a message, and it arrives.
 fn World.answer(edit self) -> Bool {
   proved require @is_sound() and @is_answer_due()
 
@@ -367,6 +369,7 @@ fn World.peer_receives_update(edit self, id: Id, update: Update<Gain>) {
   prove is_merge(before.peer.link, @peer.link, far, update)
   @told.rejected += peer_presses_in(report.rejected_there)
   @told.echoed += max(peer_presses_in(report.applied), 0)
+  @told.echoed += max(peer_presses_in(report.rejected_here), 0)
   prove @is_peer_sound()
   prove @is_hub_sound()
   prove every key, session in @sessions { session.id == key and @is_session_sound(session) }
@@ -374,6 +377,7 @@ fn World.peer_receives_update(edit self, id: Id, update: Update<Gain>) {
   prove @is_accounted_for()
 }
 
+// The app applies `unsent` again, and counts what it can only report to its user.
 fn World.peer_receives_snapshot(edit self, snapshot: Snapshot<Presses>) {
   proved require @is_sound() and @may_reach_peer(:snapshot(snapshot))
   claim @is_sound()

@@ -92,6 +92,16 @@ test "a resync reports only the part of a batch that was rejected" {
   expect ann.board.tally("tea") == 1
 }
 
+test "a hub's edit that didn't fit arrives by the resync, and the peer's change is handed back" {
+  var server = Server(), ann = Client.joined("ann", edit server)
+  server.board.title = "Supper"
+  ann.board.title = "Lunch"
+  expect ann.receive(server.send("ann")) is :merged(report)
+    and report.rejected_here == [:retitle("", "Supper")]
+  expect resync(edit ann, edit server).unsent == [:retitle("Supper", "Lunch")]
+  expect ann.board.title == "Supper"
+}
+
 test "an edit that was handed back isn't applied if its message turns up later" {
   var server = Server(), ann = Client.joined("ann", edit server)
   ann.board.add("tea", 1)
