@@ -17,6 +17,8 @@
 4. Once everyone stops editing and messages get through, all the copies are the same.
 5. If the shadows disagree, the message changes nothing and a full resync follows. A bad network
    alone never causes one.
+6. A report names the very edits that it's about. What a resync calls `unsent` is safe to apply
+   again, and nothing is `unconfirmed` unless the hub has restarted or removed the peer.
 
 ## Other rules
 - An end has one batch of edits in flight at a time. Later changes wait in the working copy until
@@ -29,5 +31,5 @@
   it, and it's handed back only as `replaced`.
 - The hub sends one snapshot for each request that it receives, and doesn't repeat it unasked.
 - A snapshot whose checksum is wrong is refused, and asked for again.
-- A late request to join, from before a peer restarted, costs that peer one more resync. Its edits in
-  flight aren't `unconfirmed` for that: only a hub that restarts or removes the peer makes them so.
+- A late request to join, from before a peer restarted, costs that peer one more resync. It's still
+  told what became of its edits in flight.

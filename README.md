@@ -79,8 +79,8 @@ it reconnects. Signing peers in is up to you.
 **Resyncs.** When a peer first joins, the shadows disagree, or either end restarts, the peer's working
 copy is replaced with the hub's. `:resynced` hands back what that took away:
 - `unsent` has the changes that the hub doesn't have, which are safe to apply again.
-- `unconfirmed` has the edits that were in flight to a hub which has since lost the session. It may or
-  may not have applied them.
+- `unconfirmed` has the edits that were in flight to a hub which has since restarted or removed the
+  peer. It may or may not have applied them.
 - `replaced` is the old working copy.
 
 An acknowledged edit isn't handed back, so a hub that saves its value should do so before it sends.
@@ -90,23 +90,51 @@ Both ends need the same patch and checksum, or they'll keep resyncing.
 checksum of the value. An end keeps one copy for each session, or two while a batch is in flight.
 
 ## What's proved
-The proofs are checked for the counters in laws/ and, for the first two below, the demo's shopping
-list. They don't cover your own diff and patch.
-- A message that's merged tries each of its edits on the working copy once, in order. One that's
-  ignored or out of step leaves the working copy alone.
+The proofs are checked for sample values: the counters in laws/, and for what one call does, the
+demo's shopping list too. They don't cover your own diff and patch.
+
+**One call,** whatever the message holds:
+- An update is merged exactly when it's for the current session, has news, and fits the shadow. Its
+  edits are then tried on the working copy once, in order. One that's ignored or out of step leaves
+  the working copy alone.
+- `applied` and `rejected_here` are exactly the edits that did and didn't fit, and the acknowledgment
+  names exactly the second kind. `rejected_there` is exactly the edits that an acknowledgment names.
+- A resync sorts the batch in flight by the receipt that it finds in the snapshot. If that says the
+  batch arrived, only its rejected edits are handed back.
 - An end that reports `:out_of_step` asks for a resync in its next message, if it receives nothing
   first.
+- The hub owes no resync to a peer that has just joined or been removed, and no snapshot to one that
+  it has just heard from in its session. `peers()` lists each peer that `send` has a message for,
+  once. A call for one peer leaves the others' sessions alone.
+
+**A Peer and a Hub that share counters** (laws/resyncs.stet), however messages are lost, repeated or
+reordered. Checksums may be damaged, requests from the peer's earlier runs may turn up, and the hub
+may restart or remove the peer. The peer's edits may not fit, and its app applies `unsent` again.
+- No edit is applied twice, the peer's are never echoed, and the hub has none that the peer was told
+  didn't fit.
+- From any point, four good round trips leave the copies the same, with every edit that wasn't
+  reported as rejected or `unconfirmed`.
+- Nothing is `unconfirmed` unless the hub has restarted or removed the peer.
+- Lost, repeated and reordered messages alone cause no resync after the first.
+
+That proof follows one run of one peer. Each batch is a single edit, the hub's edits always fit, and
+other peers' edits are stood in for by the hub's own. A hub that restarts keeps its working copy, and
+draws an id that it hasn't used.
+
+**Also, for counters:**
 - A hub never merges the same message from a peer twice, whatever it's sent in between. Nor does a
   peer, as long as the hub doesn't give two of its requests the same session.
-- Within one session between two ends that share counters, however updates are lost, repeated or
-  reordered: no edit is applied twice or echoed, the shadows never disagree, and two good round trips
-  leave both ends with every edit. The changes that would be handed back as unsent, given the hub's
-  receipt, are exactly those that the hub lacks.
+- Within one session whose edits all fit, the shadows never disagree, and two good round trips are
+  enough.
 
 ## What's only tested
 The rest is tested by examples, and by a hub and three peers on a random network with damaged
-messages and restarts. That covers joining, carrying the hub's receipt through a resync, passing edits
-between peers, reporting edits that don't fit, and the message formats.
+messages and restarts. There, each report is checked against what the other end did, and each edit is
+followed until it arrives, is reported, is handed back or is overwritten by its author. That covers
+passing edits between peers, a peer that restarts, and whole runs with longer batches or with edits of
+the hub's that don't fit. `is_settled`, the default checksum and the message formats are only tested
+too.
 
-Whether the shadows agree is checked at run time, by a 32-bit checksum. Telling a restarted end from
-its earlier run relies on 53 random bits.
+Whether the shadows agree is checked at run time, by a 32-bit checksum. It covers the value, and not
+the ids or the list of rejections, so carry messages over something that detects damage. Telling a
+restarted end from its earlier run relies on 53 random bits.
