@@ -90,8 +90,8 @@ Both ends need the same patch and checksum, or they'll keep resyncing.
 checksum of the value. An end keeps one copy for each session, or two while a batch is in flight.
 
 ## What's proved
-The proofs are checked for sample values: the counters in laws/, and for what one call does, the
-demo's shopping list too. They don't cover your own diff and patch.
+The proofs are checked for sample values: the counters in laws/ and, for the first four points below,
+the demo's shopping list. They don't cover your own diff and patch.
 
 **One call,** whatever the message holds:
 - An update is merged exactly when it's for the current session, has news, and fits the shadow. Its
@@ -108,8 +108,9 @@ demo's shopping list too. They don't cover your own diff and patch.
   once. A call for one peer leaves the others' sessions alone.
 
 **A Peer and a Hub that share counters** (laws/resyncs.stet), however messages are lost, repeated or
-reordered. Checksums may be damaged, requests from the peer's earlier runs may turn up, and the hub
-may restart or remove the peer. The peer's edits may not fit, and its app applies `unsent` again.
+reordered. An update's checksum may be damaged, requests from the peer's earlier runs may turn up, and
+the hub may restart or remove the peer. The peer's edits may not fit, and its app applies `unsent`
+again.
 - No edit is applied twice, the peer's are never echoed, and the hub has none that the peer was told
   didn't fit.
 - From any point, four good round trips leave the copies the same, with every edit that wasn't
@@ -124,8 +125,8 @@ draws an id that it hasn't used.
 **Also, for counters:**
 - A hub never merges the same message from a peer twice, whatever it's sent in between. Nor does a
   peer, as long as the hub doesn't give two of its requests the same session.
-- Within one session whose edits all fit, the shadows never disagree, and two good round trips are
-  enough.
+- Between the two ends of one session whose edits all fit, the shadows never disagree, and two good
+  round trips are enough. That's proved of the layer beneath Peer and Hub (laws/two_ends.stet).
 
 ## What's only tested
 The rest is tested by examples, and by a hub and three peers on a random network with damaged
