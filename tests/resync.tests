@@ -58,6 +58,18 @@ test "the checksum notices when the ends patch differently" {
   expect rejoin(edit ann, edit server).unsent == [:retitle("", "Lunch")]
 }
 
+test "a late message from an earlier session doesn't call off a resync" {
+  var server = Server { hub: Hub.new(Differ.new(diff, lowering_patch)), board: Board {} }
+  var earlier_run = Client.joined("ann", edit server)
+  late = earlier_run.send()
+  var ann = Client.joined("ann", edit server)
+  ann.board.title = "Lunch"
+  expect server.receive("ann", ann.send()) == :out_of_step
+  expect server.receive("ann", late) == :unknown_session
+  expect ann.receive(server.send("ann")) == :out_of_step
+  expect rejoin(edit ann, edit server).unsent == [:retitle("", "Lunch")]
+}
+
 test "an edit that the hub applied isn't handed back, though its acknowledgment was lost" {
   var server = Server(), ann = Client.joined("ann", edit server)
   ann.board.add("tea", 1)
