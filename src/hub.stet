@@ -85,6 +85,12 @@ pub fn Hub.receive(
 
   claim if result is :ignored | :merged(_) { identical(@resyncs_owed, old @resyncs_owed) }
 
+  // Once the shadows have disagreed, only a new session calls off the resync.
+  claim if result is :out_of_step { @is_out_of_step(name) }
+  claim if (old self).is_out_of_step(name) and result is not :joined {
+    @is_out_of_step(name) and @resyncs_owed.get(name) == (old @resyncs_owed).get(name)
+  }
+
   // Any request starts a session, unless it's the one that started this session or is older.
   claim if message is :join(request) {
     if (old @sessions).get(name) is some(session)
@@ -231,6 +237,11 @@ fn Session.last_used(self) -> Ending? {
 }
 
 spec fn Hub.knows(self, name: Name) -> Bool { @sessions.has(name) or @resyncs_owed.has(name) }
+
+// Whether the peer's next message will ask it to leave the session that the hub still has for it.
+spec fn Hub.is_out_of_step(self, name: Name) -> Bool {
+  @sessions.get(name) is some(session) and @resyncs_owed.get(name) == session.id
+}
 
 // Whether every other peer's session, and what it's owed, is as it was.
 spec fn Hub.differs_only_for(self, name: Name, before: Hub<Name, T, Edit>) -> Bool {
