@@ -101,8 +101,8 @@ the demo's shopping list. They don't cover your own diff and patch.
   names exactly the second kind. `rejected_there` is exactly the edits that an acknowledgment names.
 - A resync sorts the batch in flight by the receipt that it finds in the snapshot. If that says the
   batch arrived, only its rejected edits are handed back.
-- An end that reports `:out_of_step` asks for a resync in its next message, if it receives nothing
-  first.
+- An end that reports `:out_of_step` asks for a resync in its next message, unless its session has been
+  replaced or removed by then.
 - The hub owes no resync to a peer that has just joined or been removed, and no snapshot to one that
   it has just heard from in its session. `peers()` lists each peer that `send` has a message for,
   once. A call for one peer leaves the others' sessions alone.

@@ -70,6 +70,7 @@ spec fn World.is_hub_sound(self) -> Bool {
     and identical(noted, open)
     and @at_hub.peer <= open.link.latest_shadow().value.peer
     and (if open.link.version > 0 { @peer_session() == open.id })
+    and (if @hub.resyncs_owed.get(:ours) == open.id { @peer_session() == open.id })
     and every id, session in @sessions {
       tells_truth(open, session)
         and if session.first_session == open.first_session { is_up_to(id, open.id) }

@@ -79,7 +79,7 @@ pub fn Hub.receive(
       and identical(links.picked(update.edits, session.link.rejected), report.rejected_here)
   }
 
-  claim if result is :out_of_step | :unknown_session {
+  claim if result is :out_of_step | :unknown_session and not (old self).is_out_of_step(name) {
     message is :update(id, _) and @resyncs_owed.get(name) == id
   }
 
@@ -200,8 +200,10 @@ fn Hub.receive_update(
   id: Id,
   update: Update<Edit>,
 ) -> HubOutcome<Edit> {
-  if @sessions.get(name)?.id != id {
-    @resyncs_owed[name] = id
+  current = @sessions.get(name)?.id
+  if current != id {
+    // This message may only be a late one, so it mustn't displace a resync of the current session.
+    if current is none or @resyncs_owed.get(name) != current { @resyncs_owed[name] = id }
     return :unknown_session
   }
 
