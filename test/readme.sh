@@ -8,6 +8,14 @@ test "$(stet run $example)" = "Plan: 1 like"
 
 cat >> $example <<'END'
 
+// A peer can send any edit, and so can choose the values that the hub has to diff.
+pub fn merge_and_diff(edit working: Note, change: Change, shadow: Note) -> List<Change> {
+  claim never panics
+
+  _ = patch(edit working, change)
+  diff(shadow, working)
+}
+
 test "a peer can't make the hub's diff for another peer overflow" {
   before = Note { likes: 1 }
   var after = copy before
@@ -17,4 +25,5 @@ test "a peer can't make the hub's diff for another peer overflow" {
   expect shadow == after
 }
 END
+stet prove $example merge_and_diff
 stet test $example
