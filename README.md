@@ -12,7 +12,7 @@ package.stet. It draws one random id for each Hub or Peer, and does no other inp
 import json { Json }
 import team/shadowsync { Differ, Hub, Peer }
 
-data Note is Json { title: Text = "", likes: Int = 0 }
+data Note is Json { title: Text = "", likes: Size = 0 }
 type Change is Json = retitle(before: Text, after: Text) | like(Int)
 
 fn diff(before: Note, after: Note) -> List<Change> {
@@ -27,7 +27,7 @@ fn patch(edit note: Note, change: Change) -> Bool {
   match change {
     :retitle(before, after) if note.title == before => note.title = after
     :retitle(_, _) => return false
-    :like(more) => note.likes = note.likes.checked_add(more) else return false
+    :like(more) => note.likes = Size.of(note.likes.saturating_add(more)) else return false
   }
 
   true
@@ -71,7 +71,8 @@ demo/main.stet is a longer program, with messages in JSON, a conflict and a serv
 
 The messages, `ToHub` and `ToPeer`, can be written as JSON or bytes if your types can. A hub can
 answer each message, or push on its own timer. Give each Peer its own name, and keep that name when
-it reconnects. Signing peers in is up to you.
+it reconnects. Signing peers in is up to you. A peer can send any edit, so `patch` mustn't panic on
+one, and `diff` mustn't panic on any values that edits can lead to.
 
 **Conflicts.** An edit that no longer fits the other end's working copy is reported to both ends, as
 `rejected_here` and `rejected_there`. The next sync undoes it for its author.

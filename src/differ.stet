@@ -7,7 +7,8 @@ import xxh
 pub data Differ<T: Owned + Copy, Edit: Owned + Copy> {
   // Returns the edits that turn the first value into the second when they're applied in order. The
   // list has to be empty if the two are the same. Each edit fits or is rejected on its own, so keep
-  // them small.
+  // them small. The other end's edits decide the values, so this mustn't panic on any that `patch`
+  // can lead to.
   diff: fn(T, T) -> List<Edit>,
 
   // Applies an edit and returns true, or else leaves the value alone and returns false. The value
