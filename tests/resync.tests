@@ -217,6 +217,37 @@ test "a session that the hub forgot stays unconfirmed, whatever sessions came af
   expect handed_back.unconfirmed == [:add("tea", 1)] and handed_back.unsent.is_empty()
 }
 
+test "a hub that forgot the peer once can confirm its later sessions" {
+  var server = Server(), ann = Client.joined("ann", edit server)
+  if each(true, false) { server = Server(server.board) } else { server.hub.remove("ann") }
+  expect ann.sync(edit server) == :out_of_step
+  _ = rejoin(edit ann, edit server)
+  ann.board.add("tea", 1)
+  handed_back = resync(edit ann, edit server)
+  expect handed_back.unsent == [:add("tea", 1)] and handed_back.unconfirmed.is_empty()
+}
+
+// Joins as if the hub were of a release that leaves out `first_session`.
+fn join_older_hub(edit client: Client, edit server: Server) -> Resync<Board, Change> {
+  request = client.send()
+  _ = server.receive(client.name, request)
+  var message = server.send(client.name)
+  if edit message is :snapshot(snapshot) { snapshot.first_session = none }
+  :resynced(handed_back) = client.receive(message) else panic("no snapshot came")
+  handed_back
+}
+
+test "an applied edit isn't called unsent by an older hub that has restarted" {
+  var server = Server(), ann = Client("ann")
+  _ = join_older_hub(edit ann, edit server)
+  ann.board.add("tea", 1)
+  _ = server.receive("ann", ann.send())
+  server = Server(server.board)
+  expect ann.sync(edit server) == :out_of_step
+  handed_back = join_older_hub(edit ann, edit server)
+  expect handed_back.unconfirmed == [:add("tea", 1)] and handed_back.unsent.is_empty()
+}
+
 test "an applied edit isn't called unsent, even if an app mixes up its peers' names" {
   var server = Server(), bo = Client.joined("bo", edit server)
   var ann = Client.joined("ann", edit server)

@@ -1,7 +1,9 @@
 import bytes
 import json
 import shadowsync { ToHub, ToPeer }
-import ./board { Board, Change }
+import xxh
+import ./board { Board, Change, differ }
+import ./ends { Client }
 
 test "a message for the hub reads back as it was written" (message: ToHub<Change>) {
   expect json.try_decode<ToHub<Change>>(json.encode(message)) == message
@@ -18,6 +20,18 @@ const sample_update = `{"update":[{"run":7,"count":0},{"version":3,"rejected":[1
 
 test "an update's JSON stays the same" {
   expect json.encode(json.decode_strict<ToHub<Change>>(sample_update)) == sample_update
+}
+
+test "the default checksum stays the same" {
+  board = Board { title: "Lunch", tallies: Map.of_pairs([("tea", 2), ("jam", 1)]) }
+  expect differ().checksum(board) == xxh.xxh32(`{"title":"Lunch","tallies":{"tea":2,"jam":1}}`)
+}
+
+test "an id survives a relay that reads numbers as floats" {
+  for _ in 0..20 {
+    var ann = Client("ann")
+    expect ann.send() is :join(request) and F64(request.run).to_int() == request.run
+  }
 }
 
 const older_snapshot = `{"snapshot":{"request":{"run":5,"count":1},"session":{"run":7,"count":2},"value":{"title":"","tallies":{}},"checksum":9}}`
