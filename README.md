@@ -75,17 +75,28 @@ it reconnects. Signing peers in is up to you. A peer can send any edit, so `patc
 one, and `diff` mustn't panic on any values that edits can lead to.
 
 **Conflicts.** An edit that no longer fits the other end's working copy is reported to both ends, as
-`rejected_here` and `rejected_there`. The next sync undoes it for its author.
+`rejected_here` and `rejected_there`. The next sync undoes it for its author. The two ends are always
+the hub and one peer, so a peer whose edit the hub has accepted isn't told if it then loses to another
+peer's. It just receives the edit that replaces it.
 
 **Resyncs.** When a peer first joins, the shadows disagree, or either end restarts, the peer's working
 copy is replaced with the hub's. `:resynced` hands back what that took away:
-- `unsent` has the changes that the hub doesn't have, which are safe to apply again.
+- `unsent` has the changes that the hub doesn't have, so applying them again can't apply them twice.
+  They came after any rejected or `unconfirmed` edits, and may build on those or undo them.
 - `unconfirmed` has the edits that were in flight to a hub which has since restarted or removed the
   peer. It may or may not have applied them.
 - `replaced` is the old working copy.
 
-An acknowledged edit isn't handed back, so a hub that saves its value should do so before it sends.
-Both ends need the same patch and checksum, or they'll keep resyncing.
+**What can still be lost.** These edits are only in `replaced`:
+- Changes that a working copy already held when its Peer was made. That includes what your app saved
+  while it was offline, if it then restarted.
+- Edits that a hub acknowledged and then lost, so a hub that saves its value should do so before it
+  sends.
+- Edits made after going back to an earlier copy of a Peer, so keep it out of your undo history.
+
+**Endless resyncs.** Both ends need the same patch and checksum, or they'll keep resyncing. The
+default checksum depends on the order of a Map's keys, so if something reorders your JSON on the way,
+carry the message as a string or write your own checksum.
 
 **Cost.** Each `send` makes at most one diff. Each batch of edits costs each end one copy and one
 checksum of the value. An end keeps one copy for each session, or two while a batch is in flight.
@@ -115,7 +126,8 @@ again.
 - No edit is applied twice, the peer's are never echoed, and the hub has none that the peer was told
   didn't fit.
 - From any point, four good round trips leave the copies the same, with every edit that wasn't
-  reported as rejected or `unconfirmed`.
+  reported as rejected or `unconfirmed`. In a good one, nobody edits, nothing is lost, and no late
+  message arrives.
 - Nothing is `unconfirmed` unless the hub has restarted or removed the peer.
 - Lost, repeated and reordered messages alone cause no resync after the first.
 
@@ -135,7 +147,7 @@ messages and restarts. There, each report is checked against what the other end 
 followed until it arrives, is reported, is handed back or is overwritten by its author. That covers
 passing edits between peers, a peer that restarts, and whole runs with longer batches or with edits of
 the hub's that don't fit. `is_settled`, the default checksum and the message formats are only tested
-too.
+too. test/readme.sh runs the example above, and proves that no edit makes its diff or patch panic.
 
 Whether the shadows agree is checked at run time, by a 32-bit checksum. It covers the value, and not
 the ids or the list of rejections, so carry messages over something that detects damage. Telling a
