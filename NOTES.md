@@ -15,9 +15,6 @@
 - **Should the default checksum ignore the order of keys?** It doesn't, so behind a relay that sorts
   JSON keys, a peer can refuse every snapshot. Sorting first would cost time on each batch, and ends
   of different releases would no longer agree.
-- **Should a Peer or a Hub be impossible to copy?** A Peer that's put back to an earlier copy can take
-  a new batch for one that the hub has merged, and drop it unreported. A `unique type` would stop
-  that, but an app could then no longer copy any state that holds one.
 - **Should messages have a checksum of their own?** It's left to the transport. Without one, a damaged
   list of rejections gives a false report, and a request with a damaged count locks its peer out until
   the peer restarts or the hub forgets it.
@@ -37,6 +34,8 @@
    alone never causes one.
 6. A report names the very edits that it's about. What a resync calls `unsent` is safe to apply
    again, and nothing is `unconfirmed` unless the hub has restarted or removed the peer.
+7. No edit of mine is applied twice or silently lost because my app copied its state. An app that
+   copies a Peer, a Hub or anything that holds one doesn't compile.
 
 ## Other rules
 - An end has one batch of edits in flight at a time. Later changes wait in the working copy until

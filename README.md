@@ -74,6 +74,11 @@ answer each message, or push on its own timer. Give each Peer its own name, and 
 it reconnects. Signing peers in is up to you. A peer can send any edit, so `patch` mustn't panic on
 one, and `diff` mustn't panic on any values that edits can lead to.
 
+**Undo.** Keep undo history of the working copy alone. Putting an earlier one back is an edit like any
+other, so it also undoes what has arrived from others since. A Peer or a Hub can't be copied, and nor
+can anything that holds one, since an old copy would repeat or lose edits. You can move them, borrow
+them, and keep them in records and maps.
+
 **Conflicts.** An edit that no longer fits the other end's working copy is reported to both ends, as
 `rejected_here` and `rejected_there`. The next sync undoes it for its author. The two ends are always
 the hub and one peer, so a peer whose edit the hub has accepted isn't told if it then loses to another
@@ -92,7 +97,6 @@ copy is replaced with the hub's. `:resynced` hands back what that took away:
   while it was offline, if it then restarted.
 - Edits that a hub acknowledged and then lost, so a hub that saves its value should do so before it
   sends.
-- Edits made after going back to an earlier copy of a Peer, so keep it out of your undo history.
 
 **Endless resyncs.** Both ends need the same patch and checksum, or they'll keep resyncing. The
 default checksum depends on the order of a Map's keys, so if something reorders your JSON on the way,
@@ -148,6 +152,7 @@ followed until it arrives, is reported, is handed back or is overwritten by its 
 passing edits between peers, a peer that restarts, and whole runs with longer batches or with edits of
 the hub's that don't fit. `is_settled`, the default checksum and the message formats are only tested
 too. test/readme.sh runs the example above, and proves that no edit makes its diff or patch panic.
+test/undo.sh and test/copies.sh check that the compiler refuses an app that copies a Peer or a Hub.
 
 Whether the shadows agree is checked at run time, by a 32-bit checksum. It covers the value, and not
 the ids or the list of rejections, so carry messages over something that detects damage. Telling a

@@ -26,8 +26,9 @@ internal type Session<T: Owned + Copy, Edit: Owned + Copy> {
   internal readonly owes_snapshot: Bool = true,
 }
 
-// A Name is the caller's name for one Peer, such as the id of a device or a browser tab.
-pub type Hub<Name: Key + Owned + Copy, T: Owned + Copy, Edit: Owned + Copy> {
+// A Name is the caller's name for one Peer, such as the id of a device or a browser tab. A Hub
+// can't be copied, since an earlier copy would merge edits again if it were put back.
+pub unique type Hub<Name: Key + Owned + Copy, T: Owned + Copy, Edit: Owned + Copy> {
   internal readonly differ: Differ<T, Edit>,
   internal readonly next_session: Id,
   internal readonly sessions: Map<Name, Session<T, Edit>> = Map(),

@@ -30,7 +30,9 @@ spec fn Resync.leftovers(self) -> Leftovers<Edit> {
 
 internal type State = joining(previous_session: Id?) | live(session: Id)
 
-pub type Peer<T: Owned + Copy, Edit: Owned + Copy> {
+// It can't be copied, since an earlier copy wouldn't know what had been sent after it, and would
+// repeat or lose edits if it were put back.
+pub unique type Peer<T: Owned + Copy, Edit: Owned + Copy> {
   internal readonly differ: Differ<T, Edit>,
   // The latest request to join.
   internal readonly request: Id,

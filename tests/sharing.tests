@@ -63,6 +63,17 @@ test "a peer that never stops editing still gets the others' edits" {
   }
 }
 
+test "putting back an earlier working copy is an edit like any other" {
+  var server = Server(), ann = Client.joined("ann", edit server)
+  saved = copy ann.board
+  ann.board.add("tea", 1)
+  expect ann.sync(edit server) is :merged(_) and server.board.tally("tea") == 1
+  ann.board = saved
+  ann.board.add("jam", 1)
+  expect ann.sync(edit server) == :merged(Report {})
+  expect server.board == Board { tallies: Map.of_pairs([("jam", 1)]) } and ann.board == server.board
+}
+
 test "a lost snapshot is sent again, but only when it's asked for" {
   var server = Server(Board { title: "Lunch" }), ann = Client("ann")
   expect server.receive("ann", ann.send()) == :joined
