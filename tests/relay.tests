@@ -1,0 +1,71 @@
+// Many servers and databases sort the keys of the JSON that passes through them.
+
+import json { Json }
+import shadowsync { Differ, Hub, Peer, PeerOutcome, Report }
+import ./board { Board, Change }
+import ./ends { Client, Server }
+
+pub fn relayed<Message: Json + Owned>(message: Message) -> Message {
+  sorted = json.sort_keys(json.encode(message)) else panic("the relay can't parse the message")
+  json.try_decode<Message>(sorted) else panic("the message can't be read with its keys sorted")
+}
+
+fn relayed_sync(edit client: Client, edit server: Server) -> PeerOutcome<Board, Change> {
+  message = relayed(client.send())
+  _ = server.receive(client.name, message)
+  client.receive(relayed(server.send(client.name)))
+}
+
+fn tea_then_jam() -> Map<Text, Int> { Map.of_pairs([("tea", 2), ("jam", 1)]) }
+
+test "a peer joins through a relay that sorts keys" {
+  var server = Server(Board { tallies: tea_then_jam() }), ann = Client("ann")
+  expect relayed_sync(edit ann, edit server) is :resynced(_)
+  expect ann.board.tallies == tea_then_jam() and ann.board.tallies.keys() == ["jam", "tea"]
+  ann.board.add("milk", 1)
+  expect relayed_sync(edit ann, edit server) == :merged(Report {})
+  expect server.board.tallies == Map.of_pairs([("tea", 2), ("jam", 1), ("milk", 1)])
+  expect relayed_sync(edit ann, edit server) == :ignored
+}
+
+test "a peer joins a restarted hub through the relay" {
+  var server = Server(), ann = Client("ann")
+  expect relayed_sync(edit ann, edit server) is :resynced(_)
+  for name, tally in tea_then_jam() {
+    ann.board.add(name, tally)
+    expect relayed_sync(edit ann, edit server) == :merged(Report {})
+  }
+
+  server = Server(server.board)
+  expect relayed_sync(edit ann, edit server) == :out_of_step
+  expect relayed_sync(edit ann, edit server) is :resynced(resync)
+    and resync.unsent.is_empty()
+    and resync.unconfirmed.is_empty()
+    and resync.rejected_there.is_empty()
+  expect ann.board.tallies == tea_then_jam() and server.board.tallies == tea_then_jam()
+}
+
+type Tallies = Map<Text, Int>
+
+fn whole_diff(before: Tallies, after: Tallies) -> List<Tallies> {
+  if before == after { [] } else { [after] }
+}
+
+fn whole_patch(edit tallies: Tallies, whole: Tallies) -> Bool {
+  tallies = whole
+  true
+}
+
+test "an edit that carries a whole Map is merged through the relay" {
+  differ = Differ.new(whole_diff, whole_patch)
+  var theirs = Tallies(), hub = Hub<Text, Tallies, Tallies>.new(differ)
+  var mine = Tallies(), peer = Peer.new(differ, mine)
+  _ = hub.receive("ann", edit theirs, relayed(peer.send(mine)))
+  expect peer.receive(edit mine, relayed(try hub.send("ann", theirs))) is :resynced(_)
+
+  mine = tea_then_jam()
+  expect hub.receive("ann", edit theirs, relayed(peer.send(mine)))
+    == :merged(Report { applied: [tea_then_jam()] })
+  expect peer.receive(edit mine, relayed(try hub.send("ann", theirs))) == :merged(Report {})
+  expect theirs == tea_then_jam()
+}
