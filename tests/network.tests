@@ -10,6 +10,7 @@ import shadowsync { ToHub, ToPeer }
 import ./board { Board, Change, differ }
 import ./ends { Client, Server }
 import ./ledger { Ledger }
+import ./relay { relayed }
 
 type Action =
   | edit_peer
@@ -37,6 +38,8 @@ type World {
   rng: Rng,
   server: Server,
   members: List<Member>,
+  // Whether a relay sorts the keys of each message's JSON.
+  has_relay: Bool = false,
   edit_count: Int = 0,
   // The tallies that have to be on every board in the end.
   owed: Set<Text> = Set(),
@@ -162,7 +165,8 @@ fn World.suffer(edit self, fault: Fault, who: Size) {
   }
 }
 
-fn World.deliver_to_hub(edit self, who: Size, message: ToHub<Change>) {
+fn World.deliver_to_hub(edit self, who: Size, sent: ToHub<Change>) {
+  message = if @has_relay { relayed(sent) } else { sent }
   edit member = @members[who]
   before = copy @server.board
   outcome = @server.receive(member.client.name, message)
@@ -177,7 +181,8 @@ fn World.deliver_to_hub(edit self, who: Size, message: ToHub<Change>) {
   }
 }
 
-fn World.deliver_to_peer(edit self, who: Size, message: ToPeer<Board, Change>) {
+fn World.deliver_to_peer(edit self, who: Size, sent: ToPeer<Board, Change>) {
+  message = if @has_relay { relayed(sent) } else { sent }
   edit member = @members[who]
   before = copy member.client.board
   match member.client.receive(message) {
@@ -279,6 +284,14 @@ test "a bad network alone loses nothing, repeats nothing and causes no resync" (
     expect member.resyncs == 1
     expect member.ledger.is_all_told()
   }
+}
+
+test "a relay that sorts keys causes no resync" (seed: u32) {
+  var world = World(seed)
+  world.has_relay = true
+  for name in ["hub tea", "hub jam"] { world.server.board.add(name, 1) }
+  world.run([])
+  expect world.alarms == 0 and world.members.all(member => member.resyncs == 1)
 }
 
 test "resyncs with a hub that stays up lose nothing and repeat nothing" (seed: u32) {
