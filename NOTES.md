@@ -12,9 +12,6 @@
   inside `replaced`, with `unsent` empty. Saving a Peer would let it carry on instead.
 - **Should the hub hear of a conflict that a resync interrupts?** Its edit can be overwritten with no
   `rejected_there` (see below). To tell it, a request to join would have to carry the peer's receipt.
-- **Should the default checksum ignore the order of keys?** It doesn't, so behind a relay that sorts
-  JSON keys, a peer can refuse every snapshot. Sorting first would cost time on each batch, and ends
-  of different releases would no longer agree.
 - **Should messages have a checksum of their own?** It's left to the transport. Without one, a damaged
   list of rejections gives a false report, and a request with a damaged count locks its peer out until
   the peer restarts or the hub forgets it.
@@ -36,6 +33,8 @@
    again, and nothing is `unconfirmed` unless the hub has restarted or removed the peer.
 7. No edit of mine is applied twice or silently lost because my app copied its state. An app that
    copies a Peer, a Hub or anything that holds one doesn't compile.
+8. With the default checksum, the order of a Map's keys alone never causes a resync or keeps a peer
+   from joining.
 
 ## Other rules
 - An end has one batch of edits in flight at a time. Later changes wait in the working copy until

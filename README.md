@@ -62,7 +62,7 @@ demo/main.stet is a longer program, with messages in JSON, a conflict and a serv
 ## Using it
 | Call | What it does |
 |-|-|
-| `Differ.new(diff, patch)` | Bundles your functions with a checksum of the value's JSON. For a value that has no JSON or contains itself, write `Differ { diff, patch, checksum }`. |
+| `Differ.new(diff, patch)` | Bundles your functions with a checksum of the value's JSON, which ignores the order of Maps and Sets. If that order matters, or the value has no JSON or contains itself, write `Differ { diff, patch, checksum }`. |
 | `differ.apply(edit value, edits)` | Applies the edits that fit, and returns the rest. |
 | `peer.send(working)`, `hub.send(name, working)` | Returns the next message. Keep calling it even when nothing has changed. It fails with `BadDiff` if your patch refuses what your diff just made. |
 | `peer.receive(edit working, message)`, `hub.receive(name, edit working, message)` | Brings in the other end's edits, and says what happened. |
@@ -98,9 +98,13 @@ copy is replaced with the hub's. `:resynced` hands back what that took away:
 - Edits that a hub acknowledged and then lost, so a hub that saves its value should do so before it
   sends.
 
-**Endless resyncs.** Both ends need the same patch and checksum, or they'll keep resyncing. The
-default checksum depends on the order of a Map's keys, so if something reorders your JSON on the way,
-carry the message as a string or write your own checksum.
+**Endless resyncs.** Both ends need the same patch and checksum, or they'll keep resyncing.
+
+**The order of keys.** The default checksum ignores the order of a Map or a Set at any depth, so a
+relay or a database may sort your JSON's keys. It still notices the order of a list. An app whose Map
+or Set order matters needs its own checksum, and a transport that leaves that order alone. It matters,
+for example, if your patch fills a list by looping over a Map. If you write a type's JSON by hand, any
+lists in it are taken to be in order.
 
 **Cost.** Each `send` makes at most one diff. Each batch of edits costs each end one copy and one
 checksum of the value. An end keeps one copy for each session, or two while a batch is in flight.

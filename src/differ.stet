@@ -1,7 +1,7 @@
 // What the package knows about the caller's value: how to diff it, patch it and checksum it.
 
 import json { Json }
-import xxh
+import ./checksum { json_checksum }
 
 // The functions have to be the same at both ends.
 pub data Differ<T: Owned + Copy, Edit: Owned + Copy> {
@@ -20,16 +20,15 @@ pub data Differ<T: Owned + Copy, Edit: Owned + Copy> {
   checksum: fn(T) -> u32,
 }
 
-// Makes a Differ whose checksum is a hash of the value's JSON. For a value that has no JSON or that
-// contains itself, write `Differ { diff, patch, checksum }`.
+// Makes a Differ whose checksum is a hash of the value's JSON, which ignores the order of its Maps
+// and Sets. If that order matters, or the value has no JSON or contains itself, write
+// `Differ { diff, patch, checksum }`.
 pub fn Differ.new<T: Owned + Copy + Json, Edit: Owned + Copy>(
   take diff: fn(T, T) -> List<Edit>,
   take patch: fn(edit T, Edit) -> Bool,
 ) -> Differ<T, Edit> {
   Differ { diff, patch, checksum: json_checksum }
 }
-
-fn json_checksum<T: Json>(value: T) -> u32 { xxh.xxh32(json.encode(value)) }
 
 // Applies each edit that fits, in order, and returns those that don't.
 pub fn Differ.apply(self, edit value: T, edits: [Edit]) -> List<Edit> {

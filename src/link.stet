@@ -152,7 +152,7 @@ pub fn Link.send(edit self, differ: Differ<T, Edit>, working: T) -> Update<Edit>
     edits = @unsent(differ, working)
     if not edits.is_empty() {
       // Both ends get their shadows by patching. A copy of the working copy could differ in ways
-      // that diff ignores and the checksum doesn't, such as the order of a Map.
+      // that diff ignores and an app's own checksum doesn't, such as the order of a Map.
       shadow = patched(differ, @agreed.value, edits) else fail BadDiff {}
       @in_flight = Batch { edits, shadow }
     }

@@ -1,12 +1,18 @@
+import json
+import xxh
 import /tests/board { Board, Change, differ }
 
-type End { link: Link<Board, Change>, board: Board = Board {} }
+type End { differ: Differ<Board, Change>, link: Link<Board, Change>, board: Board = Board {} }
 
-fn End.new(side: Side) -> End { End { link: Link.new(side, differ(), Board {}) } }
-fn End.send(edit self) -> Update<Change> { @link.send(differ(), @board) }
+fn End.new(side: Side, take own: Differ<Board, Change> = differ()) -> End {
+  link = Link.new(side, own, Board {})
+  End { differ: own, link }
+}
+
+fn End.send(edit self) -> Update<Change> { @link.send(@differ, @board) }
 
 fn End.receive(edit self, update: Update<Change>) -> Outcome<Change> {
-  @link.receive(differ(), edit @board, update)
+  @link.receive(@differ, edit @board, update)
 }
 
 test "an edit is applied once, and isn't echoed" {
@@ -115,8 +121,11 @@ test "an update that disagrees with the shadow changes nothing" {
   expect hub.receive(good) is :merged(_)
 }
 
+fn ordered_checksum(board: Board) -> u32 { xxh.xxh32(json.encode(board)) }
+
 test "shadows agree even if the working copy's Map is in another order" {
-  var peer = End(:peer), hub = End(:hub)
+  ordered = Differ { ..differ(), checksum: ordered_checksum }
+  var peer = End(:peer, ordered), hub = End(:hub, ordered)
   for name in ["tea", "jam"] { peer.board.add(name, 1) }
   _ = hub.receive(peer.send())
   _ = peer.receive(hub.send())

@@ -8,7 +8,7 @@ import shadowsync { Differ }
 fn no_diff<T>(_before: T, _after: T) -> List<Int> { [] }
 fn no_patch<T>(edit _value: T, _change: Int) -> Bool { false }
 
-fn checksum<T: Json + Owned + Copy>(value: T) -> u32 {
+pub fn checksum<T: Json + Owned + Copy>(value: T) -> u32 {
   Differ<T, Int>.new(no_diff, no_patch).checksum(value)
 }
 
@@ -51,6 +51,15 @@ Flattened<T: Json> is Json
 data Open<T> { id: Int = 0, rest: Flat<Map<Text, T>> }
 Open<T: Json> is Json
 
+type Sole<T> = empty | sole(Record<T>)
+Sole<T: Json> is Json { tag = :member("sole") }
+
+type Extra<T> = empty | extra(Open<T>)
+Extra<T: Json> is Json { tag = :member("extra") }
+
+data FlattenedTwice<T> { first: Flat<Extra<T>>, second: Flat<Sole<T>>, own: T }
+FlattenedTwice<T: Json> is Json
+
 type Hidden<T: Owned + Copy> { held: T }
 
 Hidden<T: Owned + Copy> is StandIn {
@@ -61,6 +70,7 @@ Hidden<T: Owned + Copy> is StandIn {
 // Returns the checksums of a value in each of those places.
 fn checksums<T: Json + Owned + Copy>(held: T) -> List<u32> {
   record = Record { held }
+  open = Open { rest: Flat(in_map(held)) }
   unknown = json.try_decode<Tagged<T>>(`{"kind":"new"}`) else panic("an Unknown takes any case")
   [
     checksum(held),
@@ -82,7 +92,12 @@ fn checksums<T: Json + Owned + Copy>(held: T) -> List<u32> {
     checksum(Untagged.object(record)),
     checksum(Flattened { own: held, part: Flat(Tagged.real(record)) }),
     checksum(Flattened { own: held, part: Flat(unknown) }),
-    checksum(Open { rest: Flat(in_map(held)) }),
+    checksum(open),
+    checksum(FlattenedTwice {
+      first: Flat(Extra.extra(open)),
+      second: Flat(Sole.sole(record)),
+      own: held,
+    }),
     checksum(Hidden { held }),
   ]
 }
@@ -128,6 +143,13 @@ test "every entry counts" (pairs: List<(Int, Text)>, extra: (Int, Text)) {
   compare_collections(pairs, pairs + [extra])
 }
 
+type OneOrMany = many(Set<Int>) | one(Int)
+OneOrMany is Json { tag = :untagged }
+
+test "an untagged case may be a Set" {
+  expect checksum(OneOrMany.many(Set.of([1, 2]))) == checksum(OneOrMany.many(Set.of([2, 1])))
+}
+
 test "it counts which Map an entry is in" (one: Map<Int, Int>, other: Map<Int, Int>) {
   compare(Map.of_pairs([(1, one), (2, other)]), Map.of_pairs([(2, one), (1, other)]))
 }
@@ -141,4 +163,40 @@ test "JSON of no fixed shape is compared as if its keys were sorted" (
   other_sorted.sort()
   expect checksums(one.tree()) == checksums(sorted)
   expect (checksum(one.tree()) == checksum(other.tree())) == (sorted.json() == other_sorted.json())
+}
+
+test "each character of a text counts, and none is taken for punctuation" {
+  var seen = Set<u32>()
+  for position in 0..40 {
+    for mark in [`"`, `\`, `\"`, "]", "}", ",", " ", "é", "b"] {
+      text = "a".repeat(position) + mark + "a".repeat(40 - position)
+      sum = checksum((text, Set.of([1, 2])))
+      expect seen.add(sum) and sum == checksum((text, Set.of([2, 1])))
+    }
+  }
+}
+
+fn raw(text: Str) -> json.RawJson { json.RawJson.read_json(text) else panic("that isn't JSON") }
+
+test "a peer's JSON may be spaced out, and nested to any depth" {
+  open = `{"a":[`.repeat(100_000)
+  close = "]}".repeat(100_000)
+  sum = checksum(raw(open + `{"tea":2,"jam":1}` + close))
+  expect sum == checksum(raw(open + `{ "jam" : 1, "tea" : 2 }` + close))
+  expect sum != checksum(raw(open + `{"tea":1,"jam":2}` + close))
+}
+
+test "no two ways of giving six keys six values have the same checksum" {
+  var seen = Set<u32>()
+  for arrangement in 0..720 {
+    var left: List<Int> = [0, 1, 2, 3, 4, 5], map = Map<Int, Int>(), rest = arrangement
+    for key in 0..6 {
+      count = left.size
+      map[key] = left.remove(rest % count)
+      rest /= count
+    }
+
+    expect seen.add(checksum(map))
+    expect seen.add(checksum(by_text(map.map((key, value) => (value, "{key}")))))
+  }
 }

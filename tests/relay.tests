@@ -69,3 +69,16 @@ test "an edit that carries a whole Map is merged through the relay" {
   expect peer.receive(edit mine, relayed(try hub.send("ann", theirs))) == :merged(Report {})
   expect theirs == tea_then_jam()
 }
+
+fn first_tally(tallies: Tallies) -> u32 { u32.wrap(tallies.values().first() else 0) }
+
+test "an app's own checksum is used as it is" {
+  differ = Differ { diff: whole_diff, patch: whole_patch, checksum: first_tally }
+  var theirs = tea_then_jam(), hub = Hub<Text, Tallies, Tallies>.new(differ)
+  var mine = Tallies(), peer = Peer.new(differ, mine)
+  _ = hub.receive("ann", edit theirs, peer.send(mine))
+  answer = try hub.send("ann", theirs)
+  expect answer is :snapshot(snapshot) and snapshot.checksum == 2
+  expect peer.receive(edit mine, relayed(answer)) == :out_of_step
+  expect peer.receive(edit mine, answer) is :resynced(_)
+}

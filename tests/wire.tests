@@ -1,8 +1,8 @@
 import bytes
 import json
 import shadowsync { ToHub, ToPeer }
-import xxh
 import ./board { Board, Change, differ }
+import ./checksum { checksum }
 import ./ends { Client }
 
 test "a message for the hub reads back as it was written" (message: ToHub<Change>) {
@@ -24,7 +24,11 @@ test "an update's JSON stays the same" {
 
 test "the default checksum stays the same" {
   board = Board { title: "Lunch", tallies: Map.of_pairs([("tea", 2), ("jam", 1)]) }
-  expect differ().checksum(board) == xxh.xxh32(`{"title":"Lunch","tallies":{"tea":2,"jam":1}}`)
+  expect differ().checksum(board) == 4155203665
+  expect checksum(Board { title: "A \"long\" lunch" }) == 648074426
+  expect checksum(Board { title: "Lunch, and then some tea" }) == 858615027
+  expect checksum<List<Int>>([2, 1]) == 2241722051
+  expect checksum(Map.of_pairs([(2, true), (1, false)])) == 994366102
 }
 
 test "an id survives a relay that reads numbers as floats" {
