@@ -54,7 +54,8 @@ Open<T: Json> is Json
 type Sole<T> = empty | sole(Record<T>)
 Sole<T: Json> is Json { tag = :member("sole") }
 
-type Extra<T> = empty | extra(Open<T>)
+data More<T> { more: T }
+type Extra<T> = empty | extra(More<T>)
 Extra<T: Json> is Json { tag = :member("extra") }
 
 data FlattenedTwice<T> { first: Flat<Extra<T>>, second: Flat<Sole<T>>, own: T }
@@ -70,7 +71,6 @@ Hidden<T: Owned + Copy> is StandIn {
 // Returns the checksums of a value in each of those places.
 fn checksums<T: Json + Owned + Copy>(held: T) -> List<u32> {
   record = Record { held }
-  open = Open { rest: Flat(in_map(held)) }
   unknown = json.try_decode<Tagged<T>>(`{"kind":"new"}`) else panic("an Unknown takes any case")
   [
     checksum(held),
@@ -92,9 +92,9 @@ fn checksums<T: Json + Owned + Copy>(held: T) -> List<u32> {
     checksum(Untagged.object(record)),
     checksum(Flattened { own: held, part: Flat(Tagged.real(record)) }),
     checksum(Flattened { own: held, part: Flat(unknown) }),
-    checksum(open),
+    checksum(Open { rest: Flat(in_map(held)) }),
     checksum(FlattenedTwice {
-      first: Flat(Extra.extra(open)),
+      first: Flat(Extra.extra(More { more: held })),
       second: Flat(Sole.sole(record)),
       own: held,
     }),
@@ -152,6 +152,10 @@ test "an untagged case may be a Set" {
 
 test "it counts which Map an entry is in" (one: Map<Int, Int>, other: Map<Int, Int>) {
   compare(Map.of_pairs([(1, one), (2, other)]), Map.of_pairs([(2, one), (1, other)]))
+  compare<Map<Text, Map<Int, Int>>>(
+    Map.of_pairs([("a", one), ("b", other)]),
+    Map.of_pairs([("b", one), ("a", other)]),
+  )
 }
 
 test "JSON of no fixed shape is compared as if its keys were sorted" (
