@@ -1,25 +1,9 @@
 # Notes
 
 ## Open questions
-- **Who wins a conflict?** The spec only says that edits which no longer fit are reported. Here an
-  edit that doesn't fit the other end's working copy is dropped there, and the next sync undoes it
-  for its author. So Bo's unsent title beats the one that the hub has already accepted from Ann, and
-  Ann gets no report. Letting the hub's edit win would need a way to set Bo's change aside.
-- **Whose copy survives a full resync?** Here it's always the hub's. Two copies on their own are a
-  hub and one peer.
-- **Should shadows outlive the process?** The spec doesn't ask, so they can't be saved. An end that
-  restarts is resynced, so an app that edits offline, saves and restarts gets those edits back only
-  inside `replaced`, with `unsent` empty. Saving a Peer would let it carry on instead.
-- **Should the hub hear of a conflict that a resync interrupts?** Its edit can be overwritten with no
-  `rejected_there` (see below). To tell it, a request to join would have to carry the peer's receipt.
-- **Should messages have a checksum of their own?** It's left to the transport. Without one, a damaged
-  list of rejections gives a false report, and a request with a damaged count locks its peer out until
-  the peer restarts or the hub forgets it.
-- **Is it enough that late messages eventually stop?** Each one from an earlier session or run costs
-  the peer a reply or a resync (see below), so one that's repeated in every round stalls it. Ignoring
-  them would strand a live peer whose session was taken by another run under its name.
-- **Should the hub hold back repeated snapshots?** A peer that asks 100 times while a large one is on
-  its way can be sent it 100 times. The package has no clock, so pacing is left to the app.
+- **Should the default checksum ignore a Set's order too?** The owner only named Maps. Here it does,
+  since a patch that fills a Set from a Map's keys would otherwise break rule 8. So an app whose Set
+  order matters needs its own checksum.
 
 ## Rules that must always hold
 1. No edit of mine is applied twice, however messages are lost, repeated, delayed or reordered.
@@ -41,13 +25,24 @@
   that batch is acknowledged, so nothing piles up while an end is offline.
 - If the hub's edit doesn't fit a change that a peer hasn't sent yet, the peer's change wins. If the
   peer's edit reaches the hub first and doesn't fit, the hub's value wins.
+- So Bo's unsent title beats the one that the hub has already accepted from Ann, and Ann gets no report.
 - The hub isn't told that its edit didn't fit if a resync comes first. The snapshot then carries that
   edit, and the peer's own change is handed back as `unsent`.
+- The hub's copy survives a resync. Two copies on their own are a hub and one peer.
+- A Peer or a Hub can't be saved, so an end that restarts is resynced. Saving them is wanted, and is
+  left for a later ticket.
 - What a working copy held when its Peer was made isn't a local change. The first snapshot replaces
   it, and it's handed back only as `replaced`.
 - The hub sends at most one snapshot for each request that it receives, and doesn't repeat it unasked.
+  Pacing is the app's job, so each repeated request can be sent the whole value.
+- Detecting damaged messages is the transport's job. A damaged list of rejections gives a false
+  report, and a request with a damaged count locks its peer out until the peer restarts or the hub
+  forgets it.
+- The default checksum ignores spaces in a `json.RawJson` or a `json.Unknown`, but not how its strings
+  and numbers are spelled.
 - A snapshot whose checksum is wrong is refused, and asked for again.
 - A late request to join, from before a peer restarted, costs that peer one more resync each time that
   it arrives. It's still told what became of its edits in flight.
 - A late update from an earlier session takes the place of the hub's next message to that peer, as if
   that were lost. It never displaces a resync of the current session.
+- It's enough that late messages eventually stop. One that's repeated in every round stalls its peer.

@@ -64,7 +64,7 @@ demo/main.stet is a longer program, with messages in JSON, a conflict and a serv
 |-|-|
 | `Differ.new(diff, patch)` | Bundles your functions with a checksum of the value's JSON, which ignores the order of Maps and Sets. If that order matters, or the value has no JSON or contains itself, write `Differ { diff, patch, checksum }`. |
 | `differ.apply(edit value, edits)` | Applies the edits that fit, and returns the rest. |
-| `peer.send(working)`, `hub.send(name, working)` | Returns the next message. Keep calling it even when nothing has changed. It fails with `BadDiff` if your patch refuses what your diff just made. |
+| `peer.send(working)`, `hub.send(name, working)` | Returns the next message. Keep calling it even when nothing has changed, but see "Slow links". It fails with `BadDiff` if your patch refuses what your diff just made. |
 | `peer.receive(edit working, message)`, `hub.receive(name, edit working, message)` | Brings in the other end's edits, and says what happened. |
 | `peer.is_settled(working)` | Says whether the hub has acknowledged every local change. |
 | `hub.peers()`, `hub.remove(name)` | Lists the peers, or forgets one. The hub never forgets a peer by itself. |
@@ -105,6 +105,10 @@ relay or a database may sort your JSON's keys. It still notices the order of a l
 or Set order matters needs its own checksum, and a transport that leaves that order alone. It matters,
 for example, if your patch fills a list by looping over a Map. If you write a type's JSON by hand, any
 lists in it are taken to be in order.
+
+**Slow links.** Pacing is up to your app. On a slow link, wait for an answer or a timeout before you
+send again, since the hub can answer each request to join with the whole value. For a value of
+100,000 keys, 30 requests drew 68 MB of snapshots.
 
 **Cost.** Each `send` makes at most one diff. Each batch of edits costs each end one copy and one
 checksum of the value. An end keeps one copy for each session, or two while a batch is in flight.
@@ -160,4 +164,4 @@ test/undo.sh and test/copies.sh check that the compiler refuses an app that copi
 
 Whether the shadows agree is checked at run time, by a 32-bit checksum. It covers the value, and not
 the ids or the list of rejections, so carry messages over something that detects damage. Telling a
-restarted end from its earlier run relies on 53 random bits.
+restarted end from its earlier run relies on 53 random bits, whose spread is tested.
