@@ -112,6 +112,7 @@ send again, since the hub can answer each request to join with the whole value. 
 
 **Cost.** Each `send` makes at most one diff. Each batch of edits costs each end one copy and one
 checksum of the value. An end keeps one copy for each session, or two while a batch is in flight.
+slow/main.stet times a round trip with one edit to a Map of 100,000 keys.
 
 ## What's proved
 The proofs are checked for sample values: the counters in laws/ and, for the first four points below,

@@ -45,6 +45,16 @@ test "a peer joins a restarted hub through the relay" {
   expect ann.board.tallies == tea_then_jam() and server.board.tallies == tea_then_jam()
 }
 
+test "a board of 100,000 tallies syncs through the relay" {
+  set_time_limit(120s)
+  var server = Server(), ann = Client("ann")
+  for n in 1..=100_000 { server.board.add("tally {n}", n) }
+  expect relayed_sync(edit ann, edit server) is :resynced(_)
+  ann.board.add("tea", 1)
+  expect relayed_sync(edit ann, edit server) == :merged(Report {})
+  expect ann.board == server.board and server.board.tally("tea") == 1
+}
+
 type Tallies = Map<Text, Int>
 
 fn whole_diff(before: Tallies, after: Tallies) -> List<Tallies> {

@@ -1,0 +1,53 @@
+// Times a round trip with one edit to a Map of 100,000 keys. The default checksum should make that
+// take at most about twice as long as a plain hash of the JSON does. Timings vary too much for the
+// gate, so run this by hand: `stet build slow/main.stet -o tmp/slow && tmp/slow`.
+
+import json { Json }
+import shadowsync { Differ, Hub, Peer }
+import xxh
+
+fn diff<K: Key + Owned + Copy>(before: Map<K, Int>, after: Map<K, Int>) -> List<(K, Int)> {
+  var edits = List<(K, Int)>()
+  for key, count in after {
+    if before.get(key) != count { edits.push((key, count)) }
+  }
+
+  edits
+}
+
+fn patch<K: Key + Owned + Copy>(edit counts: Map<K, Int>, change: (K, Int)) -> Bool {
+  counts[change.0] = change.1
+  true
+}
+
+fn plain_hash<T: Json>(value: T) -> u32 { xxh.xxh32(json.encode(value)) }
+
+fn best_time<K: Key + Owned + Copy>(differ: Differ<Map<K, Int>, (K, Int)>, keys: [K]) -> Duration {
+  var theirs = Map<K, Int>(), hub = Hub<Text, Map<K, Int>, (K, Int)>.new(differ)
+  var mine = Map<K, Int>(), peer = Peer.new(differ, mine)
+  for count, key in keys { theirs[key] = count }
+
+  // The first round trip only brings the snapshot.
+  var best = 1h
+  for trip in 0..40 {
+    if trip > 0 { mine[keys[0]] += 1 }
+    start = Clock.monotonic()
+    _ = hub.receive("ann", edit theirs, peer.send(mine))
+    _ = peer.receive(edit mine, hub.send("ann", theirs) else panic("the hub has heard from Ann"))
+    if trip > 0 { best = min(best, Clock.monotonic() - start) }
+    if mine != theirs { panic("the copies differ") }
+  }
+
+  best
+}
+
+fn compare<K: Key + Owned + Copy + Json>(label: Str, keys: [K]) {
+  differ = Differ<Map<K, Int>, (K, Int)>.new(diff, patch)
+  plain = best_time(Differ { ..differ, checksum: plain_hash }, keys)
+  Console.print("{label}: {best_time(differ, keys)}, against {plain} with a plain hash")
+}
+
+fn main() {
+  compare<Text>("Text keys", List.filled_by(100_000, n => "key {n}"))
+  compare<Int>("Int keys", List.filled_by(100_000, n => n))
+}
