@@ -30,7 +30,7 @@ fn best_time<K: Key + Owned + Copy>(differ: Differ<Map<K, Int>, (K, Int)>, keys:
   // The first round trip only brings the snapshot.
   var best = 1h
   for trip in 0..40 {
-    if trip > 0 { mine[keys[0]] += 1 }
+    if trip > 0 { _ = differ.apply(edit mine, [(keys[0], trip)]) }
     start = Clock.monotonic()
     _ = hub.receive("ann", edit theirs, peer.send(mine))
     _ = peer.receive(edit mine, hub.send("ann", theirs) else panic("the hub has heard from Ann"))
