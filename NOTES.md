@@ -1,9 +1,11 @@
 # Notes
 
 ## Open questions
-- **Should the default checksum ignore a Set's order too?** The owner only named Maps. Here it does,
-  since a patch that fills a Set from a Map's keys would otherwise break rule 8. So an app whose Set
-  order matters needs its own checksum.
+- **Is it enough that an old backup can leave later offline changes `unconfirmed`?** Say Ann goes back
+  to a backup, edits, and is saved and restored again before she reaches the hub. If the hub has heard
+  from her two or more restores past that backup, those edits are `unconfirmed`, though her last save
+  is current. To call them `unsent`, the hub would have to keep an id for every restore of every peer,
+  for ever. Here it keeps only the latest.
 
 ## Rules that must always hold
 1. No edit of mine is applied twice, however messages are lost, repeated, delayed or reordered.
@@ -14,11 +16,27 @@
 5. If the shadows disagree, the message changes nothing and a full resync follows. A bad network
    alone never causes one.
 6. A report names the very edits that it's about. What a resync calls `unsent` is safe to apply
-   again, and nothing is `unconfirmed` unless the hub has restarted or removed the peer.
+   again. Nothing is `unconfirmed` unless the hub has started afresh or removed the peer, an end has
+   gone back to an older save, or the peer was saved before it joined.
 7. No edit of mine is applied twice or silently lost because my app copied its state. An app that
    copies a Peer, a Hub or anything that holds one doesn't compile.
-8. With the default checksum, the order of a Map's keys alone never causes a resync or keeps a peer
-   from joining.
+8. With the default checksum, the order of a Map's keys or a Set's items alone never causes a resync
+   or keeps a peer from joining.
+
+The rest hold if an end's earlier run has stopped, and an app that goes back to a save discards any
+later ones.
+
+9. Whichever save I restore and however often, no edit is applied twice, and `unsent` is safe to apply
+   again.
+10. No edit that's in my save, or made after restoring it, is silently lost, unless the hub acknowledged
+    it and then went back to an earlier state.
+11. No restore locks anyone out: once editing stops and messages get through, all the copies are the
+    same.
+12. Restoring a current save causes no resync and no sending of the whole value, even if both ends
+    restart. Late messages aside, it costs at most two extra round trips, and edits, conflicts and
+    reports go as if there had been no restart.
+13. Saving changes nothing. Restoring a save that contradicts itself, or whose shadows don't match the
+    checksum, fails with an error and never panics.
 
 ## Other rules
 - An end has one batch of edits in flight at a time. Later changes wait in the working copy until
@@ -29,8 +47,12 @@
 - The hub isn't told that its edit didn't fit if a resync comes first. The snapshot then carries that
   edit, and the peer's own change is handed back as `unsent`.
 - The hub's copy survives a resync. Two copies on their own are a hub and one peer.
-- A Peer or a Hub can't be saved, so an end that restarts is resynced. Saving them is wanted, and is
-  left for a later ticket.
+- The messages that resume a session after a restore are `:ignored`, so apps have no new outcome to
+  handle. A Peer isn't settled until its session has been resumed.
+- Until a restored Peer hears from the hub, it keeps each earlier run's changes apart. So `unconfirmed`
+  or `unsent` may list an edit from one run, and then one that undoes it from the next.
+- A Peer's saved batch is `unconfirmed` if the hub has merged anything after it, since the hub no longer
+  knows which of its edits fitted.
 - What a working copy held when its Peer was made isn't a local change. The first snapshot replaces
   it, and it's handed back only as `replaced`.
 - The hub sends at most one snapshot for each request that it receives, and doesn't repeat it unasked.
@@ -41,8 +63,8 @@
 - The default checksum ignores spaces in a `json.RawJson` or a `json.Unknown`, but not how its strings
   and numbers are spelled.
 - A snapshot whose checksum is wrong is refused, and asked for again.
-- A late request to join, from before a peer restarted, costs that peer one more resync each time that
-  it arrives. It's still told what became of its edits in flight.
-- A late update from an earlier session takes the place of the hub's next message to that peer, as if
-  that were lost. It never displaces a resync of the current session.
+- A late request to join, from before a peer started afresh or went back to an older save, costs
+  that peer one more resync each time that it arrives. It's still told what became of its edits in flight.
+- A late update from an earlier session, or a late request to resume, takes the place of the hub's next
+  message to that peer, as if that were lost. It never displaces a resync of the current session.
 - It's enough that late messages eventually stop. One that's repeated in every round stalls its peer.
