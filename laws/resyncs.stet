@@ -204,7 +204,7 @@ fn World.answer(edit self) -> Bool {
   claim @trips_needed() <= 3
   claim if not (old @hub.resyncs_owed).has(:ours) {
     @trips_needed()
-      <= if old @peer.state is :joining(_) { 2 } else if (old self).is_hub_idle() { 0 } else { 1 }
+      <= if old @peer.state is :joining { 2 } else if (old self).is_hub_idle() { 0 } else { 1 }
   }
 
   if not @hub_sends() { return false }
@@ -364,7 +364,7 @@ fn World.peer_receives_update(edit self, id: Id, update: Update<Gain>) {
   proof effect_of(far.agreed.value, update.edits)
   :merged(report) = @peer.receive(edit @at_peer, :update(id, update)) else return
   prove before.peer.state == :live(id) and @peer.state == :live(id)
-  prove @peer.request == before.peer.request and @peer.first_session == before.peer.first_session
+  prove @peer.request == before.peer.request and @peer.joined == before.peer.joined
   prove update.version == far.version and describes(update, far)
   prove is_merge(before.peer.link, @peer.link, far, update)
   @told.rejected += peer_presses_in(report.rejected_there)

@@ -16,12 +16,7 @@ spec fn World.is_sound(self) -> Bool {
 }
 
 // The session that the peer is in, or has just left.
-spec fn World.peer_session(self) -> Id? {
-  match @peer.state {
-    :live(id) => id
-    :joining(previous) => previous
-  }
-}
+spec fn World.peer_session(self) -> Id? { @peer.joined?.session }
 
 spec fn World.is_open(self, id: Id) -> Bool {
   @hub.sessions.get(:ours) is some(session) and session.id == id
@@ -29,7 +24,7 @@ spec fn World.is_open(self, id: Id) -> Bool {
 
 // Whether the peer would take this session's snapshot.
 spec fn World.is_on_offer(self, session: Session<Presses, Gain>) -> Bool {
-  @peer.state is :joining(_) and session.request == @peer.request
+  @peer.state is :joining and session.request == @peer.request
 }
 
 // Each press is at the hub, is still on its way there, or has been reported.
@@ -54,9 +49,10 @@ spec fn World.is_peer_sound(self) -> Bool {
     and agreed.hub == latest.hub == @at_peer.hub
     and @at_peer.hub <= @at_hub.hub
     and agreed.peer <= latest.peer <= @at_peer.peer <= @pressed
-    and if @peer_session() is some(id) {
-      @sessions.get(id) is some(session)
-        and @peer.first_session == session.first_session
+    and (if @peer.state is :live(id) { @peer_session() == id })
+    and if @peer.joined is some(joined) {
+      @sessions.get(joined.session) is some(session)
+        and joined.first_session == session.first_session
         and keeps_up_with(link, session.link)
         and keeps_up_with(session.link, link)
     } else {
@@ -132,7 +128,7 @@ spec fn World.is_all_remembered(self) -> Bool {
 // There has only been one request, and at most one session.
 spec fn World.is_calm(self) -> Bool {
   not @hub.resyncs_owed.has(:ours)
-    and @peer.state is not :joining(some(_))
+    and (@peer.state is :live(_) or @peer.joined is none)
     and @resyncs == (if @peer.state is :live(_) { 1 } else { 0 })
     and every id, session in @sessions { @is_open(id) and session.request == @peer.request }
 }
@@ -151,7 +147,7 @@ spec fn World.trips_needed(self) -> Int {
 
 spec fn World.is_peers_latest(self, message: ToHub<Gain>) -> Bool {
   match message {
-    :join(request) => @peer.state is :joining(_) and request == @peer.request
+    :join(request) => @peer.state is :joining and request == @peer.request
     :update(id, update) => @peer.state == :live(id) and @peer.link.is_described_by(update)
   }
 }

@@ -41,17 +41,24 @@ pub data Snapshot<T: Owned + Copy> {
   first_session: Id? = none,
 }
 
+// What a peer keeps from the snapshot that started its session.
+pub data Joined { session: Id, first_session: Id? }
+
+fn Snapshot.joined(self) -> Joined { Joined { session: @session, first_session: @first_session } }
+
 // Returns the hub's last receipt for the session that a peer was in, if the hub knows it.
-// `first_session` is from the snapshot that started that session.
-fn Snapshot.receipt_for(self, session: Id?, first_session: Id?) -> Receipt? {
-  id = try session
-  if @previous is some(ending) and not ending.session.is_before(id) {
-    return if ending.session == id { ending.receipt } else { none }
+fn Snapshot.receipt_for(self, last_joined: Joined?) -> Receipt? {
+  joined = try last_joined
+  if @previous is some(ending) and not ending.session.is_before(joined.session) {
+    return if ending.session == joined.session { ending.receipt } else { none }
   }
 
   // If the hub has remembered this peer all along, then it merged nothing in that session.
-  is_remembered = first_session is not none and first_session == @first_session
-  if is_remembered { Receipt { version: 0, rejected: Set() } } else { none }
+  if @remembers(joined) { Receipt { version: 0, rejected: Set() } } else { none }
+}
+
+fn Snapshot.remembers(self, joined: Joined) -> Bool {
+  joined.first_session is not none and joined.first_session == @first_session
 }
 
 // Where a session stood when the hub dropped it. The hub applies nothing from it after that.

@@ -28,7 +28,7 @@ spec fn Resync.leftovers(self) -> Leftovers<Edit> {
   Leftovers { rejected: @rejected_there, unconfirmed: @unconfirmed, unsent: @unsent }
 }
 
-internal type State = joining(previous_session: Id?) | live(session: Id)
+internal type State = joining | live(session: Id)
 
 // It can't be copied, since an earlier copy wouldn't know what had been sent after it, and would
 // repeat or lose edits if it were put back.
@@ -36,9 +36,9 @@ pub unique type Peer<T: Owned + Copy, Edit: Owned + Copy> {
   internal readonly differ: Differ<T, Edit>,
   // The latest request to join.
   internal readonly request: Id,
-  internal readonly state: State = :joining(none),
+  internal readonly state: State = :joining,
   // From the latest snapshot that it took.
-  internal readonly first_session: Id? = none,
+  internal readonly joined: Joined? = none,
   // While the peer is joining, this only serves to tell which changes are unsent.
   internal readonly link: Link<T, Edit>,
 }
@@ -52,13 +52,13 @@ pub fn Peer.new(take differ: Differ<T, Edit>, working: T) -> Peer<T, Edit> uses 
 // Returns the next message for the hub. Call it periodically, even if nothing has changed, since
 // that's how edits are acknowledged and lost messages are made up for.
 pub fn Peer.send(edit self, working: T) -> ToHub<Edit> fails BadDiff {
-  claim if old @state is :joining(_) { succeeds and result is :join(_) }
+  claim if old @state is :joining { succeeds and result is :join(_) }
   claim if old @state is :live(session) and succeeds {
     result is :update(id, update) and id == session and @link.is_described_by(update)
   }
 
   match @state {
-    :joining(_) => :join(@request)
+    :joining => :join(@request)
     :live(session) => :update(session, @link.send(@differ, working))
   }
 }
@@ -85,7 +85,7 @@ pub fn Peer.receive(edit self, edit working: T, message: ToPeer<T, Edit>) -> Pee
   }
 
   claim if result is :ignored { identical(self, old self) }
-  claim if result is :out_of_step { @state is :joining(_) }
+  claim if result is :out_of_step { @state is :joining }
   claim if result is :resynced(resync) {
     message is :snapshot(snapshot)
       and identical(working, snapshot.value)
@@ -94,27 +94,24 @@ pub fn Peer.receive(edit self, edit working: T, message: ToPeer<T, Edit>) -> Pee
 
   claim (result is :resynced(_))
     == (message is :snapshot(snapshot)
-      and old @state is :joining(_)
+      and old @state is :joining
       and snapshot.request == old @request
       and snapshot.checksum == @differ.checksum(snapshot.value))
 
-  claim if result is :resynced(resync)
-      and message is :snapshot(snapshot)
-      and old @state is :joining(previous) {
+  claim if result is :resynced(resync) and message is :snapshot(snapshot) {
     (old @link).is_sorted_out(
       resync.leftovers(),
       @differ,
       old working,
-      snapshot.receipt_for(previous, old @first_session),
+      snapshot.receipt_for(old @joined),
     )
   }
 
   match message {
-    :snapshot(snapshot) if @state is :joining(previous) and snapshot.request == @request =>
-      @start_session(edit working, snapshot, previous)
-    :update(session, update) if @state == :live(session) =>
-      @receive_update(edit working, session, update)
-    :resync(session) if @state == :live(session) => @leave(session)
+    :snapshot(snapshot) if @state is :joining and snapshot.request == @request =>
+      @start_session(edit working, snapshot)
+    :update(session, update) if @state == :live(session) => @receive_update(edit working, update)
+    :resync(session) if @state == :live(session) => @leave()
     :snapshot(_) | :update(_, _) | :resync(_) => :ignored
   }
 }
@@ -124,38 +121,28 @@ pub fn Peer.is_settled(self, working: T) -> Bool {
   @state is :live(_) and @link.in_flight is none and @link.unsent(@differ, working).is_empty()
 }
 
-fn Peer.receive_update(
-  edit self,
-  edit working: T,
-  session: Id,
-  update: Update<Edit>,
-) -> PeerOutcome<T, Edit> {
+fn Peer.receive_update(edit self, edit working: T, update: Update<Edit>) -> PeerOutcome<T, Edit> {
   match @link.receive(@differ, edit working, update) {
     :ignored => :ignored
     :merged(report) => :merged(report)
-    :out_of_step => @leave(session)
+    :out_of_step => @leave()
   }
 }
 
-fn Peer.leave(edit self, session: Id) -> PeerOutcome<T, Edit> {
-  @state = :joining(session)
+fn Peer.leave(edit self) -> PeerOutcome<T, Edit> {
+  @state = :joining
   @request = @request.next()
   :out_of_step
 }
 
-fn Peer.start_session(
-  edit self,
-  edit working: T,
-  snapshot: Snapshot<T>,
-  previous_session: Id?,
-) -> PeerOutcome<T, Edit> {
+fn Peer.start_session(edit self, edit working: T, snapshot: Snapshot<T>) -> PeerOutcome<T, Edit> {
   link = Link.new(:peer, @differ, snapshot.value)
   if link.agreed.checksum != snapshot.checksum { return :out_of_step }
-  last_receipt = snapshot.receipt_for(previous_session, @first_session)
+  last_receipt = snapshot.receipt_for(@joined)
   Leftovers { rejected, unconfirmed, unsent } = @link.leftovers(@differ, working, last_receipt)
   @link = link
   @state = :live(snapshot.session)
-  @first_session = snapshot.first_session
+  @joined = snapshot.joined()
   :resynced(Resync {
     rejected_there: rejected,
     unconfirmed,
