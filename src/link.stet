@@ -63,6 +63,19 @@ BadDiff is Shown {
   }
 }
 
+// Why a save can't be restored. A wrong checksum means that the save is damaged, or was made with
+// another Differ.
+pub type BadSave = contradiction | wrong_checksum
+
+BadSave is Shown {
+  fn text(self) -> Text {
+    match self {
+      :contradiction => "the save contradicts itself"
+      :wrong_checksum => "the save's shadows don't match the Differ's checksum"
+    }
+  }
+}
+
 pub data Shadow<T: Owned + Copy> { value: T, checksum: u32 }
 
 // Edits in flight, and the shadow that they lead to.
@@ -344,7 +357,7 @@ fn Link.shadow_at(self, version: Version) -> read Shadow<T>? {
 }
 
 // Returns none unless every edit fits, as it must if the shadows agree.
-fn patched<T: Owned + Copy, Edit: Owned + Copy>(
+pub fn patched<T: Owned + Copy, Edit: Owned + Copy>(
   differ: Differ<T, Edit>,
   base: T,
   edits: [Edit],

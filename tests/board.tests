@@ -45,3 +45,6 @@ pub fn patch(edit board: Board, change: Change) -> Bool {
 }
 
 pub fn differ() -> Differ<Board, Change> { Differ.new(diff, patch) }
+
+// With this, only the protocol can tell that two shadows differ.
+pub fn no_checksum(_board: Board) -> u32 { 0 }
