@@ -81,12 +81,39 @@ pub data Shadow<T: Owned + Copy> { value: T, checksum: u32 }
 // Edits in flight, and the shadow that they lead to.
 pub data Batch<T: Owned + Copy, Edit: Owned + Copy> { edits: List<Edit>, shadow: Shadow<T> }
 
+// How far an end has got through its session's history.
+pub data Position { version: Version, is_last_batch_own: Bool, has_batch_in_flight: Bool }
+
+// Whether two ends can carry on from these positions, which they can't if either has lost its
+// record of a batch that the other merged. The checksums alone wouldn't tell two batches that look
+// the same.
+pub fn Position.is_in_step_with(self, other: Position) -> Bool {
+  @version == other.version or @has_just_merged_from(other) or other.has_just_merged_from(self)
+}
+
+fn Position.has_just_merged_from(self, other: Position) -> Bool {
+  @version - 1 == other.version and other.has_batch_in_flight and not @is_last_batch_own
+}
+
+// A link without its shadows. Its owner keeps the first, and the batch in flight makes the second.
+pub data SavedLink<Edit: Owned + Copy> {
+  version: Version,
+  checksum: u32,
+  is_last_batch_own: Bool,
+  rejected: Positions,
+  in_flight: SavedBatch<Edit>?,
+}
+
+pub data SavedBatch<Edit: Owned + Copy> { edits: List<Edit>, checksum: u32 }
+
 pub type Link<T: Owned + Copy, Edit: Owned + Copy> {
   pub readonly side: Side,
   pub readonly version: Version = 0,
   // The shadow at that version. While a batch is in flight, this is the backup.
   pub readonly agreed: Shadow<T>,
-  // The edits that didn't fit, if the batch that led to that version was the other end's.
+  // Whether the batch that led to that version was this end's.
+  pub readonly is_last_batch_own: Bool = false,
+  // The edits that didn't fit, if that batch was the other end's.
   pub readonly rejected: Positions = Set(),
   pub readonly in_flight: Batch<T, Edit>? = none,
 }
@@ -97,6 +124,65 @@ pub fn Link.new(side: Side, differ: Differ<T, Edit>, take value: T) -> Link<T, E
 }
 
 pub fn Link.receipt(self) -> Receipt { Receipt { version: @version, rejected: @rejected } }
+
+pub fn Link.position(self) -> Position {
+  Position {
+    version: @version,
+    is_last_batch_own: @is_last_batch_own,
+    has_batch_in_flight: @in_flight is not none,
+  }
+}
+
+pub fn Link.save(self) -> SavedLink<Edit> {
+  SavedLink {
+    version: @version,
+    checksum: @agreed.checksum,
+    is_last_batch_own: @is_last_batch_own,
+    rejected: @rejected,
+    in_flight: @in_flight.map(batch => SavedBatch {
+      edits: batch.edits,
+      checksum: batch.shadow.checksum,
+    }),
+  }
+}
+
+// `value` is the shadow at the saved version.
+pub fn Link.restore(
+  side: Side,
+  differ: Differ<T, Edit>,
+  take value: T,
+  saved: SavedLink<Edit>,
+) -> Link<T, Edit> fails BadSave {
+  if not saved.is_possible() { fail :contradiction }
+  if differ.checksum(value) != saved.checksum { fail :wrong_checksum }
+
+  var in_flight: Batch<T, Edit>? = none
+  if saved.in_flight is some(batch) {
+    shadow = patched(differ, value, batch.edits) else fail :contradiction
+    if shadow.checksum != batch.checksum { fail :wrong_checksum }
+    in_flight = Batch { edits: batch.edits, shadow }
+  }
+
+  Link {
+    side,
+    version: saved.version,
+    agreed: Shadow { value, checksum: saved.checksum },
+    is_last_batch_own: saved.is_last_batch_own,
+    rejected: saved.rejected,
+    in_flight,
+  }
+}
+
+fn SavedLink.is_possible(self) -> Bool {
+  has_merged = @version > 0 and not @is_last_batch_own
+  is_count(@version)
+    and (@version > 0 or not @is_last_batch_own)
+    and (has_merged or @rejected.is_empty())
+    and not (@in_flight is some(batch) and batch.edits.is_empty())
+}
+
+// Whether counting up from 0 could have led to this number. A larger one might go on to overflow.
+pub fn is_count(number: Int) -> Bool { Size.of(number) is not none }
 
 // Returns the changes that are in no batch yet.
 pub fn Link.unsent(self, differ: Differ<T, Edit>, working: T) -> List<Edit> {
@@ -250,6 +336,7 @@ pub fn Link.receive(
   @in_flight = none
   @agreed = shadow
   @version += 1
+  @is_last_batch_own = false
   @rejected.clear()
   for position, change in update.edits {
     invariant identical(working, differ.after(old working, update.edits[..position]))
@@ -337,6 +424,7 @@ fn Link.acknowledge(edit self, update: Update<Edit>) -> List<Edit> {
   Batch { edits, shadow } = @in_flight.take() else panic("there's no batch to acknowledge")
   @agreed = shadow
   @version += 1
+  @is_last_batch_own = true
   @rejected.clear()
   edits_at(edits, update.rejected)
 }

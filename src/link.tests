@@ -147,3 +147,80 @@ test "an update can't acknowledge more than the batch in flight" {
   sent = peer.send()
   expect peer.receive(Update { ..sent, version: 2, edits: [] }) == :out_of_step
 }
+
+fn End.restored(self, saved: SavedLink<Change>) -> End {
+  End { ..self, link: Link.restore(@link.side, @differ, @link.agreed.value, saved) }
+}
+
+fn End.is_in_step_with(self, other: End) -> Bool {
+  @link.position().is_in_step_with(other.link.position())
+}
+
+type Move = add | retitle | send | deliver
+
+test "at any moment, the ends are in step and a link is restored as it was" (
+  turns: List<(Side, Move)>,
+) {
+  var ends = [End(:peer), End(:hub)]
+  for at, (side, move) in turns {
+    own = Int(side)
+    match move {
+      :add => ends[own].board.add("tea", 1)
+      :retitle => ends[own].board.title = "{at}"
+      :send => _ = ends[own].send()
+      :deliver => {
+        update = ends[own].send()
+        _ = ends[1 - own].receive(update)
+      }
+    }
+
+    expect ends[0].is_in_step_with(ends[1])
+    for end in ends {
+      link = end.restored(end.link.save()).link
+      expect link.position() == end.link.position() and link.receipt() == end.link.receipt()
+      expect link.agreed == end.link.agreed and link.in_flight == end.link.in_flight
+    }
+  }
+}
+
+test "an end that has lost its record of a batch isn't in step" {
+  var peer = End(:peer), hub = End(:hub)
+  earlier_peer = copy peer
+  peer.board.add("tea", 1)
+  hub.board.add("tea", 1)
+  _ = hub.send()
+  earlier_hub = copy hub
+  hub.board.add("tea", -1)
+  _ = hub.receive(peer.send())
+  expect not earlier_peer.is_in_step_with(hub) and not hub.is_in_step_with(earlier_peer)
+
+  // The peer is one tea ahead of the earlier hub, but that isn't the tea which the hub had in
+  // flight.
+  _ = peer.receive(hub.send())
+  expect peer.link.version == 1 and not peer.is_in_step_with(earlier_hub)
+}
+
+test "a saved link that couldn't have come about is refused" {
+  var peer = End(:peer)
+  peer.board.add("tea", 1)
+  _ = peer.send()
+  good = peer.link.save()
+  batch = try good.in_flight
+  for saved in [
+    SavedLink { ..good, version: Int.max_value() },
+    SavedLink { ..good, is_last_batch_own: true },
+    SavedLink { ..good, rejected: Set.of([0]) },
+    SavedLink { ..good, version: 1, is_last_batch_own: true, rejected: Set.of([0]) },
+    SavedLink { ..good, in_flight: SavedBatch { edits: [], checksum: good.checksum } },
+    SavedLink { ..good, in_flight: SavedBatch { ..batch, edits: [:retitle("never", "was")] } },
+  ] {
+    expect peer.restored(saved) fails :contradiction
+  }
+
+  for saved in [
+    SavedLink { ..good, checksum: good.checksum ^ 1 },
+    SavedLink { ..good, in_flight: SavedBatch { ..batch, edits: [:add("tea", 2)] } },
+  ] {
+    expect peer.restored(saved) fails :wrong_checksum
+  }
+}
