@@ -3,18 +3,21 @@
 
 pub module
 
-part src/messages, src/peer, src/hub
+part src/messages, src/peer, src/hub, src/hub_save
 
 import bytes { Bytes }
 import clock
 import json { Json }
 import ./src/differ as differs
-import ./src/link as links { Leftovers, Link }
+import ./src/link as links { Leftovers, Link, SavedLink, is_count }
+import ./src/packing { Packed, Packing }
 
 pub type Differ<T, Edit> = differs.Differ<T, Edit>
 pub type BadDiff = links.BadDiff
+pub type BadSave = links.BadSave
 pub type Report<Edit> = links.Report<Edit>
 pub type Receipt = links.Receipt
+pub type Position = links.Position
 pub type Positions = links.Positions
 pub type Update<Edit> = links.Update<Edit>
 pub type Version = links.Version

@@ -204,7 +204,7 @@ fn World.answer(edit self) -> Bool {
   claim @trips_needed() <= 3
   claim if not (old @hub.resyncs_owed).has(:ours) {
     @trips_needed()
-      <= if old @peer.state is :joining { 2 } else if (old self).is_hub_idle() { 0 } else { 1 }
+      <= if old @peer.state is :joining(_) { 2 } else if (old self).is_hub_idle() { 0 } else { 1 }
   }
 
   if not @hub_sends() { return false }
@@ -278,6 +278,7 @@ fn World.hub_receives(edit self, message: ToHub<Gain>) {
   match message {
     :join(request) => @hub_receives_request(request)
     :update(id, update) => @hub_receives_update(id, update)
+    :resume(_) => panic("only a restore leads to this")
   }
 }
 
@@ -342,7 +343,7 @@ fn World.peer_receives(edit self, message: ToPeer<Presses, Gain>) {
   match message {
     :snapshot(snapshot) => @peer_receives_snapshot(snapshot)
     :update(id, update) => @peer_receives_update(id, update)
-    :resync(_) => _ = @peer.receive(edit @at_peer, message)
+    :resync(_) | :offer(_, _) => _ = @peer.receive(edit @at_peer, message)
   }
 }
 
@@ -416,6 +417,7 @@ fn World.suffer(edit self, fault: Fault) {
     :stray(:update(id, update)) => if @hub.sessions.get(:ours)?.id != id {
       _ = @hub.receive(:ours, edit @at_hub, :update(id, update))
     }
+    :stray(:resume(_)) => {}  // Nobody is restored here.
     :remove_peer => {
       @hub.remove(:ours)
       @has_forgotten = true

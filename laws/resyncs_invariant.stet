@@ -24,7 +24,7 @@ spec fn World.is_open(self, id: Id) -> Bool {
 
 // Whether the peer would take this session's snapshot.
 spec fn World.is_on_offer(self, session: Session<Presses, Gain>) -> Bool {
-  @peer.state is :joining and session.request == @peer.request
+  @peer.state is :joining(_) and session.request == @peer.request
 }
 
 // Each press is at the hub, is still on its way there, or has been reported.
@@ -147,8 +147,9 @@ spec fn World.trips_needed(self) -> Int {
 
 spec fn World.is_peers_latest(self, message: ToHub<Gain>) -> Bool {
   match message {
-    :join(request) => @peer.state is :joining and request == @peer.request
+    :join(request) => @peer.state is :joining(_) and request == @peer.request
     :update(id, update) => @peer.state == :live(id) and @peer.link.is_described_by(update)
+    :resume(_) => false
   }
 }
 
@@ -156,7 +157,7 @@ spec fn World.is_peers_latest(self, message: ToHub<Gain>) -> Bool {
 spec fn World.is_hubs_latest(self, message: ToPeer<Presses, Gain>) -> Bool {
   open = @hub.sessions.get(:ours) else return false
   match message {
-    :resync(_) => false
+    :resync(_) | :offer(_, _) => false
     :snapshot(snapshot) => snapshot.session == open.id and @is_on_offer(open)
     :update(id, update) => id == open.id
       and @peer.state == :live(id)
@@ -195,12 +196,14 @@ spec fn World.may_reach_hub(self, message: ToHub<Gain>) -> Bool {
       } else {
         not @is_open(id) and not @is_on_offer(session)
       }
+    :resume(_) => false
   }
 }
 
 spec fn World.may_reach_peer(self, message: ToPeer<Presses, Gain>) -> Bool {
   match message {
     :resync(_) => @has_suffered
+    :offer(_, _) => false
     :snapshot(snapshot) => @sessions.get(snapshot.session) is some(session)
       and snapshot.request == session.request
       and identical(snapshot.previous, session.previous)

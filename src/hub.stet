@@ -3,7 +3,7 @@
 part of shadowsync
 
 pub type HubOutcome<Edit: Owned + Copy> =
-  // The message was a repeat, was out of date, or had no news.
+  // The message was a repeat, was out of date, or had no news for the app.
   | ignored
   | merged(Report<Edit>)
   // The shadows disagree. The working copy is as it was, and `send` now asks for a full resync.
@@ -15,15 +15,23 @@ pub type HubOutcome<Edit: Owned + Copy> =
   | unknown_session
 
 internal type Session<T: Owned + Copy, Edit: Owned + Copy> {
+  // It gets a new id each time that it's resumed.
   internal readonly id: Id,
-  // The peer's request that started it.
+  internal readonly started_as: Id,
+  // The peer's request that started it, and its ticket if it had asked to resume.
   internal readonly request: Id,
+  internal readonly ticket: Id?,
   internal readonly link: Link<T, Edit>,
   // These two are as in a Snapshot.
   internal readonly previous: Ending?,
   internal readonly first_session: Id,
   // Each request gets one snapshot, so a peer that has gone away isn't sent one after another.
   internal readonly owes_snapshot: Bool = true,
+  // A ticket that the peer has sent, and that its next message will offer to replace.
+  internal readonly stale_ticket: Id? = none,
+  // A restored session neither merges nor sends edits until it's resumed, since the peer may have
+  // gone further with the hub's earlier run.
+  internal readonly is_suspended: Bool = false,
 }
 
 // A Name is the caller's name for one Peer, such as the id of a device or a browser tab. A Hub
@@ -35,8 +43,11 @@ pub unique type Hub<Name: Key + Owned + Copy, T: Owned + Copy, Edit: Owned + Cop
   // The session that each peer's next message will ask it to leave.
   internal readonly resyncs_owed: Map<Name, Id> = Map(),
 }
-  // So no id is given out twice.
-  claim every _, session in @sessions { session.id.is_before(@next_session) }
+  // So no id is given out twice. A restored hub has a new run, and goes on with the saved count.
+  claim every _, session in @sessions {
+    session.id.count < @next_session.count
+      and (session.is_suspended or session.id.run == @next_session.run)
+  }
 
   // So a snapshot is always the first shadow of its session.
   claim every _, session in @sessions {
@@ -61,8 +72,10 @@ pub fn Hub.receive(
 
   claim if message is :update(id, update) {
     if (old @sessions).get(name) is some(session) and session.id == id {
-      (result is :merged(_)) == session.link.can_merge(@differ, update)
-        and (result is :out_of_step) == session.link.disagrees_with(@differ, update)
+      (result is :merged(_))
+          == (not session.is_suspended and session.link.can_merge(@differ, update))
+        and (result is :out_of_step)
+          == (not session.is_suspended and session.link.disagrees_with(@differ, update))
         and result is not :joined | :unknown_session
         and if result is :merged(report) {
           session.link.is_true_report(report, @differ, old working, update)
@@ -119,6 +132,7 @@ pub fn Hub.receive(
   match message {
     :join(request) => @join(name, working, request)
     :update(session, update) => @receive_update(name, edit working, session, update)
+    :resume(resume) => @resume(name, working, resume)
   }
 }
 
@@ -139,21 +153,31 @@ pub fn Hub.send(edit self, name: Name, working: T) -> ToPeer<T, Edit>? fails Bad
   claim (succeeds and result is :resync(_)) == (old @resyncs_owed).has(name)
   claim not @resyncs_owed.has(name)
 
-  // An owed snapshot is sent once, after any request for a resync.
+  // An owed snapshot is sent once, after any request for a resync and any answer to a stale ticket.
   claim if not (old @resyncs_owed).has(name) and (old @sessions).get(name) is some(session) {
-    (succeeds and result is :snapshot(_)) == session.owes_snapshot
-      and not @sessions[name].owes_snapshot
+    if session.stale_ticket is some(stale) {
+      succeeds
+        and result is :offer(to, _)
+        and to == stale
+        and @sessions[name].stale_ticket is none
+        and @sessions[name].owes_snapshot == session.owes_snapshot
+    } else {
+      (succeeds and result is :snapshot(_)) == session.owes_snapshot
+        and not @sessions[name].owes_snapshot
+    }
   }
 
   claim @differs_only_for(name, old self)
 
   if @resyncs_owed.swap_remove(name) is some(id) { return :resync(id) }
   edit session = try @sessions.get(name)
+  if session.stale_ticket.take() is some(stale) { return :offer(stale, @new_id()) }
   if session.owes_snapshot {
     session.owes_snapshot = false
     return :snapshot(session.snapshot())
   }
 
+  if session.is_suspended { return :offer(session.id, @new_id()) }
   :update(session.id, session.link.send(@differ, working))
 }
 
@@ -179,20 +203,56 @@ fn Hub.join(edit self, name: Name, working: T, request: Id) -> HubOutcome<Edit> 
   if edit @sessions.get(name) is some(session) {
     if request.is_before(session.request) { return :ignored }
     if request == session.request {
-      // The snapshot may have been lost, unless the session has moved on from it.
-      session.owes_snapshot = session.link.version == 0
+      session.repeat_snapshot()
       return :ignored
     }
   }
 
+  @start_session(name, working, request, none)
+}
+
+fn Hub.resume(edit self, name: Name, working: T, resume: Resume) -> HubOutcome<Edit> {
+  edit session =
+    @sessions.get(name) else return @start_session(name, working, resume.request, resume.ticket)
+  if resume.ticket == session.id {
+    // Only the session's own peer knows its id. It has missed the answer, or has left since.
+    if resume.from is not none { return :ignored }
+  } else if session.ticket == resume.ticket {
+    session.repeat_snapshot()
+    return :ignored
+  } else if not (session.id.count < resume.ticket.count
+      and resume.ticket.is_before(@next_session)) {
+    // The request may be a late one from a run that has stopped, so it mustn't disturb the session.
+    session.stale_ticket = resume.ticket
+    return :ignored
+  } else if session.can_resume(resume.from) and @resyncs_owed.get(name) != session.id {
+    session.id = resume.ticket
+    session.owes_snapshot = false
+    session.stale_ticket = none
+    session.is_suspended = false
+    return :ignored
+  }
+
+  @start_session(name, working, resume.request, resume.ticket)
+}
+
+fn Hub.start_session(
+  edit self,
+  name: Name,
+  working: T,
+  request: Id,
+  ticket: Id?,
+) -> HubOutcome<Edit> {
+  id = @new_id()
   previous = if @sessions.get(name) is some(session) { session.last_used() } else { none }
-  first_session = @sessions.get(name)?.first_session else @next_session
+  first_session = @sessions.get(name)?.first_session else id
   link = Link.new(:hub, @differ, working)
-  @sessions[name] = Session { id: @next_session, request, link, previous, first_session }
+  @sessions[name] = Session { id, started_as: id, request, ticket, link, previous, first_session }
   _ = @resyncs_owed.swap_remove(name)
-  @next_session = @next_session.next()
   :joined
 }
+
+fn Hub.new_id(edit self) -> Id { replace(edit @next_session, @next_session.next()) }
 
 fn Hub.receive_update(
   edit self,
@@ -212,6 +272,7 @@ fn Hub.receive_update(
 
   // Only a peer that has the snapshot knows the session's id.
   session.owes_snapshot = false
+  if session.is_suspended { return :ignored }
   match session.link.receive(@differ, edit working, update) {
     :ignored => :ignored
     :merged(report) => :merged(report)
@@ -222,9 +283,20 @@ fn Hub.receive_update(
   }
 }
 
+// The snapshot may have been lost, unless the session has moved on from it.
+fn Session.repeat_snapshot(edit self) { @owes_snapshot = @is_at_start() }
+
+fn Session.is_at_start(self) -> Bool { @link.version == 0 and @id == @started_as }
+
+fn Session.can_resume(self, from: Bookmark?) -> Bool {
+  from is some(bookmark)
+    and bookmark.session == @started_as
+    and bookmark.position.is_in_step_with(@link.position())
+}
+
 fn Session.snapshot(self) -> Snapshot<T> {
   Snapshot {
-    request: @request,
+    request: @ticket else @request,
     session: @id,
     value: @link.agreed.value,
     checksum: @link.agreed.checksum,
@@ -236,7 +308,11 @@ fn Session.snapshot(self) -> Snapshot<T> {
 // A session in which nothing was merged may be one that the peer never heard of, so it mustn't push
 // out the receipt that the peer is waiting for.
 fn Session.last_used(self) -> Ending? {
-  if @link.version == 0 { @previous } else { Ending { session: @id, receipt: @link.receipt() } }
+  if @link.version == 0 {
+    @previous
+  } else {
+    Ending { session: @started_as, receipt: @link.receipt() }
+  }
 }
 
 spec fn Hub.knows(self, name: Name) -> Bool { @sessions.has(name) or @resyncs_owed.has(name) }
@@ -258,8 +334,8 @@ spec fn Hub.differs_only_for(self, name: Name, before: Hub<Name, T, Edit>) -> Bo
 
 // Whether a session has reached a version or has ended. Either is final.
 internal spec fn Hub.has_reached(self, name: Name, id: Id, version: Int) -> Bool {
-  id.is_before(@next_session)
-    and if @sessions.get(name) is some(session) and session.id == id {
-      session.link.version >= version
+  id.count < @next_session.count
+    and if @sessions.get(name) is some(session) {
+      id.count < session.id.count or (session.id == id and session.link.version >= version)
     }
 }

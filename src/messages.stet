@@ -14,21 +14,45 @@ fn Id.next(self) -> Id { Id { run: @run, count: @count + 1 } }
 // Ids of different runs have no order.
 internal fn Id.is_before(self, other: Id) -> Bool { @run == other.run and @count < other.count }
 
-pub type ToHub<Edit: Owned + Copy> = join(request: Id) | update(session: Id, update: Update<Edit>)
+pub type ToHub<Edit: Owned + Copy> =
+  | join(request: Id)
+  | update(session: Id, update: Update<Edit>)
+  | resume(Resume)
 
 pub type ToPeer<T: Owned + Copy, Edit: Owned + Copy> =
   | snapshot(Snapshot<T>)
   | update(session: Id, update: Update<Edit>)
   // Asks the peer to join again, if it's still in this session.
   | resync(session: Id)
+  // Asks the peer to resume with a new ticket, if `to` is still its session or its ticket.
+  | offer(to: Id, ticket: Id)
 
 ToHub<Edit: Json> is Json
 ToHub<Edit: Bytes<For>> is Bytes
 ToPeer<T: Json, Edit: Json> is Json
 ToPeer<T: Bytes<For>, Edit: Bytes<For>> is Bytes
 
-// The hub's answer to a request to join. Its value is the new session's first shadow.
+// Asks to carry on a session after an end has been restored. If the two are still in step, the
+// ticket becomes the session's id, which shuts out every update from before. If not, the hub sends
+// a snapshot.
+//
+// The hub gives out the tickets in order, so it can tell a late request from a new one. A peer's
+// own count can't do that, since it goes back with the peer's save.
+pub data Resume {
+  ticket: Id,
+  // The peer's latest request to join. Earlier ones are late.
+  request: Id,
+  // This is none if the peer wants a snapshot in any case.
+  from: Bookmark?,
+}
+
+// Where a peer is, in the session that started with that id.
+pub data Bookmark { session: Id, position: Position }
+
+// The hub's answer to a request to join, or to one to resume that it can't grant. Its value is the
+// new session's first shadow.
 pub data Snapshot<T: Owned + Copy> {
+  // Or the ticket, if the request was to resume.
   request: Id,
   session: Id,
   value: T,
@@ -42,14 +66,21 @@ pub data Snapshot<T: Owned + Copy> {
 }
 
 // What a peer keeps from the snapshot that started its session.
-pub data Joined { session: Id, first_session: Id? }
+pub data Joined { session: Id, first_session: Id?, previous_session: Id? }
 
-fn Snapshot.joined(self) -> Joined { Joined { session: @session, first_session: @first_session } }
+fn Snapshot.joined(self) -> Joined {
+  Joined { session: @session, first_session: @first_session, previous_session: @previous?.session }
+}
+
+// Ids have no order across a restore of the hub, so the session just before is known by name.
+fn Joined.came_after(self, session: Id) -> Bool {
+  session.is_before(@session) or @previous_session == session
+}
 
 // Returns the hub's last receipt for the session that a peer was in, if the hub knows it.
 fn Snapshot.receipt_for(self, last_joined: Joined?) -> Receipt? {
   joined = try last_joined
-  if @previous is some(ending) and not ending.session.is_before(joined.session) {
+  if @previous is some(ending) and not joined.came_after(ending.session) {
     return if ending.session == joined.session { ending.receipt } else { none }
   }
 
@@ -61,5 +92,6 @@ fn Snapshot.remembers(self, joined: Joined) -> Bool {
   joined.first_session is not none and joined.first_session == @first_session
 }
 
-// Where a session stood when the hub dropped it. The hub applies nothing from it after that.
+// Where a session stood when the hub dropped it. The hub applies nothing from it after that. Here a
+// session goes by the id that it started with.
 pub data Ending { session: Id, receipt: Receipt }

@@ -1,6 +1,6 @@
 // A hub and its peers as an app would hold them, each with its working copy.
 
-import shadowsync { Hub, HubOutcome, Peer, PeerOutcome, ToHub, ToPeer }
+import shadowsync { Hub, HubOutcome, HubSave, Peer, PeerOutcome, ToHub, ToPeer }
 import ./board { Board, Change, differ }
 
 pub data Server { hub: Hub<Text, Board, Change>, board: Board }
@@ -8,6 +8,13 @@ pub data Client { name: Text, peer: Peer<Board, Change>, board: Board = Board {}
 
 pub fn Server.new(take board: Board = Board {}) -> Server {
   Server { hub: Hub.new(differ()), board }
+}
+
+pub fn Server.save(self) -> HubSave<Text, Board, Change> { @hub.save(@board) }
+
+pub fn Server.restore(save: HubSave<Text, Board, Change>) -> Server {
+  (hub, board) = Hub.restore(differ(), save)
+  Server { hub, board }
 }
 
 pub fn Server.send(edit self, name: Str) -> ToPeer<Board, Change> {

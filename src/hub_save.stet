@@ -1,0 +1,123 @@
+// Saves a Hub as plain data, and restores it.
+
+part of shadowsync
+
+// A Hub together with its working copy.
+pub type HubSave<Name: Key + Owned + Copy, T: Owned + Copy, Edit: Owned + Copy> {
+  pub readonly working: T,
+  next_count: Int,
+  shadows: List<Packed<T, Edit>>,
+  sessions: List<SavedSession<Name, Edit>>,
+  resyncs_owed: Map<Name, Id>,
+}
+
+HubSave is Equal
+pub HubSave<Name: Json, T: Json, Edit: Json> is Json
+pub HubSave<Name: Bytes<For>, T: Bytes<For>, Edit: Bytes<For>> is Bytes
+
+data SavedSession<Name: Key + Owned + Copy, Edit: Owned + Copy> {
+  name: Name,
+  id: Id,
+  started_as: Id,
+  request: Id,
+  ticket: Id?,
+  // Its place in `shadows`.
+  shadow: Size,
+  link: SavedLink<Edit>,
+  previous: Ending?,
+  first_session: Id,
+  owes_snapshot: Bool,
+}
+
+// Returns a save of the hub and its working copy. It keeps the shadows as differences, which takes
+// a few diffs for each peer.
+pub fn Hub.save(self, working: T) -> HubSave<Name, T, Edit> {
+  var shadows = List<read links.Shadow<T>>()
+  for _, session in @sessions { shadows.push(session.link.agreed) }
+  Packing { chain, places } = packing.pack(@differ, working, shadows)
+
+  var sessions = List<SavedSession<Name, Edit>>()
+  for name, session in @sessions {
+    sessions.push(SavedSession(name, session, places[sessions.size]))
+  }
+
+  HubSave {
+    working,
+    next_count: @next_session.count,
+    shadows: chain,
+    sessions,
+    resyncs_owed: @resyncs_owed,
+  }
+}
+
+// Returns the saved hub and its working copy. The hub's earlier run must have stopped.
+pub fn Hub.restore(
+  take differ: Differ<T, Edit>,
+  save: HubSave<Name, T, Edit>,
+) -> (Hub<Name, T, Edit>, T) fails BadSave uses Random {
+  if not is_count(save.next_count) { fail :contradiction }
+  shadows = packing.unpack(differ, save.working, save.shadows)
+
+  var sessions = Map<Name, Session<T, Edit>>()
+  for saved in save.sessions {
+    if sessions.has(saved.name) or saved.id.count >= save.next_count { fail :contradiction }
+    shadow = shadows.get(saved.shadow) else fail :contradiction
+    sessions[saved.name] = Session.restore(differ, shadow, saved)
+  }
+
+  // The earlier run may have given out more ids after the save.
+  next_session = Id { ..Id.first(), count: save.next_count }
+  (Hub { differ, next_session, sessions, resyncs_owed: save.resyncs_owed }, save.working)
+}
+
+fn SavedSession.new<Name: Key + Owned + Copy, T: Owned + Copy, Edit: Owned + Copy>(
+  name: Name,
+  session: Session<T, Edit>,
+  shadow: Size,
+) -> SavedSession<Name, Edit> {
+  SavedSession {
+    name,
+    id: session.id,
+    started_as: session.started_as,
+    request: session.request,
+    ticket: session.ticket,
+    shadow,
+    link: session.link.save(),
+    previous: session.previous,
+    first_session: session.first_session,
+    owes_snapshot: session.owes_snapshot,
+  }
+}
+
+fn Session.restore<Name: Key + Owned + Copy, T: Owned + Copy, Edit: Owned + Copy>(
+  differ: Differ<T, Edit>,
+  shadow: T,
+  saved: SavedSession<Name, Edit>,
+) -> Session<T, Edit> fails BadSave {
+  session = Session {
+    id: saved.id,
+    started_as: saved.started_as,
+    request: saved.request,
+    ticket: saved.ticket,
+    link: Link.restore(:hub, differ, shadow, saved.link),
+    previous: saved.previous,
+    first_session: saved.first_session,
+    owes_snapshot: saved.owes_snapshot,
+    is_suspended: true,
+  }
+
+  if not session.is_possible() { fail :contradiction }
+  session
+}
+
+// This leaves out what a peer chose, since no peer should be able to spoil the hub's saves.
+fn Session.is_possible(self) -> Bool {
+  is_up_to(@first_session, @started_as)
+    and is_up_to(@started_as, @id)
+    and (@is_at_start() or not @owes_snapshot)
+    and (@previous is not some(ending)
+      or (is_up_to(@first_session, ending.session) and ending.session.count < @started_as.count))
+}
+
+// A hub's count goes on rising through restores, so that orders its ids.
+fn is_up_to(id: Id, later: Id) -> Bool { id == later or id.count < later.count }
