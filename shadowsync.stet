@@ -3,13 +3,13 @@
 
 pub module
 
-part src/messages, src/peer, src/hub, src/hub_save
+part src/messages, src/peer, src/peer_save, src/hub, src/hub_save
 
 import bytes { Bytes }
 import clock
 import json { Json }
 import ./src/differ as differs
-import ./src/link as links { Leftovers, Link, SavedLink, is_count }
+import ./src/link as links { Leftovers, Link, SavedLink, Side, is_count }
 import ./src/packing { Packed, Packing }
 
 pub type Differ<T, Edit> = differs.Differ<T, Edit>

@@ -184,6 +184,11 @@ fn SavedLink.is_possible(self) -> Bool {
 // Whether counting up from 0 could have led to this number. A larger one might go on to overflow.
 pub fn is_count(number: Int) -> Bool { Size.of(number) is not none }
 
+// Whether this end has sent every batch of its own that the other end's receipt could count.
+pub fn Link.accounts_for(self, receipt: Receipt) -> Bool {
+  receipt.version <= @version or (receipt.version - 1 == @version and @in_flight is not none)
+}
+
 // Returns the changes that are in no batch yet.
 pub fn Link.unsent(self, differ: Differ<T, Edit>, working: T) -> List<Edit> {
   match @in_flight {

@@ -15,8 +15,9 @@ pub type PeerOutcome<T: Owned + Copy, Edit: Owned + Copy> =
 pub data Resync<T: Owned + Copy, Edit: Owned + Copy> {
   // Edits that no longer fit the hub's working copy, and hadn't been reported yet.
   rejected_there: List<Edit>,
-  // Edits that were sent to a hub which has since restarted or forgotten this peer. They may or may
-  // not be in its value, so applying them again could apply them twice. They came before `unsent`.
+  // Edits that were sent to a hub which has since forgotten this peer, or that were in a save and
+  // may have been sent since. They may or may not be in the hub's value, so applying them again
+  // could apply them twice. They came before `unsent`.
   unconfirmed: List<Edit>,
   // Local changes that the hub hasn't applied, and never will. It's safe to apply them again.
   unsent: List<Edit>,
@@ -32,7 +33,7 @@ internal type State =
   // It waits for a snapshot, which it asks for by its ticket if it has one.
   | joining(ticket: Id?)
   // It waits to hear whether its session can go on. Until then, its link stays as it is.
-  | resuming(ticket: Id)
+  | resuming(ticket: Id, first_to_speak: Side?)
   | live(session: Id)
 
 // It can't be copied, since an earlier copy wouldn't know what had been sent after it, and would
@@ -46,6 +47,10 @@ pub unique type Peer<T: Owned + Copy, Edit: Owned + Copy> {
   internal readonly joined: Joined? = none,
   // While the peer is joining, this only serves to tell which changes are unsent.
   internal readonly link: Link<T, Edit>,
+  // A restored peer joins by ticket, since its earlier run may have used the requests after this
+  // one.
+  internal readonly is_restored: Bool = false,
+  internal readonly inherited: Inheritance<T, Edit>? = none,
 }
 
 // The hub's value will replace `working`, and changes made between now and then are handed back.
@@ -70,7 +75,10 @@ pub fn Peer.send(edit self, working: T) -> ToHub<Edit> fails BadDiff {
   match @state {
     :joining(none) => :join(@request)
     :joining(some(ticket)) => :resume(Resume { ticket, request: @request, from: none })
-    :resuming(ticket) => :resume(Resume { ticket, request: @request, from: @bookmark() })
+    :resuming(ticket, _) => {
+      @note_speaker(:peer)
+      :resume(Resume { ticket, request: @request, from: @bookmark() })
+    }
     :live(session) => :update(session, @link.send(@differ, working))
   }
 }
@@ -83,7 +91,9 @@ pub fn Peer.receive(edit self, edit working: T, message: ToPeer<T, Edit>) -> Pee
   }
 
   claim if message is :update(session, update) {
-    if (old self).is_listening_to(session) {
+    if old @state == :live(session)
+        or old @state == :resuming(session, :hub)
+        or old @state == :resuming(session, none) {
       (result is :merged(_)) == (old @link).can_merge(@differ, update)
         and (result is :out_of_step) == (old @link).disagrees_with(@differ, update)
         and if result is :merged(report) {
@@ -97,7 +107,9 @@ pub fn Peer.receive(edit self, edit working: T, message: ToPeer<T, Edit>) -> Pee
   }
 
   claim if result is :ignored { identical(@link, old @link) }
-  claim if result is :ignored and message is not :offer(_, _) and old @state is not :resuming(_) {
+  claim if result is :ignored
+      and message is not :offer(_, _)
+      and old @state is not :resuming(_, _) {
     identical(self, old self)
   }
 
@@ -114,22 +126,27 @@ pub fn Peer.receive(edit self, edit working: T, message: ToPeer<T, Edit>) -> Pee
       and snapshot.checksum == @differ.checksum(snapshot.value))
 
   claim if result is :resynced(resync) and message is :snapshot(snapshot) {
-    (old @link).is_sorted_out(
-      resync.leftovers(),
-      @differ,
-      old working,
-      snapshot.receipt_for(old @joined),
-    )
+    receipt = snapshot.receipt_for(old @joined)
+    if old @inherited is none or (receipt is some(last) and (old @link).accounts_for(last)) {
+      (old @link).is_sorted_out(resync.leftovers(), @differ, old working, receipt)
+    }
   }
 
+  @note_speaker(:hub)
   match message {
     :snapshot(snapshot) if @awaited_snapshot() == snapshot.request =>
       @start_session(edit working, snapshot)
-    :update(session, update) if @is_listening_to(session) => {
+    :update(session, update) if @state == :live(session) =>
+      @receive_update(edit working, session, update)
+    // An update that bears the peer's ticket says that the session has been resumed.
+    :update(session, update) if @state is :resuming(ticket, first) and ticket == session => {
       @state = :live(session)
-      @receive_update(edit working, update)
+      @inherited = none
+
+      // Who wins a conflict depends on whose edits go first, and resuming mustn't change that.
+      if first == :peer { :ignored } else { @receive_update(edit working, session, update) }
     }
-    :resync(session) if @state == :live(session) => @leave()
+    :resync(session) if @state == :live(session) => @leave(session)
     :offer(to, ticket) => {
       @take_offer(to, ticket)
       :ignored
@@ -151,34 +168,39 @@ fn Peer.bookmark(self) -> Bookmark? {
 fn Peer.awaited_snapshot(self) -> Id? {
   match @state {
     :joining(ticket) => ticket else @request
-    :resuming(ticket) => ticket
+    :resuming(ticket, _) => ticket
     :live(_) => none
   }
 }
 
-// An update that bears the peer's ticket says that the session has been resumed.
-fn Peer.is_listening_to(self, session: Id) -> Bool {
-  @state is :live(id) | :resuming(id) and id == session
+fn Peer.note_speaker(edit self, side: Side) {
+  if @state is :resuming(ticket, none) { @state = :resuming(ticket, side) }
 }
 
 fn Peer.take_offer(edit self, to: Id, ticket: Id) {
   match @state {
     :joining(some(id)) if id == to => @state = :joining(ticket)
-    :resuming(id) | :live(id) if id == to => @state = :resuming(ticket)
-    :joining(_) | :resuming(_) | :live(_) => {}
+    :resuming(id, first) if id == to => @state = :resuming(ticket, first)
+    :live(id) if id == to => @state = :resuming(ticket, :hub)
+    :joining(_) | :resuming(_, _) | :live(_) => {}
   }
 }
 
-fn Peer.receive_update(edit self, edit working: T, update: Update<Edit>) -> PeerOutcome<T, Edit> {
+fn Peer.receive_update(
+  edit self,
+  edit working: T,
+  session: Id,
+  update: Update<Edit>,
+) -> PeerOutcome<T, Edit> {
   match @link.receive(@differ, edit working, update) {
     :ignored => :ignored
     :merged(report) => :merged(report)
-    :out_of_step => @leave()
+    :out_of_step => @leave(session)
   }
 }
 
-fn Peer.leave(edit self) -> PeerOutcome<T, Edit> {
-  @state = :joining(none)
+fn Peer.leave(edit self, session: Id) -> PeerOutcome<T, Edit> {
+  @state = :joining(if @is_restored { session } else { none })
   @request = @request.next()
   :out_of_step
 }
@@ -186,21 +208,31 @@ fn Peer.leave(edit self) -> PeerOutcome<T, Edit> {
 fn Peer.start_session(edit self, edit working: T, snapshot: Snapshot<T>) -> PeerOutcome<T, Edit> {
   link = Link.new(:peer, @differ, snapshot.value)
   if link.agreed.checksum != snapshot.checksum {
-    if @state is :resuming(ticket) { @state = :joining(ticket) }
+    if @state is :resuming(ticket, _) { @state = :joining(ticket) }
     return :out_of_step
   }
 
-  last_receipt = snapshot.receipt_for(@joined)
-  Leftovers { rejected, unconfirmed, unsent } = @link.leftovers(@differ, working, last_receipt)
+  Leftovers { rejected, unconfirmed, unsent } = @leftovers(working, snapshot)
   @link = link
   @state = :live(snapshot.session)
   @joined = snapshot.joined()
+  @inherited = none
   :resynced(Resync {
     rejected_there: rejected,
     unconfirmed,
     unsent,
     replaced: replace(edit working, snapshot.value),
   })
+}
+
+fn Peer.leftovers(self, working: T, snapshot: Snapshot<T>) -> Leftovers<Edit> {
+  receipt = snapshot.receipt_for(@joined)
+  is_accounted_for = receipt is some(last) and @link.accounts_for(last)
+  if @inherited is some(inherited) and not is_accounted_for {
+    inherited.leftovers(@differ, @link, working)
+  } else {
+    @link.leftovers(@differ, working, receipt)
+  }
 }
 
 internal spec fn Peer.latest_request(self) -> Id { @request }

@@ -1,6 +1,6 @@
 // A hub and its peers as an app would hold them, each with its working copy.
 
-import shadowsync { Hub, HubOutcome, HubSave, Peer, PeerOutcome, ToHub, ToPeer }
+import shadowsync { Hub, HubOutcome, HubSave, Peer, PeerOutcome, PeerSave, ToHub, ToPeer }
 import ./board { Board, Change, differ }
 
 pub data Server { hub: Hub<Text, Board, Change>, board: Board }
@@ -33,6 +33,17 @@ pub fn Client.joined(name: Str, edit server: Server) -> Client {
   _ = client.sync(edit server)
   client
 }
+
+pub fn Client.save(self) -> PeerSave<Board, Change> { @peer.save(@board) }
+
+pub fn Client.restore(edit self, save: PeerSave<Board, Change>) {
+  (peer, board) = Peer.restore(differ(), save)
+  @peer = peer
+  @board = board
+}
+
+// Saves and restores, with nothing in between.
+pub fn Client.restart(edit self) { @restore(@save()) }
 
 pub fn Client.send(edit self) -> ToHub<Change> { @peer.send(@board) }
 

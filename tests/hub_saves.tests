@@ -19,6 +19,7 @@ test "a restored hub takes a lost batch and the changes after it, with no resync
   ann.board.title = "Plan B"
   _ = ann.send()  // This is lost.
   ann.board.title = "Plan C"
+  if each(false, true) { ann.restart() }
   expect trips(4, edit ann, edit server, each(Order.all)).is_seamless()
   expect trips(3, edit bo, edit server).is_seamless()
   expect [server.board, ann.board, bo.board].all(board => board == Board { title: "Plan C" })

@@ -1,0 +1,81 @@
+// Saves a Peer as plain data, and restores it.
+
+part of shadowsync
+
+// A Peer together with its working copy.
+pub type PeerSave<T: Owned + Copy, Edit: Owned + Copy> {
+  pub readonly working: T,
+  request: Id,
+  is_joining: Bool,
+  joined: Joined?,
+  shadow: T,
+  link: SavedLink<Edit>,
+  inherited: Inheritance<T, Edit>?,
+}
+
+PeerSave is Equal
+pub PeerSave<T: Json, Edit: Json> is Json
+pub PeerSave<T: Bytes<For>, Edit: Bytes<For>> is Bytes
+
+// The changes that were in no batch when a Peer was saved. Another run may have sent them since, so
+// they're kept apart from later ones until the hub has answered.
+internal data Inheritance<T: Owned + Copy, Edit: Owned + Copy> {
+  edits: List<Edit>,
+  // The working copy as it was restored.
+  working: T,
+}
+
+// Returns a save of the peer and its working copy.
+pub fn Peer.save(self, working: T) -> PeerSave<T, Edit> {
+  PeerSave {
+    working,
+    request: @request,
+    is_joining: @state is :joining(_),
+    joined: @joined,
+    shadow: @link.agreed.value,
+    link: @link.save(),
+    inherited: @inherited,
+  }
+}
+
+// Returns the saved peer and its working copy. The peer's earlier run must have stopped.
+pub fn Peer.restore(take differ: Differ<T, Edit>, save: PeerSave<T, Edit>) -> (Peer<T, Edit>, T)
+    fails BadSave uses Random {
+  if not save.is_possible() { fail :contradiction }
+  link = Link.restore(:peer, differ, save.shadow, save.link)
+  edits = match save.inherited {
+    some(earlier) => earlier.edits + differ.diff(earlier.working, save.working)
+    none => link.unsent(differ, save.working)
+  }
+
+  // The hub won't accept this ticket, but the one that it offers instead can only be for this run.
+  ticket = Id.first()
+  peer = Peer {
+    differ,
+    request: save.request,
+    state: if save.is_joining { :joining(ticket) } else { :resuming(ticket, none) },
+    joined: save.joined,
+    link,
+    is_restored: true,
+    inherited: Inheritance { edits, working: save.working },
+  }
+
+  (peer, save.working)
+}
+
+fn PeerSave.is_possible(self) -> Bool {
+  is_count(@request.count)
+    and (@joined is not none or (@is_joining and @link.version == 0 and @link.in_flight is none))
+}
+
+// Sorts out the changes of a restored peer, when the hub may have merged some that it has no record
+// of sending.
+fn Inheritance.leftovers(
+  self,
+  differ: Differ<T, Edit>,
+  link: Link<T, Edit>,
+  working: T,
+) -> Leftovers<Edit> {
+  in_flight = link.in_flight?.edits else []
+  Leftovers { unconfirmed: in_flight + @edits, unsent: differ.diff(@working, working) }
+}

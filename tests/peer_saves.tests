@@ -1,0 +1,196 @@
+import bytes
+import json
+import shadowsync { PeerSave, ToHub }
+import ./board { Board, Change }
+import ./ends { Client, Server }
+import ./trips { Order, Story, board_with, plan, trips }
+
+type Save = PeerSave<Board, Change>
+
+test "offline edits survive two restores, with no resync" {
+  var (server, ann) = plan()
+  ann.board.add("tea", 1)
+  _ = ann.send()  // This is lost.
+  ann.board.add("jam", 1)
+  ann.restore(json.decode<Save>(json.encode(ann.save())))
+  ann.board.add("milk", 1)
+  ann.restore(try bytes.try_decode<Save>(bytes.encode(ann.save())))
+  server.board.add("bun", 1)
+  expect trips(4, edit ann, edit server).is_seamless()
+  expect server.board == board_with(["tea", "jam", "milk", "bun"]) and ann.board == server.board
+}
+
+test "a restored peer is told once of a rejection whose answer was lost" {
+  var (server, ann) = plan()
+  server.board.title = "Theirs"
+  ann.board.title = "Mine"
+  ann.board.add("tea", 1)
+  message = ann.send()
+  save = ann.save()
+  _ = server.receive("ann", message)
+  _ = server.send("ann")  // This is lost.
+  ann.restore(save)
+  story = trips(6, edit ann, edit server, each(Order.all))
+  expect story.is_seamless()
+  expect story.at_peer.flat_map(report => report.rejected_there) == [:retitle("Plan", "Mine")]
+  expect server.board == board_with(["tea"], "Theirs") and ann.board == server.board
+}
+
+// Whether there was just one resync, and it handed back one more of each of these tallies.
+fn Story.hands_back(self, unconfirmed: [Str], unsent: [Str]) -> Bool {
+  @resyncs is [resync]
+    and resync.rejected_there.is_empty()
+    and resync.unconfirmed == unconfirmed.map(name => Change.add(name, 1))
+    and resync.unsent == unsent.map(name => Change.add(name, 1))
+}
+
+test "an older save's changes are unconfirmed, and those made after restoring it are unsent" {
+  var (server, ann) = plan()
+  ann.board.add("tea", 1)
+  save = ann.save()
+  _ = trips(each(1, 2), edit ann, edit server)
+  ann.restore(save)
+  ann.board.add("jam", 1)
+  expect trips(4, edit ann, edit server, each(Order.all)).hands_back(["tea"], ["jam"])
+  expect server.board == board_with(["tea", "jam"]) and ann.board == server.board
+}
+
+test "a change made after restoring isn't taken for one that looks the same" {
+  var (server, ann) = plan()
+  save = ann.save()
+  ann.board.add("tea", 1)
+  _ = ann.sync(edit server)
+  ann.restore(save)
+  ann.board.add("tea", 1)
+  expect trips(4, edit ann, edit server, each(Order.all)).hands_back([], ["tea"])
+  expect server.board == board_with(["tea", "tea"]) and ann.board == server.board
+}
+
+test "a save from before the peer was removed and rejoined doesn't lock it out" {
+  var (server, ann) = plan()
+  save = ann.save()
+  server.hub.remove("ann")
+  expect trips(2, edit ann, edit server).resyncs.size == 1
+  ann.board.add("tea", 1)
+  _ = ann.sync(edit server)
+  ann.restore(save)
+  ann.board.add("jam", 1)
+  expect trips(6, edit ann, edit server, each(Order.all)).hands_back([], ["jam"])
+  expect server.board == board_with(["tea", "jam"]) and ann.board == server.board
+}
+
+test "a save that's restored twice delivers its changes once" {
+  var (server, ann) = plan()
+  ann.board.add("tea", 1)
+  save = ann.save()
+  ann.restore(save)
+  expect trips(3, edit ann, edit server).is_seamless()
+  ann.restore(save)
+  expect trips(3, edit ann, edit server).hands_back(["tea"], [])
+  expect server.board == board_with(["tea"]) and ann.board == server.board
+}
+
+test "a saved batch is unconfirmed once the hub has merged another" {
+  var (server, ann) = plan()
+  server.board.title = "Theirs"
+  ann.board.title = "Mine"
+  _ = ann.send()
+  save = ann.save()
+  _ = trips(2, edit ann, edit server)
+  ann.restore(save)
+  expect trips(2, edit ann, edit server).resyncs is [resync]
+    and resync.unconfirmed == [:retitle("Plan", "Mine")]
+    and resync.unsent.is_empty()
+}
+
+type Gap = not_joined | removed | afresh
+
+test "all of a current save's changes are unconfirmed if the hub has no record of its session" {
+  var (server, ann) = plan()
+  gap = each(Gap.all)
+  if gap == :not_joined { ann = Client("ann") }
+  ann.board.add("tea", 1)
+  _ = ann.send()
+  ann.board.add("jam", 1)
+  ann.restart()
+  ann.board.add("milk", 1)
+  ann.restart()
+  ann.board.add("bun", 1)
+  if gap == :removed { server.hub.remove("ann") }
+  if gap == :afresh { server = Server(server.board) }
+  story = trips(4, edit ann, edit server, each(Order.all))
+  expect story.hands_back(["tea", "jam", "milk"], ["bun"])
+}
+
+// Has the client find that the hub's shadow disagrees with its own.
+fn disagree(edit client: Client, edit server: Server) {
+  var message = server.send(client.name)
+  if edit message is :update(_, update) { update.checksum ^= 1 }
+  expect client.receive(message) == :out_of_step
+}
+
+test "a save that's made during a resync hands back its changes as unsent, but only once" {
+  var (server, ann) = plan()
+  ann.board.add("tea", 1)
+  _ = ann.send()
+  disagree(edit ann, edit server)
+  ann.board.add("jam", 1)
+  save = ann.save()
+  request = ann.send()
+  if each(true, false) { _ = server.receive("ann", request) }
+  ann.restore(save)
+  expect trips(3, edit ann, edit server).hands_back([], ["tea", "jam"])
+  expect server.receive("ann", request) == :ignored
+
+  ann.restore(save)
+  expect trips(3, edit ann, edit server).hands_back(["tea", "jam"], [])
+  expect server.board == board_with(["tea", "jam"]) and ann.board == server.board
+}
+
+test "a restored peer's later resyncs take no longer, and leave nothing unconfirmed" {
+  var (server, ann) = plan()
+  ann.board.add("jam", 1)
+  ann.restart()
+  _ = trips(3, edit ann, edit server)
+  for _ in 0..2 {
+    ann.board.add("tea", 1)
+    _ = ann.send()
+    disagree(edit ann, edit server)
+    expect trips(1, edit ann, edit server).hands_back([], ["tea"])
+    _ = trips(1, edit ann, edit server)
+  }
+}
+
+test "a save's changes aren't handed back once they've been acknowledged" {
+  var (server, ann) = plan()
+  ann.board.add("tea", 1)
+  ann.restart()
+  _ = trips(3, edit ann, edit server)
+  ann.board.add("jam", 1)
+  server = Server(server.board)
+  expect trips(2, edit ann, edit server).hands_back(["jam"], [])
+}
+
+test "late messages from a peer's earlier runs cause no resync, and deliver nothing twice" {
+  var server = Server(Board { title: "Plan" }), ann = Client("ann")
+  var late: List<ToHub<Change>> = [ann.send()]
+  _ = ann.sync(edit server)
+  ann.board.add("tea", 1)
+  save = ann.save()
+  late.push(ann.send())
+  for _ in 0..2 {
+    ann.restore(save)
+    late.push(ann.send())
+    _ = ann.sync(edit server)
+    late.push(ann.send())
+  }
+
+  ann.restore(save)
+  _ = trips(2, edit ann, edit server)
+  for message in late + late {
+    expect server.receive("ann", message) is :ignored | :unknown_session
+    expect trips(2, edit ann, edit server).is_seamless()
+  }
+
+  expect server.board == board_with(["tea"]) and ann.board == server.board
+}
