@@ -21,6 +21,8 @@ internal type Session<T: Owned + Copy, Edit: Owned + Copy> {
   // The peer's request that started it, and its ticket if it had asked to resume.
   internal readonly request: Id,
   internal readonly ticket: Id?,
+  // The peer's run that started it, or last resumed it.
+  internal readonly run: Run,
   internal readonly link: Link<T, Edit>,
   // These two are as in a Snapshot.
   internal readonly previous: Ending?,
@@ -208,12 +210,12 @@ fn Hub.join(edit self, name: Name, working: T, request: Id) -> HubOutcome<Edit> 
     }
   }
 
-  @start_session(name, working, request, none)
+  @start_session(name, working, request, none, Run.of(request))
 }
 
 fn Hub.resume(edit self, name: Name, working: T, resume: Resume) -> HubOutcome<Edit> {
-  edit session =
-    @sessions.get(name) else return @start_session(name, working, resume.request, resume.ticket)
+  edit session = @sessions.get(name)
+    else return @start_session(name, working, resume.request, resume.ticket, resume.run)
   if resume.ticket == session.id {
     // Only the session's own peer knows its id. It has missed the answer, or has left since.
     if resume.from is not none { return :ignored }
@@ -227,13 +229,14 @@ fn Hub.resume(edit self, name: Name, working: T, resume: Resume) -> HubOutcome<E
     return :ignored
   } else if session.can_resume(resume.from) and @resyncs_owed.get(name) != session.id {
     session.id = resume.ticket
+    session.run = resume.run
     session.owes_snapshot = false
     session.stale_ticket = none
     session.is_suspended = false
     return :ignored
   }
 
-  @start_session(name, working, resume.request, resume.ticket)
+  @start_session(name, working, resume.request, resume.ticket, resume.run)
 }
 
 fn Hub.start_session(
@@ -242,12 +245,23 @@ fn Hub.start_session(
   working: T,
   request: Id,
   ticket: Id?,
+  run: Run,
 ) -> HubOutcome<Edit> {
   id = @new_id()
   previous = if @sessions.get(name) is some(session) { session.last_used() } else { none }
   first_session = @sessions.get(name)?.first_session else id
   link = Link.new(:hub, @differ, working)
-  @sessions[name] = Session { id, started_as: id, request, ticket, link, previous, first_session }
+  @sessions[name] = Session {
+    id,
+    started_as: id,
+    request,
+    ticket,
+    run,
+    link,
+    previous,
+    first_session,
+  }
+
   _ = @resyncs_owed.swap_remove(name)
   :joined
 }
@@ -311,7 +325,7 @@ fn Session.last_used(self) -> Ending? {
   if @link.version == 0 {
     @previous
   } else {
-    Ending { session: @started_as, receipt: @link.receipt() }
+    Ending { session: @started_as, receipt: @link.receipt(), run: @run }
   }
 }
 

@@ -21,6 +21,7 @@ data SavedSession<Name: Key + Owned + Copy, Edit: Owned + Copy> {
   started_as: Id,
   request: Id,
   ticket: Id?,
+  run: Run,
   // Its place in `shadows`.
   shadow: Size,
   link: SavedLink<Edit>,
@@ -81,6 +82,7 @@ fn SavedSession.new<Name: Key + Owned + Copy, T: Owned + Copy, Edit: Owned + Cop
     started_as: session.started_as,
     request: session.request,
     ticket: session.ticket,
+    run: session.run,
     shadow,
     link: session.link.save(),
     previous: session.previous,
@@ -99,6 +101,7 @@ fn Session.restore<Name: Key + Owned + Copy, T: Owned + Copy, Edit: Owned + Copy
     started_as: saved.started_as,
     request: saved.request,
     ticket: saved.ticket,
+    run: saved.run,
     link: Link.restore(:hub, differ, shadow, saved.link),
     previous: saved.previous,
     first_session: saved.first_session,

@@ -14,6 +14,18 @@ fn Id.next(self) -> Id { Id { run: @run, count: @count + 1 } }
 // Ids of different runs have no order.
 internal fn Id.is_before(self, other: Id) -> Bool { @run == other.run and @count < other.count }
 
+// One run of a Peer: the run that made it, how many restores have led from there, and its own.
+pub data Run { first: Int, restores: Int, own: Int }
+
+// The run of a Peer that has never been restored, and that made this request.
+fn Run.of(request: Id) -> Run { Run { first: request.run, restores: 0, own: request.run } }
+
+// Whether this run may have held the other's changes, by being that run or coming from its saves.
+// Another Peer's run says nothing of what went before it.
+fn Run.may_come_from(self, other: Run) -> Bool {
+  self == other or @restores > other.restores or @first != other.first
+}
+
 pub type ToHub<Edit: Owned + Copy> =
   | join(request: Id)
   | update(session: Id, update: Update<Edit>)
@@ -42,6 +54,7 @@ pub data Resume {
   ticket: Id,
   // The peer's latest request to join. Earlier ones are late.
   request: Id,
+  run: Run,
   // This is none if the peer wants a snapshot in any case.
   from: Bookmark?,
 }
@@ -88,10 +101,23 @@ fn Snapshot.receipt_for(self, last_joined: Joined?) -> Receipt? {
   if @remembers(joined) { Receipt { version: 0, rejected: Set() } } else { none }
 }
 
+// Whether the hub may have merged changes that a peer made in this run. The last run that it merged
+// anything from is enough to tell, since an app that goes back to a save discards the later ones.
+fn Snapshot.may_have_merged(self, run: Run, last_joined: Joined?) -> Bool {
+  joined = last_joined else return true
+  last = @previous?.run else return true
+  not @remembers(joined) or last.may_come_from(run)
+}
+
 fn Snapshot.remembers(self, joined: Joined) -> Bool {
   joined.first_session is not none and joined.first_session == @first_session
 }
 
 // Where a session stood when the hub dropped it. The hub applies nothing from it after that. Here a
 // session goes by the id that it started with.
-pub data Ending { session: Id, receipt: Receipt }
+pub data Ending {
+  session: Id,
+  receipt: Receipt,
+  // The peer's last run in it. A hub of an older release leaves this out.
+  run: Run? = none,
+}

@@ -47,16 +47,15 @@ pub unique type Peer<T: Owned + Copy, Edit: Owned + Copy> {
   internal readonly joined: Joined? = none,
   // While the peer is joining, this only serves to tell which changes are unsent.
   internal readonly link: Link<T, Edit>,
-  // A restored peer joins by ticket, since its earlier run may have used the requests after this
-  // one.
-  internal readonly is_restored: Bool = false,
+  internal readonly run: Run,
   internal readonly inherited: Inheritance<T, Edit>? = none,
 }
 
 // The hub's value will replace `working`, and changes made between now and then are handed back.
 pub fn Peer.new(take differ: Differ<T, Edit>, working: T) -> Peer<T, Edit> uses Random {
   link = Link.new(:peer, differ, working)
-  Peer { differ, request: Id.first(), link }
+  request = Id.first()
+  Peer { differ, request, link, run: Run.of(request) }
 }
 
 // Returns the next message for the hub. Call it periodically, even if nothing has changed, since
@@ -74,10 +73,10 @@ pub fn Peer.send(edit self, working: T) -> ToHub<Edit> fails BadDiff {
 
   match @state {
     :joining(none) => :join(@request)
-    :joining(some(ticket)) => :resume(Resume { ticket, request: @request, from: none })
+    :joining(some(ticket)) => :resume(Resume { ticket, request: @request, run: @run, from: none })
     :resuming(ticket, _) => {
       @note_speaker(:peer)
-      :resume(Resume { ticket, request: @request, from: @bookmark() })
+      :resume(Resume { ticket, request: @request, run: @run, from: @bookmark() })
     }
     :live(session) => :update(session, @link.send(@differ, working))
   }
@@ -200,7 +199,8 @@ fn Peer.receive_update(
 }
 
 fn Peer.leave(edit self, session: Id) -> PeerOutcome<T, Edit> {
-  @state = :joining(if @is_restored { session } else { none })
+  // A restored peer joins by ticket, since an earlier run may have used its next request already.
+  @state = :joining(if @run.restores > 0 { session } else { none })
   @request = @request.next()
   :out_of_step
 }
@@ -229,7 +229,7 @@ fn Peer.leftovers(self, working: T, snapshot: Snapshot<T>) -> Leftovers<Edit> {
   receipt = snapshot.receipt_for(@joined)
   is_accounted_for = receipt is some(last) and @link.accounts_for(last)
   if @inherited is some(inherited) and not is_accounted_for {
-    inherited.leftovers(@differ, @link, working)
+    inherited.leftovers(@differ, @link, working, run => snapshot.may_have_merged(run, @joined))
   } else {
     @link.leftovers(@differ, working, receipt)
   }

@@ -6,6 +6,7 @@ part of shadowsync
 pub type PeerSave<T: Owned + Copy, Edit: Owned + Copy> {
   pub readonly working: T,
   request: Id,
+  run: Run,
   is_joining: Bool,
   joined: Joined?,
   shadow: T,
@@ -20,16 +21,20 @@ pub PeerSave<T: Bytes<For>, Edit: Bytes<For>> is Bytes
 // The changes that were in no batch when a Peer was saved. Another run may have sent them since, so
 // they're kept apart from later ones until the hub has answered.
 internal data Inheritance<T: Owned + Copy, Edit: Owned + Copy> {
-  edits: List<Edit>,
+  // Oldest first. There are several if the peer was saved again before the hub answered.
+  changes: List<RunChanges<Edit>>,
   // The working copy as it was restored.
   working: T,
 }
+
+internal data RunChanges<Edit: Owned + Copy> { run: Run, edits: List<Edit> }
 
 // Returns a save of the peer and its working copy.
 pub fn Peer.save(self, working: T) -> PeerSave<T, Edit> {
   PeerSave {
     working,
     request: @request,
+    run: @run,
     is_joining: @state is :joining(_),
     joined: @joined,
     shadow: @link.agreed.value,
@@ -43,10 +48,13 @@ pub fn Peer.restore(take differ: Differ<T, Edit>, save: PeerSave<T, Edit>) -> (P
     fails BadSave uses Random {
   if not save.is_possible() { fail :contradiction }
   link = Link.restore(:peer, differ, save.shadow, save.link)
+  var changes: List<RunChanges<Edit>> = save.inherited?.changes else []
   edits = match save.inherited {
-    some(earlier) => earlier.edits + differ.diff(earlier.working, save.working)
+    some(earlier) => differ.diff(earlier.working, save.working)
     none => link.unsent(differ, save.working)
   }
+
+  if not edits.is_empty() { changes.push(RunChanges { run: save.run, edits }) }
 
   // The hub won't accept this ticket, but the one that it offers instead can only be for this run.
   ticket = Id.first()
@@ -56,15 +64,18 @@ pub fn Peer.restore(take differ: Differ<T, Edit>, save: PeerSave<T, Edit>) -> (P
     state: if save.is_joining { :joining(ticket) } else { :resuming(ticket, none) },
     joined: save.joined,
     link,
-    is_restored: true,
-    inherited: Inheritance { edits, working: save.working },
+    run: Run { ..save.run, restores: save.run.restores + 1, own: ticket.run },
+    inherited: Inheritance { changes, working: save.working },
   }
 
   (peer, save.working)
 }
 
 fn PeerSave.is_possible(self) -> Bool {
+  runs = (@inherited?.changes else []).map(changes => changes.run) + [@run]
   is_count(@request.count)
+    and runs.all(run => run.first == @request.run and is_count(run.restores))
+    and runs.map(run => run.restores).is_sorted()
     and (@joined is not none or (@is_joining and @link.version == 0 and @link.in_flight is none))
 }
 
@@ -75,7 +86,16 @@ fn Inheritance.leftovers(
   differ: Differ<T, Edit>,
   link: Link<T, Edit>,
   working: T,
+  may_have_merged: fn(Run) -> Bool,
 ) -> Leftovers<Edit> {
-  in_flight = link.in_flight?.edits else []
-  Leftovers { unconfirmed: in_flight + @edits, unsent: differ.diff(@working, working) }
+  var unconfirmed: List<Edit> = link.in_flight?.edits else [], unsent = List<Edit>()
+  for changes in @changes {
+    if may_have_merged(changes.run) {
+      unconfirmed.extend(changes.edits)
+    } else {
+      unsent.extend(changes.edits)
+    }
+  }
+
+  Leftovers { unconfirmed, unsent: unsent + differ.diff(@working, working) }
 }

@@ -103,6 +103,45 @@ test "a saved batch is unconfirmed once the hub has merged another" {
     and resync.unsent.is_empty()
 }
 
+test "changes made after restoring an older save are still unsent after a current one" {
+  var (server, ann) = plan()
+  ann.board.add("tea", 1)
+  save = ann.save()
+  if each(true, false) { ann.restore(save) }
+  _ = trips(3, edit ann, edit server)
+  ann.restore(save)
+  for name in ["jam", "milk"] {
+    ann.board.add(name, 1)
+    ann.restart()
+  }
+
+  ann.board.add("bun", 1)
+  expect trips(3, edit ann, edit server).hands_back(["tea"], ["jam", "milk", "bun"])
+  expect server.board == board_with(["tea", "jam", "milk", "bun"]) and ann.board == server.board
+}
+
+type Sequel = nothing | restart | new_peer
+
+test "an offline run's changes are unconfirmed once that run or a later one has delivered them" {
+  var (server, ann) = plan()
+  ann.board.add("tea", 1)
+  ann.restart()
+  ann.board.add("jam", 1)
+  save = ann.save()
+  sequel = each(Sequel.all)
+  if sequel == :restart { ann.restore(save) }
+  _ = trips(3, edit ann, edit server)
+  if sequel == :new_peer {
+    ann = Client.joined("ann", edit server)
+    ann.board.add("bun", 1)
+    _ = ann.sync(edit server)
+  }
+
+  ann.restore(save)
+  ann.board.add("milk", 1)
+  expect trips(3, edit ann, edit server).hands_back(["tea", "jam"], ["milk"])
+}
+
 type Gap = not_joined | removed | afresh
 
 test "all of a current save's changes are unconfirmed if the hub has no record of its session" {
