@@ -48,3 +48,5 @@ pub fn differ() -> Differ<Board, Change> { Differ.new(diff, patch) }
 
 // With this, only the protocol can tell that two shadows differ.
 pub fn no_checksum(_board: Board) -> u32 { 0 }
+
+pub fn higher_checksum(board: Board) -> u32 { differ().checksum(board) +% 1 }

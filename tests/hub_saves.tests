@@ -1,7 +1,7 @@
 import bytes
 import json
 import shadowsync { Differ, Hub, HubSave }
-import ./board { Board, Change, differ }
+import ./board { Board, Change, differ, higher_checksum }
 import ./ends { Client, Server }
 import ./relay { relayed }
 import ./trips { Order, board_with, plan, trips }
@@ -132,8 +132,6 @@ test "a damaged snapshot is asked for again when a session can't be resumed" {
   expect ann.receive(message) == :out_of_step
   expect ann.sync(edit server) is :resynced(_)
 }
-
-fn higher_checksum(board: Board) -> u32 { differ().checksum(board) +% 1 }
 
 test "a save of 10,000 tallies and 200 peers is small, and restores with its keys sorted" {
   set_time_limit(240s)
