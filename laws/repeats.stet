@@ -53,11 +53,16 @@ pub fn peer_merges_twice(
     }
   }
 
-  claim if is_session_unique { not result }
+  spec has_no_restores = (old peer).joins_by_request()
+    and every event in between { event is not :receive(:offer(_, _)) }
+
+  claim if is_session_unique and has_no_restores { not result }
 
   if peer.receive(edit working, :update(session, update)) is not :merged(_) { return false }
   for event in between {
-    invariant if is_session_unique { peer.has_reached(request, session, update.version_after()) }
+    invariant if is_session_unique and has_no_restores {
+      peer.joins_by_request() and peer.has_reached(request, session, update.version_after())
+    }
 
     match event {
       :receive(message) => _ = peer.receive(edit working, message)

@@ -265,9 +265,18 @@ fn World.hub_sends(edit self) -> Bool {
 
   spec base = @hub.sessions.get(:ours)?.link.agreed.value else @at_hub
   proof effect_of(base, diff(base, @at_hub))
+  spec before = self
+  prove if @hub.sessions.get(:ours) is some(open) { is_never_resumed(open) }
   answer = @hub.send(:ours, @at_hub) catch _ { return false }
+  prove @hub.next_session == before.hub.next_session
   if answer is some(message) { @to_peer.push(message) }
   @note_session()
+  prove @is_peer_sound()
+  prove @is_hub_sound()
+  prove every key, session in @sessions { session.id == key and @is_session_sound(session) }
+  prove every sent in @to_hub { @may_reach_hub(sent) }
+  prove every sent in @to_peer { @may_reach_peer(sent) }
+  prove @is_accounted_for()
   true
 }
 

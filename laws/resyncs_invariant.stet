@@ -45,6 +45,8 @@ spec fn World.is_peer_sound(self) -> Bool {
   agreed = link.agreed.value
   latest = link.latest_shadow().value
   link.side == :peer
+    and @peer.joins_by_request()
+    and @peer.inherited is none
     and is_well_formed(link)
     and agreed.hub == latest.hub == @at_peer.hub
     and @at_peer.hub <= @at_hub.hub
@@ -53,6 +55,7 @@ spec fn World.is_peer_sound(self) -> Bool {
     and if @peer.joined is some(joined) {
       @sessions.get(joined.session) is some(session)
         and joined.first_session == session.first_session
+        and (if joined.previous_session is some(id) { id.is_before(joined.session) })
         and keeps_up_with(link, session.link)
         and keeps_up_with(session.link, link)
     } else {
@@ -78,6 +81,7 @@ spec fn World.is_session_sound(self, session: Session<Presses, Gain>) -> Bool {
   agreed = session.link.agreed.value
   latest = session.link.latest_shadow().value
   session.link.side == :hub
+    and is_never_resumed(session)
     and is_well_formed(session.link)
     and latest.peer <= agreed.peer
     and agreed.hub <= latest.hub <= @at_hub.hub
@@ -95,6 +99,13 @@ spec fn World.is_session_sound(self, session: Session<Presses, Gain>) -> Bool {
             and tells_truth(session, left)
         }
     }
+}
+
+spec fn is_never_resumed(session: Session<Presses, Gain>) -> Bool {
+  session.id == session.started_as
+    and session.ticket is none
+    and session.stale_ticket is none
+    and not session.is_suspended
 }
 
 // Whether a session's snapshot would give the right receipt for an earlier session, if it gave any.

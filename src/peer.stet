@@ -237,6 +237,11 @@ fn Peer.leftovers(self, working: T, snapshot: Snapshot<T>) -> Leftovers<Edit> {
 
 internal spec fn Peer.latest_request(self) -> Id { @request }
 
+// Whether the peer has never been restored, and holds no ticket.
+internal spec fn Peer.joins_by_request(self) -> Bool {
+  @run.restores == 0 and @state is :joining(none) | :live(_)
+}
+
 // Whether the session that a request started has reached a version or has ended. Either is
 // final.
 internal spec fn Peer.has_reached(self, request: Id, id: Id, version: Int) -> Bool {
