@@ -3,3 +3,4 @@
 import ./laws/two_ends
 import ./laws/repeats
 import ./laws/resyncs
+import ./laws/saves

@@ -88,7 +88,7 @@ fn patch(edit presses: Presses, gain: Gain) -> Bool {
 
 fn checksum(presses: Presses) -> u32 { u32.wrap(presses.peer ^ presses.hub) }
 
-fn differ() -> Differ<Presses, Gain> { Differ { diff, patch, checksum } }
+pub fn differ() -> Differ<Presses, Gain> { Differ { diff, patch, checksum } }
 
 type End { link: Link<Presses, Gain>, working: Presses = Presses {}, sent: List<Update<Gain>> = [] }
 

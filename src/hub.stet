@@ -117,6 +117,27 @@ pub fn Hub.receive(
     }
   }
 
+  // A request to resume replaces a session only if it has a newer ticket, or its peer has left it.
+  // If it doesn't, the shadows stay as they are, and only a peer that's in step can change the id.
+  claim if message is :resume(resume) and (old @sessions).get(name) is some(before) {
+    is_newer = before.id.count < resume.ticket.count and resume.ticket.is_before(old @next_session)
+    if result is :joined {
+      (is_newer or resume.ticket == before.id)
+        and ((old self).is_out_of_step(name) or not before.can_resume(resume.from))
+    } else {
+      result is :ignored
+        and @sessions.get(name) is some(session)
+        and identical(session.link, before.link)
+        and if is_newer and before.ticket != resume.ticket {
+          before.can_resume(resume.from)
+            and session.id == resume.ticket
+            and not session.is_suspended
+        } else {
+          session.id == before.id and session.is_suspended == before.is_suspended
+        }
+    }
+  }
+
   claim if result is :joined {
     not @resyncs_owed.has(name)
       and @sessions.get(name) is some(session)
@@ -148,6 +169,7 @@ pub fn Hub.send(edit self, name: Name, working: T) -> ToPeer<T, Edit>? fails Bad
   claim if succeeds and result is :update(id, update) {
     @sessions.get(name) is some(session)
       and session.id == id
+      and not session.is_suspended
       and session.link.is_described_by(update)
   }
 

@@ -56,11 +56,38 @@ pub fn Hub.restore(
   take differ: Differ<T, Edit>,
   save: HubSave<Name, T, Edit>,
 ) -> (Hub<Name, T, Edit>, T) fails BadSave uses Random {
+  claim if succeeds {
+    (hub, working) = result
+    identical(working, save.working) and every _, session in hub.sessions { session.is_suspended }
+  }
+
+  claim if succeeds {
+    every saved in save.sessions {
+      result.0.sessions.get(saved.name) is some(session)
+        and session.id == saved.id
+        and identical(session.link.save(), saved.link)
+        and saved.link.fits(result.0.differ, session.link.agreed.value)
+    }
+  }
+
   if not is_count(save.next_count) { fail :contradiction }
   shadows = packing.unpack(differ, save.working, save.shadows)
 
   var sessions = Map<Name, Session<T, Edit>>()
-  for saved in save.sessions {
+  for done, saved in save.sessions {
+    invariant every _, session in sessions {
+      session.is_suspended
+        and session.id.count < save.next_count
+        and if session.owes_snapshot { session.link.version == 0 }
+    }
+
+    invariant every earlier in save.sessions[..done] {
+      sessions.get(earlier.name) is some(session)
+        and session.id == earlier.id
+        and identical(session.link.save(), earlier.link)
+        and earlier.link.fits(differ, session.link.agreed.value)
+    }
+
     if sessions.has(saved.name) or saved.id.count >= save.next_count { fail :contradiction }
     shadow = shadows.get(saved.shadow) else fail :contradiction
     sessions[saved.name] = Session.restore(differ, shadow, saved)

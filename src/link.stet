@@ -153,6 +153,17 @@ pub fn Link.restore(
   take value: T,
   saved: SavedLink<Edit>,
 ) -> Link<T, Edit> fails BadSave {
+  claim succeeds == (saved.is_possible() and saved.fits(differ, old value))
+  claim if succeeds {
+    identical(result.save(), saved)
+      and identical(result.agreed.value, old value)
+      and result.side == side
+  }
+
+  claim if succeeds {
+    identical(result.latest_shadow().value, differ.after(old value, result.edits_in_flight()))
+  }
+
   if not saved.is_possible() { fail :contradiction }
   if differ.checksum(value) != saved.checksum { fail :wrong_checksum }
 
@@ -173,7 +184,20 @@ pub fn Link.restore(
   }
 }
 
-fn SavedLink.is_possible(self) -> Bool {
+// Whether the batch applies to this shadow, and both checksums are right.
+pub spec fn SavedLink.fits<Edit: Owned + Copy, T: Owned + Copy>(
+  self,
+  differ: Differ<T, Edit>,
+  value: T,
+) -> Bool {
+  @checksum == differ.checksum(value)
+    and if @in_flight is some(batch) {
+      differ.all_fit(value, batch.edits)
+        and batch.checksum == differ.checksum(differ.after(value, batch.edits))
+    }
+}
+
+pub fn SavedLink.is_possible(self) -> Bool {
   has_merged = @version > 0 and not @is_last_batch_own
   is_count(@version)
     and (@version > 0 or not @is_last_batch_own)

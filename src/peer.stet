@@ -131,6 +131,17 @@ pub fn Peer.receive(edit self, edit working: T, message: ToPeer<T, Edit>) -> Pee
     }
   }
 
+  // If the hub has forgotten a restored peer, all of the save's changes are unconfirmed, and only
+  // those made since are unsent.
+  claim if result is :resynced(resync)
+      and message is :snapshot(snapshot)
+      and old @inherited is some(inherited)
+      and snapshot.receipt_for(old @joined) is none
+      and not (old @joined is some(joined) and snapshot.remembers(joined)) {
+    identical(resync.unconfirmed, (old @link).edits_in_flight() + edits_in(inherited.changes))
+      and identical(resync.unsent, @differ.diff(inherited.working, old working))
+  }
+
   @note_speaker(:hub)
   match message {
     :snapshot(snapshot) if @awaited_snapshot() == snapshot.request =>

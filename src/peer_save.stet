@@ -46,6 +46,16 @@ pub fn Peer.save(self, working: T) -> PeerSave<T, Edit> {
 // Returns the saved peer and its working copy. The peer's earlier run must have stopped.
 pub fn Peer.restore(take differ: Differ<T, Edit>, save: PeerSave<T, Edit>) -> (Peer<T, Edit>, T)
     fails BadSave uses Random {
+  claim succeeds
+    == (save.is_possible() and save.link.is_possible() and save.link.fits(old differ, save.shadow))
+  claim if succeeds {
+    (peer, working) = result
+    identical(working, save.working)
+      and identical(peer.link.save(), save.link)
+      and identical(peer.link.agreed.value, save.shadow)
+      and peer.state is not :live(_) | :joining(none)
+  }
+
   if not save.is_possible() { fail :contradiction }
   link = Link.restore(:peer, differ, save.shadow, save.link)
   var changes: List<RunChanges<Edit>> = save.inherited?.changes else []
@@ -88,14 +98,18 @@ fn Inheritance.leftovers(
   working: T,
   may_have_merged: fn(Run) -> Bool,
 ) -> Leftovers<Edit> {
-  var unconfirmed: List<Edit> = link.in_flight?.edits else [], unsent = List<Edit>()
-  for changes in @changes {
-    if may_have_merged(changes.run) {
-      unconfirmed.extend(changes.edits)
-    } else {
-      unsent.extend(changes.edits)
-    }
+  doubtful = if @changes.find_last_where(changes => may_have_merged(changes.run)) is some(last) {
+    last + 1
+  } else {
+    0
   }
 
-  Leftovers { unconfirmed, unsent: unsent + differ.diff(@working, working) }
+  Leftovers {
+    unconfirmed: (link.in_flight?.edits else []) + edits_in(@changes[..doubtful]),
+    unsent: edits_in(@changes[doubtful..]) + differ.diff(@working, working),
+  }
+}
+
+fn edits_in<Edit: Owned + Copy>(runs: [RunChanges<Edit>]) -> List<Edit> {
+  runs.flat_map(changes => changes.edits)
 }
