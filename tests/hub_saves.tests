@@ -83,6 +83,14 @@ test "a resync that the hub owed when it was saved still happens" {
   expect server.send("ann") is :resync(_)
 }
 
+test "a restored hub still owes its snapshot to a restored peer" {
+  var server = Server(), ann = Client("ann")
+  ann.restart()
+  _ = server.receive("ann", ann.send())
+  server = Server.restore(server.save())
+  expect ann.receive(server.send("ann")) is :resynced(_)
+}
+
 test "a hub that has been restored still knows what became of a batch in flight" {
   var (server, ann) = plan()
   for _ in 0..2 {

@@ -1,6 +1,6 @@
 import bytes
 import json
-import shadowsync { PeerSave, ToHub }
+import shadowsync { PeerSave, ToHub, ToPeer }
 import ./board { Board, Change }
 import ./ends { Client, Server }
 import ./trips { Order, Story, board_with, plan, trips }
@@ -184,6 +184,52 @@ test "a save that's made during a resync hands back its changes as unsent, but o
   ann.restore(save)
   expect trips(3, edit ann, edit server).hands_back(["tea", "jam"], [])
   expect server.board == board_with(["tea", "jam"]) and ann.board == server.board
+}
+
+test "a peer that's restored during a resync ignores the answers that an earlier run got" {
+  var (server, ann) = plan()
+  ann.board.add("tea", 1)
+  disagree(edit ann, edit server)
+  save = ann.save()
+  ann.restore(save)
+  var late = List<ToPeer<Board, Change>>()
+  for _ in 0..3 {
+    _ = server.receive("ann", ann.send())
+    late.push(server.send("ann"))
+    if ann.receive(try late.last()) is :resynced(_) { ann.board.add("tea", 1) }
+  }
+
+  ann.restore(save)
+  for message in late { expect ann.receive(message) == :ignored }
+  expect trips(3, edit ann, edit server).hands_back(["tea"], [])
+}
+
+test "a session whose shadows disagree isn't resumed" {
+  var (server, ann) = plan()
+  ann.board.add("tea", 1)
+  var damaged = ann.send()
+  if edit damaged is :update(_, update) { update.checksum ^= 1 }
+  ann.restart()
+  _ = ann.sync(edit server)
+  expect server.receive("ann", damaged) == :out_of_step
+  expect trips(1, edit ann, edit server).hands_back([], ["tea"])
+}
+
+test "an offline run's changes are unconfirmed if the hub has since removed the peer" {
+  var (server, ann) = plan()
+  earlier = ann.save()
+  ann.restart()
+  ann.board.add("tea", 1)
+  save = ann.save()
+  _ = trips(3, edit ann, edit server)
+  server.hub.remove("ann")
+
+  // This breaks the rule about later saves, to leave the hub with a run that never had the tea.
+  ann.restore(earlier)
+  ann.board.add("jam", 1)
+  _ = trips(2, edit ann, edit server)
+  ann.restore(save)
+  expect trips(2, edit ann, edit server).hands_back(["tea"], [])
 }
 
 test "a restored peer's later resyncs take no longer, and leave nothing unconfirmed" {
