@@ -49,7 +49,7 @@ complain() {
 }
 
 for type in 'Differ<Int, Int>' 'ToHub<Int>' 'ToPeer<Int, Int>' 'Report<Int>' 'Resync<Int, Int>' \
-    'HubOutcome<Int>' 'PeerOutcome<Int, Int>'; do
+    'HubOutcome<Int>' 'PeerOutcome<Int, Int>' 'PeerSave<Int, Int>' 'HubSave<Text, Int, Int>'; do
   compiles "$type" "$copies" || complain "$type can't be copied: $(cat tmp/copies/output)"
 done
 

@@ -1,9 +1,10 @@
 import bytes
 import json
-import shadowsync { ToHub, ToPeer }
+import shadowsync { HubSave, PeerSave, ToHub, ToPeer }
 import ./board { Board, Change, differ }
 import ./checksum { checksum }
-import ./ends { Client }
+import ./ends { Client, Server }
+import ./trips { board_with, trips }
 
 test "a message for the hub reads back as it was written" (message: ToHub<Change>) {
   expect json.try_decode<ToHub<Change>>(json.encode(message)) == message
@@ -48,4 +49,27 @@ test "a snapshot from before `first_session` was added can still be read" {
 test "a negative version can't be read" {
   negative = sample_update.replace(`"version":3`, `"version":-3`)
   expect json.try_decode<ToHub<Change>>(negative) is none
+}
+
+const older_ending = `{"session":{"run":7,"count":1},"receipt":{"version":2,"rejected":[]}}`
+
+test "a snapshot from before saves were added can still be read" {
+  text = older_snapshot.replace(`"checksum":9`, `"checksum":9,"previous":` + older_ending)
+  expect json.decode_strict<ToPeer<Board, Change>>(text) is :snapshot(snapshot)
+    and snapshot.previous is some(ending)
+    and ending.run is none
+}
+
+// Later releases have to restore what this one saved.
+const sample_peer_save = `{"working":{"title":"Plan","tallies":{"tea":1,"jam":1,"milk":1}},"request":{"run":5,"count":0},"run":{"first":5,"restores":1,"own":6},"is_joining":false,"joined":{"session":{"run":7,"count":0},"first_session":{"run":7,"count":0}},"shadow":{"title":"Plan","tallies":{}},"link":{"version":0,"checksum":1619567923,"is_last_batch_own":false,"rejected":[],"in_flight":{"edits":[{"add":["tea",1]}],"checksum":1530571740}},"inherited":{"changes":[{"run":{"first":5,"restores":0,"own":5},"edits":[{"add":["jam",1]}]}],"working":{"title":"Plan","tallies":{"tea":1,"jam":1}}}}`
+const sample_hub_save = `{"working":{"title":"Plan","tallies":{"tea":1,"bun":1}},"next_count":1,"shadows":[{"edits":[{"add":["bun",-1]}]}],"sessions":[{"name":"ann","id":{"run":7,"count":0},"started_as":{"run":7,"count":0},"request":{"run":5,"count":0},"run":{"first":5,"restores":0,"own":5},"shadow":0,"link":{"version":1,"checksum":1530571740,"is_last_batch_own":false,"rejected":[],"in_flight":{"edits":[{"add":["bun",1]}],"checksum":471565647}},"first_session":{"run":7,"count":0},"owes_snapshot":false}],"resyncs_owed":{}}`
+
+test "saves' JSON stays the same, and their session can be resumed" {
+  peer_save = json.decode_strict<PeerSave<Board, Change>>(sample_peer_save)
+  hub_save = json.decode_strict<HubSave<Text, Board, Change>>(sample_hub_save)
+  expect json.encode(peer_save) == sample_peer_save and json.encode(hub_save) == sample_hub_save
+  var server = Server.restore(hub_save), ann = Client("ann")
+  ann.restore(peer_save)
+  expect trips(4, edit ann, edit server).is_seamless()
+  expect server.board == board_with(["tea", "jam", "milk", "bun"]) and ann.board == server.board
 }
