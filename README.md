@@ -6,7 +6,8 @@ the unacknowledged edits, for a `Hub` and any number of `Peer`s. For just two co
 hub.
 
 Add it with `stet add DIR team/shadowsync`, and put `may use Random` below its entry in your
-package.stet. It draws one random id for each Hub or Peer, and does no other input or output.
+package.stet. It draws one random id for each Hub or Peer that you make or restore, and does no other
+input or output.
 
 ```stet
 import json { Json }
@@ -66,37 +67,39 @@ demo/main.stet is a longer program, with messages in JSON, a conflict and a serv
 | `differ.apply(edit value, edits)` | Applies the edits that fit, and returns the rest. |
 | `peer.send(working)`, `hub.send(name, working)` | Returns the next message. Keep calling it even when nothing has changed, but see "Slow links". It fails with `BadDiff` if your patch refuses what your diff just made. |
 | `peer.receive(edit working, message)`, `hub.receive(name, edit working, message)` | Brings in the other end's edits, and says what happened. |
-| `peer.is_settled(working)` | Says whether the hub has acknowledged every local change. |
+| `peer.is_settled(working)` | Says whether the peer is in a session, and the hub has acknowledged every local change. |
 | `hub.peers()`, `hub.remove(name)` | Lists the peers, or forgets one. The hub never forgets a peer by itself. |
+| `peer.save(working)`, `hub.save(working)` | Returns a `PeerSave` or a `HubSave`, which holds the end and its working copy. See "Saving". |
+| `Peer.restore(differ, save)`, `Hub.restore(differ, save)` | Returns the end and its working copy, or fails with `BadSave`. |
 
 The messages, `ToHub` and `ToPeer`, can be written as JSON or bytes if your types can. A hub can
 answer each message, or push on its own timer. Give each Peer its own name, and keep that name when
 it reconnects. Signing peers in is up to you. A peer can send any edit, so `patch` mustn't panic on
 one, and `diff` mustn't panic on any values that edits can lead to.
 
-**Undo.** Keep undo history of the working copy alone. Putting an earlier one back is an edit like any
-other, so it also undoes what has arrived from others since. A Peer or a Hub can't be copied, and nor
-can anything that holds one, since an old copy would repeat or lose edits. You can move them, borrow
-them, and keep them in records and maps.
+**Undo.** Keep undo history of the working copy alone. Putting an earlier one back is an edit like
+any other, so it also undoes what has arrived from others since. A Peer or a Hub can't be copied,
+and nor can anything that holds one, since an old copy would repeat or lose edits. You can move
+them, borrow them, and keep them in records and maps. To outlast a restart, they can be saved.
 
 **Conflicts.** An edit that no longer fits the other end's working copy is reported to both ends, as
 `rejected_here` and `rejected_there`. The next sync undoes it for its author. The two ends are always
 the hub and one peer, so a peer whose edit the hub has accepted isn't told if it then loses to another
 peer's. It just receives the edit that replaces it.
 
-**Resyncs.** When a peer first joins, the shadows disagree, or either end restarts, the peer's working
-copy is replaced with the hub's. `:resynced` hands back what that took away:
+**Resyncs.** When a peer first joins, the shadows disagree, or either end restarts without a current
+save, the peer's working copy may be replaced with the hub's. `:resynced` hands back what that took
+away:
 - `unsent` has the changes that the hub doesn't have, so applying them again can't apply them twice.
   They came after any rejected or `unconfirmed` edits, and may build on those or undo them.
-- `unconfirmed` has the edits that were in flight to a hub which has since restarted or removed the
-  peer. It may or may not have applied them.
+- `unconfirmed` has the edits that were in flight to a hub which has since started afresh or removed
+  the peer, and a save's changes whose fate isn't known. The hub may or may not have applied them.
 - `replaced` is the old working copy.
 
 **What can still be lost.** These edits are only in `replaced`:
-- Changes that a working copy already held when its Peer was made. That includes what your app saved
-  while it was offline, if it then restarted.
-- Edits that a hub acknowledged and then lost, so a hub that saves its value should do so before it
-  sends.
+- Changes that a working copy already held when `Peer.new` made its Peer. That includes offline
+  changes from before a restart, if your app kept just the working copy and not a save.
+- Edits that a hub acknowledged and then lost, so a hub should save before a message goes out.
 
 **Endless resyncs.** Both ends need the same patch and checksum, or they'll keep resyncing.
 
@@ -114,23 +117,153 @@ send again, since the hub can answer each request to join with the whole value. 
 checksum of the value. An end keeps one copy for each session, or two while a batch is in flight.
 slow/main.stet times a round trip with one edit to a Map of 100,000 keys.
 
+## Saving
+A save is plain data, which you can copy, and write as JSON or bytes if your types can. Saving
+changes nothing and works at any moment, and a restored end can be edited and saved again while
+offline.
+
+**When to save.** For nothing to be lost or `unconfirmed`, each end should save:
+- **after each `send`, and before that message goes out.** If the save fails, drop the message.
+- **after each edit of its own.** For a peer, that includes applying a resync's `unsent`, so deal
+  with a resync before you save.
+
+A peer should also be saved once it has first joined, and not be edited before then. Ends that save
+like this, and restore their latest save, can crash at any time with no resync. A report that came
+after the last save may be given again.
+
+This example needs the first one's `Note`, `Change`, `diff` and `patch`:
+
+```stet
+import io
+import json { Json }
+import team/shadowsync { Differ, Hub, HubSave, Peer, PeerSave, ToHub, ToPeer }
+
+type Phone { peer: Peer<Note, Change>, note: Note }
+
+fn Phone.open() -> Phone {
+  differ = Differ.new(diff, patch)
+  if not io.exists("phone.json") {
+    return Phone { peer: Peer.new(differ, Note {}), note: Note {} }
+  }
+
+  save = json.decode<PeerSave<Note, Change>>(io.read("phone.json"))
+  (peer, note) = Peer.restore(differ, save)
+  Phone { peer, note }
+}
+
+fn Phone.save(self) { io.save("phone.json", json.encode(@peer.save(@note))) }
+
+fn Phone.like(edit self) {
+  @note.likes += 1
+  @save()
+}
+
+fn Phone.request(edit self) -> ToHub<Change> {
+  message = @peer.send(@note)
+  @save()
+  message
+}
+
+fn Phone.take_answer(edit self, answer: ToPeer<Note, Change>) {
+  lost = match @peer.receive(edit @note, answer) {
+    :ignored | :out_of_step => return
+    :merged(report) => report.rejected_there
+    :resynced(resync) => resync.rejected_there
+      + resync.unconfirmed
+      + Differ.new(diff, patch).apply(edit @note, resync.unsent)
+  }
+
+  for change in lost { Console.print("Please check this edit: {change}") }
+  @save()
+}
+
+type Server { hub: Hub<Text, Note, Change>, note: Note }
+
+fn Server.open() -> Server {
+  differ = Differ.new(diff, patch)
+  if not io.exists("server.json") {
+    return Server { hub: Hub.new(differ), note: Note { title: "Plan" } }
+  }
+
+  save = json.decode<HubSave<Text, Note, Change>>(io.read("server.json"))
+  (hub, note) = Hub.restore(differ, save)
+  Server { hub, note }
+}
+
+fn Server.answer(edit self, name: Str, request: ToHub<Change>) -> ToPeer<Note, Change>? {
+  _ = @hub.receive(name, edit @note, request)
+  answer = @hub.send(name, @note)
+  io.save("server.json", json.encode(@hub.save(@note)))
+  answer
+}
+
+// The first run prints "Plan: 0 at the hub, 1 here". Each later one delivers the last run's like.
+fn main() {
+  var server = Server.open(), ann = Phone.open()
+  for _ in 0..3 {
+    request = ann.request()
+    ann.take_answer(server.answer("ann", request) else continue)
+  }
+
+  ann.like()  // She's offline now, and then closes her app.
+  Console.print("{ann.note.title}: {server.note.likes} at the hub, {ann.note.likes} here")
+}
+```
+
+**A current save** is one since which that end has received nothing, and the other end has received
+no edits from it but those in flight in the save. For a hub, that goes peer by peer. Restoring one
+causes no resync, even if both ends restart. Late messages aside, it takes at most two extra round
+trips, whose messages are `:ignored`, and then edits, conflicts and reports go on as before.
+
+**An older save** may cost a resync, and you needn't know which kind you have.
+- A Peer's saved changes that the hub may have taken since come back as `unconfirmed`. Changes made
+  after restoring arrive, or come back as `unsent`.
+- A Hub goes back to its saved value. Edits that it acknowledged after the save are only in
+  `replaced`, and any others arrive once or are handed back.
+
+**Limits.**
+- If the hub has no record of a Peer's saved session, all the unacknowledged changes in the save are
+  `unconfirmed`, even if it's current. That's so if the peer hadn't joined yet or was removed, or
+  the hub started afresh.
+- An end's earlier run must have stopped before you restore it. Its late messages may still arrive.
+- An app that goes back to a save must discard any later ones.
+- If a peer goes back to a backup, and is saved and restored again before it reaches the hub, the
+  changes in between may be `unconfirmed` too. That takes a backup from two or more restores ago.
+
+**A bad save.** Restoring fails with `:contradiction` if the save contradicts itself, and with
+`:wrong_checksum` if its shadows don't match the Differ's checksum. You can still read
+`save.working`. Nothing checks the rest of a save, so store it somewhere that detects damage.
+
+**Size and time.** A Peer's save holds the value twice, or three times from a restore until the hub
+answers. A Hub's holds it once, with the shadows as differences, and each peer's batch in flight. A
+shadow is only kept whole if your diff can't reproduce it, as when the checksum notices something
+that diff ignores. Saving a Hub takes a few diffs for each peer, so a busy one should make many
+peers' messages, save once, and then let them all go out.
+
 ## What's proved
 The proofs are checked for sample values: the counters in laws/ and, for the first four points below,
 the demo's shopping list. They don't cover your own diff and patch.
 
 **One call,** whatever the message holds:
-- An update is merged exactly when it's for the current session, has news, and fits the shadow. Its
-  edits are then tried on the working copy once, in order. One that's ignored or out of step leaves
-  the working copy alone.
+- An update is merged exactly when it's for the current session, has news, and fits the shadow,
+  unless that session is still being resumed after a restore. Its edits are then tried on the
+  working copy once, in order. One that's ignored or out of step leaves the working copy alone.
 - `applied` and `rejected_here` are exactly the edits that did and didn't fit, and the acknowledgment
   names exactly the second kind. `rejected_there` is exactly the edits that an acknowledgment names.
 - A resync sorts the batch in flight by the receipt that it finds in the snapshot. If that says the
-  batch arrived, only its rejected edits are handed back.
+  batch arrived, only its rejected edits are handed back. That leaves out a restored peer whose
+  receipt is missing, or counts batches that it never sent.
 - An end that reports `:out_of_step` asks for a resync in its next message, unless its session has been
   replaced or removed by then.
 - The hub owes no resync to a peer that has just joined or been removed, and no snapshot to one that
   it has just heard from in its session. `peers()` lists each peer that `send` has a message for,
   once. A call for one peer leaves the others' sessions alone.
+- A restored hub neither merges nor sends a session's edits until that's resumed. A request to resume
+  with an old ticket leaves the session's id and shadows alone.
+- If the hub has forgotten a restored peer, a resync calls all that the peer set aside from its save
+  `unconfirmed`, and only later changes `unsent`. Setting those aside is only tested.
+- A restored end has the save's working copy, versions and batches in flight, and its shadows match
+  the saved checksums. No save makes restoring panic (laws/saves.stet).
 
 **A Peer and a Hub that share counters** (laws/resyncs.stet), however messages are lost, repeated or
 reordered. An update's checksum may be damaged, requests from the peer's earlier runs may turn up, and
@@ -144,24 +277,30 @@ again.
 - Nothing is `unconfirmed` unless the hub has restarted or removed the peer.
 - Lost, repeated and reordered messages alone cause no resync after the first.
 
-That proof follows one run of one peer. Each batch is a single edit, the hub's edits always fit, and
-other peers' edits are stood in for by the hub's own. A hub that restarts keeps its working copy, and
-draws an id that it hasn't used.
+That proof follows one run of one peer, and restores no saves. Each batch is a single edit, the
+hub's edits always fit, and other peers' edits are stood in for by the hub's own. A hub that
+restarts keeps its working copy, and draws an id that it hasn't used.
 
 **Also, for counters:**
 - A hub never merges the same message from a peer twice, whatever it's sent in between. Nor does a
-  peer, as long as the hub doesn't give two of its requests the same session.
+  peer, as long as neither end is restored and the hub doesn't give two of its requests the same
+  session.
 - Between the two ends of one session whose edits all fit, the shadows never disagree, and two good
   round trips are enough. That's proved of the layer beneath Peer and Hub (laws/two_ends.stet).
 
 ## What's only tested
 The rest is tested by examples, and by a hub and three peers on a random network with damaged
-messages and restarts. There, each report is checked against what the other end did, and each edit is
-followed until it arrives, is reported, is handed back or is overwritten by its author. That covers
-passing edits between peers, a peer that restarts, and whole runs with longer batches or with edits of
-the hub's that don't fit. `is_settled`, the default checksum and the message formats are only tested
-too. test/readme.sh runs the example above, and proves that no edit makes its diff or patch panic.
-test/undo.sh and test/copies.sh check that the compiler refuses an app that copies a Peer or a Hub.
+messages and restarts. There, each report is checked against what the other end did, and each edit
+is followed until it arrives, is reported, is handed back or is overwritten by its author. That
+covers passing edits between peers, a peer that restarts, and whole runs with longer batches or with
+edits of the hub's that don't fit. `is_settled`, the default checksum and the message formats are
+only tested too. test/readme.sh runs both examples above, and proves that no edit makes their diff
+or patch panic. test/undo.sh and test/copies.sh check that the compiler refuses an app that copies a
+Peer or a Hub.
+
+Making a save, and all that "Saving" promises about whole runs, are only tested. A hub and two peers
+are saved and restored at random, with and without a checksum, and runs with a restart are compared
+with the same runs without one.
 
 Whether the shadows agree is checked at run time, by a 32-bit checksum. It covers the value, and not
 the ids or the list of rejections, so carry messages over something that detects damage. Telling a

@@ -1,9 +1,23 @@
 #!/bin/sh
-# Callers copy the README's example, so this checks it just as it's written there.
+# Callers copy the README's examples, so this checks them just as they're written there.
 set -e
-mkdir -p tmp/readme
+mkdir -p tmp/readme tmp/saving
+
+block() {
+  awk -v wanted="$1" '/^```$/ { inside = 0 } inside; /^```stet$/ { inside = ++count == wanted }' README.md |
+    sed 's|team/shadowsync|../../shadowsync|'
+}
+
+# The second needs the first's types and functions. Each run of it is a restart of both ends.
+{ block 2; block 1 | sed '/^import/d; /^fn main/,$d'; } > tmp/saving/main.stet
+stet build tmp/saving/main.stet --dev -o tmp/saving/app
+rm -f tmp/saving/*.json
+for likes in 0 1 2; do
+  test "$(cd tmp/saving && ./app)" = "Plan: $likes at the hub, $((likes + 1)) here"
+done
+
 example=tmp/readme/main.stet
-sed -n '/^```stet$/,/^```$/p' README.md | sed '/^```/d; s|team/shadowsync|../../shadowsync|' > $example
+block 1 > $example
 test "$(stet run $example)" = "Plan: 1 like"
 
 cat >> $example <<'END'
