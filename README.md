@@ -282,7 +282,7 @@ hub's edits always fit, and other peers' edits are stood in for by the hub's own
 restarts keeps its working copy, and draws an id that it hasn't used.
 
 **Also, for counters:**
-- A hub never merges the same message from a peer twice, whatever it's sent in between. Nor does a
+- A run of a hub never merges the same message from a peer twice, whatever it's sent in between. Nor does a
   peer, as long as neither end is restored and the hub doesn't give two of its requests the same
   session.
 - Between the two ends of one session whose edits all fit, the shadows never disagree, and two good

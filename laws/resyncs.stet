@@ -334,6 +334,14 @@ fn World.hub_receives_update(edit self, id: Id, update: Update<Gain>) {
 
   prove @is_peer_sound()
   prove @is_hub_sound()
+  prove is_never_resumed(@sessions[id]) and is_well_formed(link)
+  prove @sessions[id].id == id and @is_session_sound(@sessions[id])
+  prove every key, session in @sessions {
+    if key != id {
+      before.sessions.get(key) is some(earlier) and identical(earlier, session)
+    }
+  }
+
   prove every key, session in @sessions { session.id == key and @is_session_sound(session) }
   prove every sent in @to_hub { @may_reach_hub(sent) }
   prove every sent in @to_peer { @may_reach_peer(sent) }

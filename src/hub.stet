@@ -138,6 +138,10 @@ pub fn Hub.receive(
     }
   }
 
+  claim if message is not :resume(_) and result is not :joined {
+    @is_suspended(name) == (old self).is_suspended(name)
+  }
+
   claim if result is :joined {
     not @resyncs_owed.has(name)
       and @sessions.get(name) is some(session)
@@ -176,6 +180,7 @@ pub fn Hub.send(edit self, name: Name, working: T) -> ToPeer<T, Edit>? fails Bad
   claim (succeeds and result is none) == not (old self).knows(name)
   claim (succeeds and result is :resync(_)) == (old @resyncs_owed).has(name)
   claim not @resyncs_owed.has(name)
+  claim @is_suspended(name) == (old self).is_suspended(name)
 
   // An owed snapshot is sent once, after any request for a resync and any answer to a stale ticket.
   claim if not (old @resyncs_owed).has(name) and (old @sessions).get(name) is some(session) {
@@ -352,6 +357,10 @@ fn Session.last_used(self) -> Ending? {
 }
 
 spec fn Hub.knows(self, name: Name) -> Bool { @sessions.has(name) or @resyncs_owed.has(name) }
+
+spec fn Hub.is_suspended(self, name: Name) -> Bool {
+  @sessions.get(name) is some(session) and session.is_suspended
+}
 
 // Whether the peer's next message will ask it to leave the session that the hub still has for it.
 spec fn Hub.is_out_of_step(self, name: Name) -> Bool {
