@@ -6,6 +6,9 @@
   from her two or more restores past that backup, those edits are `unconfirmed`, though her last save
   is current. To call them `unsent`, the hub would have to keep an id for every restore of every peer,
   for ever. Here it keeps only the latest.
+- **May a hub's save hold a large batch once for each peer that it's in flight to?** Here it does, as
+  after a bulk import that the peers haven't acknowledged yet. Sharing those batches would need edits
+  that can be compared, which the package doesn't ask of an app.
 
 ## Rules that must always hold
 1. No edit of mine is applied twice, however messages are lost, repeated, delayed or reordered.
@@ -47,6 +50,8 @@ later ones.
 - The hub isn't told that its edit didn't fit if a resync comes first. The snapshot then carries that
   edit, and the peer's own change is handed back as `unsent`.
 - The hub's copy survives a resync. Two copies on their own are a hub and one peer.
+- A peer from before saves were added can't resume a session, so upgrade peers before a hub is restored.
+  It can still read a newer hub's snapshots as JSON, but not always as bytes.
 - The messages that resume a session after a restore are `:ignored`, so apps have no new outcome to
   handle. A Peer isn't settled until its session has been resumed.
 - Until a restored Peer hears from the hub, it keeps each earlier run's changes apart. So `unconfirmed`

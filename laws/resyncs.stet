@@ -83,6 +83,7 @@ pub fn run(steps: [Step]) -> Ending? {
 
   var world = World.new()
   for done, step in steps {
+    // The prover can find this one, but it's what the whole proof rests on.
     invariant world.is_sound()
     invariant world.pressed == steps[..done].count(each_step => each_step is :peer_presses)
     invariant world.at_hub.hub == steps[..done].count(each_step => each_step is :hub_presses)
@@ -96,6 +97,8 @@ pub fn run(steps: [Step]) -> Ending? {
   now = world.view()
   for trips in 0..4 {
     invariant world.is_sound() and world.trips_needed() <= 4 - trips
+
+    // Nobody presses while the ends catch up.
     invariant world.pressed == by_peer and world.at_hub.hub == by_hub
 
     if not world.round_trip() { return none }
