@@ -54,6 +54,8 @@ later ones.
   It can still read a newer hub's snapshots as JSON, but not always as bytes.
 - The messages that resume a session after a restore are `:ignored`, so apps have no new outcome to
   handle. A Peer isn't settled until its session has been resumed.
+- A Peer that was saved while it waited for a snapshot asks for a new one. It ignores any that were sent
+  to its earlier run, which may have used them.
 - Until a restored Peer hears from the hub, it keeps each earlier run's changes apart. So `unconfirmed`
   or `unsent` may list an edit from one run, and then one that undoes it from the next.
 - A Peer's saved batch is `unconfirmed` if the hub has merged anything after it, since the hub no longer
