@@ -1,14 +1,7 @@
 # Notes
 
 ## Open questions
-- **Is it enough that an old backup can leave later offline changes `unconfirmed`?** Say Ann goes back
-  to a backup, edits, and is saved and restored again before she reaches the hub. If the hub has heard
-  from her two or more restores past that backup, those edits are `unconfirmed`, though her last save
-  is current. To call them `unsent`, the hub would have to keep an id for every restore of every peer,
-  for ever. Here it keeps only the latest.
-- **May a hub's save hold a large batch once for each peer that it's in flight to?** Here it does, as
-  after a bulk import that the peers haven't acknowledged yet. Sharing those batches would need edits
-  that can be compared, which the package doesn't ask of an app.
+None.
 
 ## Rules that must always hold
 1. No edit of mine is applied twice, however messages are lost, repeated, delayed or reordered.
@@ -41,6 +34,15 @@ later ones.
 13. Saving changes nothing. Restoring a save that contradicts itself, or whose shadows don't match the
     checksum, fails with an error and never panics.
 
+These are about asking an end whether it needs to send.
+
+14. Asking changes nothing. It costs at most one diff, and no copy or checksum of the value. An app
+    that never asks behaves as before, at the same speed.
+15. Ends that send only on a yes never keep each other talking. Once editing stops and messages get
+    through, they fall silent.
+16. Rules 1 to 13 hold for those ends too, so they're never silent with different copies. If the hub
+    has forgotten a peer, that takes one round trip that the app gets through unprompted.
+
 ## Other rules
 - An end has one batch of edits in flight at a time. Later changes wait in the working copy until
   that batch is acknowledged, so nothing piles up while an end is offline.
@@ -58,6 +60,9 @@ later ones.
   to its earlier run, which may have used them.
 - Until a restored Peer hears from the hub, it keeps each earlier run's changes apart. So `unconfirmed`
   or `unsent` may list an edit from one run, and then one that undoes it from the next.
+- A backup from two or more restores ago can leave later offline changes `unconfirmed`, since the hub
+  keeps only the latest run of each peer. The owner accepts that.
+- A hub's save holds a batch once for each peer that it's in flight to. The owner accepts that too.
 - A Peer's saved batch is `unconfirmed` if the hub has merged anything after it, since the hub no longer
   knows which of its edits fitted.
 - What a working copy held when its Peer was made isn't a local change. The first snapshot replaces
@@ -75,3 +80,11 @@ later ones.
 - A late update from an earlier session, or a late request to resume, takes the place of the hub's next
   message to that peer, as if that were lost. It never displaces a resync of the current session.
 - It's enough that late messages eventually stop. One that's repeated in every round stalls its peer.
+- An end needs to send each time that edits arrive, even as a repeat, since its acknowledgment may have
+  been lost. An acknowledgment needs no answer.
+- A restored end needs to send until its session is resumed, even if nothing has changed, since it
+  can't know that its save is current. So a restored hub wakes each of its peers.
+- A hub needs to send to a peer that has joined until it hears from it in the new session, since a late
+  request may have started that session. So a Peer acknowledges its snapshot.
+- A Peer needs to send after any message that isn't for its session, which may cost one needless message
+  for each late one. Until its session's first edits, it also answers a hub that speaks twice in a row.
