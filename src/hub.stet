@@ -29,6 +29,8 @@ internal type Session<T: Owned + Copy, Edit: Owned + Copy> {
   internal readonly first_session: Id,
   // Each request gets one snapshot, so a peer that has gone away isn't sent one after another.
   internal readonly owes_snapshot: Bool = true,
+  // Whether the peer is waiting for an update, even one with no edits.
+  internal readonly owes_update: Bool = false,
   // A ticket that the peer has sent, and that its next message will offer to replace.
   internal readonly stale_ticket: Id? = none,
   // A restored session neither merges nor sends edits until it's resumed, since the peer may have
@@ -163,6 +165,13 @@ pub fn Hub.receive(
   }
 }
 
+// Whether the hub has anything to tell a peer. If it hasn't, the app can skip `send`.
+pub fn Hub.needs_to_send(self, name: Name, working: T) -> Bool {
+  if @resyncs_owed.has(name) { return true }
+  session = @sessions.get(name) else return false
+  session.owes_snapshot or session.owes_update or not session.link.is_settled(@differ, working)
+}
+
 // Returns the next message for a peer, or none if it isn't one of `peers()`. Call it to
 // answer each of the peer's messages, or periodically, or both.
 pub fn Hub.send(edit self, name: Name, working: T) -> ToPeer<T, Edit>? fails BadDiff {
@@ -207,7 +216,9 @@ pub fn Hub.send(edit self, name: Name, working: T) -> ToPeer<T, Edit>? fails Bad
   }
 
   if session.is_suspended { return :offer(session.id, @new_id()) }
-  :update(session.id, session.link.send(@differ, working))
+  update = session.link.send(@differ, working)
+  session.owes_update = false
+  :update(session.id, update)
 }
 
 // Returns the peers that `send` has a message for.
@@ -314,6 +325,9 @@ fn Hub.receive_update(
   // Only a peer that has the snapshot knows the session's id.
   session.owes_snapshot = false
   if session.is_suspended { return :ignored }
+
+  // Edits are acknowledged each time that they arrive, since the last answer may have been lost.
+  if not update.edits.is_empty() { session.owes_update = true }
   match session.link.receive(@differ, edit working, update) {
     :ignored => :ignored
     :merged(report) => :merged(report)

@@ -221,6 +221,11 @@ pub fn Link.unsent(self, differ: Differ<T, Edit>, working: T) -> List<Edit> {
   }
 }
 
+// Whether the other end has acknowledged every change in `working`.
+pub fn Link.is_settled(self, differ: Differ<T, Edit>, working: T) -> Bool {
+  @in_flight is none and @unsent(differ, working).is_empty()
+}
+
 // Sorts out the peer's changes, given the hub's last receipt for the session, if there is one.
 pub fn Link.leftovers(
   self,

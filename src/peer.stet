@@ -49,6 +49,8 @@ pub unique type Peer<T: Owned + Copy, Edit: Owned + Copy> {
   internal readonly link: Link<T, Edit>,
   internal readonly run: Run,
   internal readonly inherited: Inheritance<T, Edit>? = none,
+  // Whether the hub is waiting to hear from this peer.
+  internal readonly owes_update: Bool = false,
 }
 
 // The hub's value will replace `working`, and changes made between now and then are handed back.
@@ -58,8 +60,11 @@ pub fn Peer.new(take differ: Differ<T, Edit>, working: T) -> Peer<T, Edit> uses 
   Peer { differ, request, link, run: Run.of(request) }
 }
 
-// Returns the next message for the hub. Call it periodically, even if nothing has changed, since
-// that's how edits are acknowledged and lost messages are made up for.
+// Whether the peer has anything to tell the hub. If it hasn't, the app can skip `send`.
+pub fn Peer.needs_to_send(self, working: T) -> Bool { @owes_update or not @is_settled(working) }
+
+// Returns the next message for the hub. Call it periodically, at least while `needs_to_send` says
+// so, since that's how edits are acknowledged and lost messages are made up for.
 pub fn Peer.send(edit self, working: T) -> ToHub<Edit> fails BadDiff {
   claim if old @state is :joining(none) { succeeds and result is :join(_) }
   claim if old @state is :joining(some(_)) {
@@ -78,7 +83,11 @@ pub fn Peer.send(edit self, working: T) -> ToHub<Edit> fails BadDiff {
       @note_speaker(:peer)
       :resume(Resume { ticket, request: @request, run: @run, from: @bookmark() })
     }
-    :live(session) => :update(session, @link.send(@differ, working))
+    :live(session) => {
+      update = @link.send(@differ, working)
+      @owes_update = false
+      :update(session, update)
+    }
   }
 }
 
@@ -109,7 +118,7 @@ pub fn Peer.receive(edit self, edit working: T, message: ToPeer<T, Edit>) -> Pee
   claim if result is :ignored
       and message is not :offer(_, _)
       and old @state is not :resuming(_, _) {
-    identical(self, old self)
+    identical(self, Peer { ..old self, owes_update: @owes_update })
   }
 
   claim if result is :out_of_step { @state is :joining(_) }
@@ -142,6 +151,8 @@ pub fn Peer.receive(edit self, edit working: T, message: ToPeer<T, Edit>) -> Pee
       and identical(resync.unsent, @differ.diff(inherited.working, old working))
   }
 
+  // Edits are acknowledged each time that they arrive, since the last answer may have been lost.
+  if message is :update(_, update) and not update.edits.is_empty() { @owes_update = true }
   @note_speaker(:hub)
   match message {
     :snapshot(snapshot) if @awaited_snapshot() == snapshot.request =>
@@ -167,7 +178,7 @@ pub fn Peer.receive(edit self, edit working: T, message: ToPeer<T, Edit>) -> Pee
 
 // Whether the hub has acknowledged every local change.
 pub fn Peer.is_settled(self, working: T) -> Bool {
-  @state is :live(_) and @link.in_flight is none and @link.unsent(@differ, working).is_empty()
+  @state is :live(_) and @link.is_settled(@differ, working)
 }
 
 fn Peer.bookmark(self) -> Bookmark? {

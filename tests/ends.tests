@@ -17,6 +17,8 @@ pub fn Server.restore(save: HubSave<Text, Board, Change>) -> Server {
   Server { hub, board }
 }
 
+pub fn Server.needs_to_send(self, name: Str) -> Bool { @hub.needs_to_send(name, @board) }
+
 pub fn Server.send(edit self, name: Str) -> ToPeer<Board, Change> {
   @hub.send(name, @board) else panic("the hub has nothing for {name}")
 }
@@ -44,6 +46,8 @@ pub fn Client.restore(edit self, save: PeerSave<Board, Change>) {
 
 // Saves and restores, with nothing in between.
 pub fn Client.restart(edit self) { @restore(@save()) }
+
+pub fn Client.needs_to_send(self) -> Bool { @peer.needs_to_send(@board) }
 
 pub fn Client.send(edit self) -> ToHub<Change> { @peer.send(@board) }
 

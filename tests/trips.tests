@@ -24,15 +24,19 @@ pub fn trips(
   var story = Story {}
   for _ in 0..count {
     if order == :hub_first { story.hub_speaks(edit client, edit server) }
-    message = client.send()
-    if server.receive(client.name, message) is :merged(report) { story.at_hub.push(report) }
+    story.peer_speaks(edit client, edit server)
     if order == :peer_first { story.hub_speaks(edit client, edit server) }
   }
 
   story
 }
 
-fn Story.hub_speaks(edit self, edit client: Client, edit server: Server) {
+pub fn Story.peer_speaks(edit self, edit client: Client, edit server: Server) {
+  message = client.send()
+  if server.receive(client.name, message) is :merged(report) { @at_hub.push(report) }
+}
+
+pub fn Story.hub_speaks(edit self, edit client: Client, edit server: Server) {
   message = server.hub.send(client.name, server.board) else return
   if message is :snapshot(_) { @snapshots += 1 }
   match client.receive(message) {

@@ -1,0 +1,162 @@
+// Apps that ask before they send, and only send on a yes.
+
+import ./board { Board }
+import ./ends { Client, Server }
+import ./trips { Story, board_with }
+
+const ann = 0
+const bo = 1
+const cy = 2
+
+type Room { server: Server, clients: List<Client>, story: Story = Story {} }
+
+// Returns a hub titled "Plan", which Ann and Bo have joined. Every end says no.
+fn Room.new() -> Room {
+  var room = Room {
+    server: Server(Board { title: "Plan" }),
+    clients: [Client("ann"), Client("bo")],
+  }
+
+  _ = room.rounds(3)
+  expect room.is_silent()
+  room.story = Story {}
+  room
+}
+
+// Asks each peer, and then the hub about that peer. Returns how many messages were sent.
+fn Room.rounds(edit self, count: Int) -> Int {
+  var messages = 0
+  for _ in 0..count {
+    for edit client in @clients {
+      if client.needs_to_send() {
+        @story.peer_speaks(edit client, edit @server)
+        messages += 1
+      }
+
+      if @server.needs_to_send(client.name) {
+        @story.hub_speaks(edit client, edit @server)
+        messages += 1
+      }
+    }
+  }
+
+  messages
+}
+
+fn Room.peer_speaks(edit self, who: Size) { @story.peer_speaks(edit @clients[who], edit @server) }
+fn Room.hub_speaks(edit self, who: Size) { @story.hub_speaks(edit @clients[who], edit @server) }
+
+fn Room.is_silent(self) -> Bool {
+  not @clients.any(client => client.needs_to_send() or @server.needs_to_send(client.name))
+}
+
+// Whether every end has this board, and says no.
+fn Room.rests_at(self, board: Board) -> Bool {
+  @is_silent() and @server.board == board and @clients.all(client => client.board == board)
+}
+
+test "a hundred rounds pass with no message" {
+  var room = Room()
+  expect room.rounds(100) == 0
+}
+
+test "a new peer speaks first, and has joined within three rounds" {
+  var room = Room()
+  room.clients.push(Client("cy"))
+  expect room.clients[cy].needs_to_send() and not room.server.needs_to_send("cy")
+  _ = room.rounds(3)
+  expect room.rests_at(Board { title: "Plan" })
+}
+
+test "an edit reaches everyone in five messages" {
+  var room = Room()
+  room.clients[ann].board.add("tea", 1)
+  expect room.clients[ann].needs_to_send() and not room.clients[bo].needs_to_send()
+  expect not room.server.needs_to_send("ann") and not room.server.needs_to_send("bo")
+  room.peer_speaks(ann)
+  expect room.server.needs_to_send("ann") and room.server.needs_to_send("bo")
+
+  // Ann's answer is still to come, so she repeats her edit once.
+  expect room.rounds(3) == 4
+  expect room.rests_at(board_with(["tea"]))
+}
+
+test "a change that's undone before it's sent doesn't count" {
+  var room = Room()
+  for title in ["Plan B", "Plan"] {
+    room.clients[ann].board.title = title
+    room.server.board.title = title
+    expect room.clients[ann].needs_to_send() == (title != "Plan")
+    expect room.server.needs_to_send("bo") == (title != "Plan")
+  }
+}
+
+test "a change that's undone after it's sent still counts" {
+  var room = Room()
+  room.clients[ann].board.title = "Plan B"
+  room.server.board.title = "Plan B"
+  _ = (room.clients[ann].send(), room.server.send("bo"))  // These are lost.
+  room.clients[ann].board.title = "Plan"
+  room.server.board.title = "Plan"
+  expect room.clients[ann].needs_to_send() and room.server.needs_to_send("bo")
+}
+
+test "a conflict is reported once, and then everyone falls silent" {
+  var room = Room()
+  room.server.board.title = "Theirs"
+  room.clients[ann].board.title = "Mine"
+  _ = room.rounds(4)
+  expect room.story.at_peer.flat_map(report => report.rejected_there) == [:retitle("Plan", "Mine")]
+  expect room.story.at_peer[0].rejected_there.size == 1
+  expect room.rests_at(Board { title: "Theirs" }) and room.story.is_seamless()
+}
+
+test "asking changes nothing" {
+  var room = Room()
+  room.clients[ann].board.add("tea", 1)
+  room.server.board.add("jam", 1)
+  saves = (room.clients[ann].save(), room.server.save())
+  for _ in 0..10 {
+    expect room.clients[ann].needs_to_send() and room.server.needs_to_send("ann")
+  }
+
+  expect (room.clients[ann].save(), room.server.save()) == saves
+}
+
+test "a message that's sent after a no is ignored, and needs no answer" {
+  var room = Room()
+  expect room.server.receive("ann", room.clients[ann].send()) == :ignored
+  expect room.clients[bo].receive(room.server.send("bo")) == :ignored
+  expect room.rounds(2) == 0
+}
+
+test "the hub's acknowledgment is sent again if it's lost" {
+  var room = Room()
+  room.clients[ann].board.add("tea", 1)
+  room.peer_speaks(ann)
+  _ = room.server.send("ann")  // This is lost.
+  expect not room.server.needs_to_send("ann")
+  _ = room.rounds(2)
+  expect room.rests_at(board_with(["tea"]))
+}
+
+test "a peer's acknowledgment is sent again if it's lost" {
+  var room = Room()
+  room.server.board.add("tea", 1)
+  room.hub_speaks(ann)
+  expect room.clients[ann].needs_to_send()
+  _ = room.clients[ann].send()  // This is lost.
+  expect not room.clients[ann].needs_to_send()
+  _ = room.rounds(2)
+  expect room.rests_at(board_with(["tea"]))
+}
+
+test "the hub says no for a peer that it has removed, until one round trip gets through" {
+  var room = Room()
+  room.server.hub.remove("ann")
+  room.server.board.add("tea", 1)
+  expect not room.server.needs_to_send("ann")
+  room.peer_speaks(ann)
+  _ = room.rounds(3)
+  expect room.rests_at(board_with(["tea"]))
+}
