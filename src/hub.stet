@@ -169,7 +169,11 @@ pub fn Hub.receive(
 pub fn Hub.needs_to_send(self, name: Name, working: T) -> Bool {
   if @resyncs_owed.has(name) { return true }
   session = @sessions.get(name) else return false
-  session.owes_snapshot or session.owes_update or not session.link.is_settled(@differ, working)
+  session.owes_snapshot
+    or session.owes_update
+    or session.stale_ticket is not none
+    or session.is_suspended
+    or not session.link.is_settled(@differ, working)
 }
 
 // Returns the next message for a peer, or none if it isn't one of `peers()`. Call it to
@@ -256,7 +260,10 @@ fn Hub.resume(edit self, name: Name, working: T, resume: Resume) -> HubOutcome<E
     else return @start_session(name, working, resume.request, resume.ticket, resume.run)
   if resume.ticket == session.id {
     // Only the session's own peer knows its id. It has missed the answer, or has left since.
-    if resume.from is not none { return :ignored }
+    if resume.from is not none {
+      session.owes_update = true
+      return :ignored
+    }
   } else if session.ticket == resume.ticket {
     session.repeat_snapshot()
     return :ignored
@@ -269,6 +276,7 @@ fn Hub.resume(edit self, name: Name, working: T, resume: Resume) -> HubOutcome<E
     session.id = resume.ticket
     session.run = resume.run
     session.owes_snapshot = false
+    session.owes_update = true
     session.stale_ticket = none
     session.is_suspended = false
     return :ignored

@@ -76,6 +76,7 @@ pub fn Peer.send(edit self, working: T) -> ToHub<Edit> fails BadDiff {
     result is :update(id, update) and id == session and @link.is_described_by(update)
   }
 
+  @owes_update = false
   match @state {
     :joining(none) => :join(@request)
     :joining(some(ticket)) => :resume(Resume { ticket, request: @request, run: @run, from: none })
@@ -83,11 +84,7 @@ pub fn Peer.send(edit self, working: T) -> ToHub<Edit> fails BadDiff {
       @note_speaker(:peer)
       :resume(Resume { ticket, request: @request, run: @run, from: @bookmark() })
     }
-    :live(session) => {
-      update = @link.send(@differ, working)
-      @owes_update = false
-      :update(session, update)
-    }
+    :live(session) => :update(session, @link.send(@differ, working))
   }
 }
 
@@ -151,8 +148,7 @@ pub fn Peer.receive(edit self, edit working: T, message: ToPeer<T, Edit>) -> Pee
       and identical(resync.unsent, @differ.diff(inherited.working, old working))
   }
 
-  // Edits are acknowledged each time that they arrive, since the last answer may have been lost.
-  if message is :update(_, update) and not update.edits.is_empty() { @owes_update = true }
+  if @calls_for_answer(message) { @owes_update = true }
   @note_speaker(:hub)
   match message {
     :snapshot(snapshot) if @awaited_snapshot() == snapshot.request =>
@@ -179,6 +175,21 @@ pub fn Peer.receive(edit self, edit working: T, message: ToPeer<T, Edit>) -> Pee
 // Whether the hub has acknowledged every local change.
 pub fn Peer.is_settled(self, working: T) -> Bool {
   @state is :live(_) and @link.is_settled(@differ, working)
+}
+
+// Edits are acknowledged each time that they arrive, since the last answer may have been lost. A
+// hub that speaks of another session is told of this one, as it may have gone back to an older
+// save.
+fn Peer.calls_for_answer(self, message: ToPeer<T, Edit>) -> Bool {
+  match message {
+    :update(session, update) => not update.edits.is_empty() or not @is_in(session)
+    :snapshot(_) | :resync(_) | :offer(_, _) => true
+  }
+}
+
+// Whether the peer is in this session, or will be once the hub has resumed it.
+fn Peer.is_in(self, session: Id) -> Bool {
+  @state is :live(id) | :resuming(id, _) and id == session
 }
 
 fn Peer.bookmark(self) -> Bookmark? {

@@ -160,3 +160,52 @@ test "the hub says no for a peer that it has removed, until one round trip gets 
   _ = room.rounds(3)
   expect room.rests_at(board_with(["tea"]))
 }
+
+test "a late update doesn't spoil that round trip" {
+  var room = Room()
+  late = room.clients[ann].send()
+  room.clients[ann] = Client("ann")
+  _ = room.rounds(3)
+  room.server = Server(board_with(["tea"]))
+  _ = room.clients.pop()
+  room.peer_speaks(ann)
+  expect room.server.receive("ann", late) == :unknown_session
+  _ = room.rounds(4)
+  expect room.rests_at(board_with(["tea"]))
+}
+
+test "a restored end speaks until its session is resumed, with no resync" {
+  var room = Room()
+  (is_peer_restored, is_hub_restored) = each((true, false), (false, true), (true, true))
+  if is_peer_restored { room.clients[ann].restart() }
+  if is_hub_restored { room.server = Server.restore(room.server.save()) }
+  expect room.clients[ann].needs_to_send() == is_peer_restored
+  expect room.server.needs_to_send("ann") == is_hub_restored
+  _ = room.rounds(3)
+  expect room.rests_at(Board { title: "Plan" }) and room.story.is_seamless()
+}
+
+test "the answer that resumes a session is sent again if it's lost" {
+  var room = Room()
+  room.clients[ann].restart()
+  _ = room.rounds(1)
+  room.peer_speaks(ann)
+  expect room.server.send("ann") is :update(_, _)  // This is lost.
+  expect room.rounds(2) == 2
+  expect room.rests_at(Board { title: "Plan" })
+}
+
+test "a hub that goes back to an older save wakes its peers, even if they have new sessions" {
+  var room = Room()
+  save = room.server.save()
+  room.clients[ann].board.add("tea", 1)
+  room.clients[ann].restart()
+  room.clients[bo] = Client("bo")
+  _ = room.rounds(4)
+  expect room.rests_at(board_with(["tea"]))
+  room.server = Server.restore(save)
+
+  // Ann is woken, told to leave, given a ticket and sent the snapshot, which she acknowledges.
+  _ = room.rounds(5)
+  expect room.rests_at(Board { title: "Plan" })
+}
