@@ -31,6 +31,9 @@ internal type Session<T: Owned + Copy, Edit: Owned + Copy> {
   internal readonly owes_snapshot: Bool = true,
   // Whether the peer is waiting for an update, even one with no edits.
   internal readonly owes_update: Bool = false,
+  // Whether the peer has been heard from in this session. A late request may have started it, and
+  // then the peer is in another, with no reason to speak.
+  internal readonly is_confirmed: Bool = false,
   // A ticket that the peer has sent, and that its next message will offer to replace.
   internal readonly stale_ticket: Id? = none,
   // A restored session neither merges nor sends edits until it's resumed, since the peer may have
@@ -173,6 +176,7 @@ pub fn Hub.needs_to_send(self, name: Name, working: T) -> Bool {
     or session.owes_update
     or session.stale_ticket is not none
     or session.is_suspended
+    or not session.is_confirmed
     or not session.link.is_settled(@differ, working)
 }
 
@@ -277,6 +281,7 @@ fn Hub.resume(edit self, name: Name, working: T, resume: Resume) -> HubOutcome<E
     session.run = resume.run
     session.owes_snapshot = false
     session.owes_update = true
+    session.is_confirmed = true
     session.stale_ticket = none
     session.is_suspended = false
     return :ignored
@@ -332,6 +337,7 @@ fn Hub.receive_update(
 
   // Only a peer that has the snapshot knows the session's id.
   session.owes_snapshot = false
+  session.is_confirmed = true
   if session.is_suspended { return :ignored }
 
   // Edits are acknowledged each time that they arrive, since the last answer may have been lost.

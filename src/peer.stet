@@ -36,6 +36,10 @@ internal type State =
   | resuming(ticket: Id, first_to_speak: Side?)
   | live(session: Id)
 
+// What has come from the hub since the peer last sent: nothing, nothing that needs an answer, or
+// something that does.
+internal type Turn = sent | heard | owes_answer
+
 // It can't be copied, since an earlier copy wouldn't know what had been sent after it, and would
 // repeat or lose edits if it were put back.
 pub unique type Peer<T: Owned + Copy, Edit: Owned + Copy> {
@@ -49,8 +53,7 @@ pub unique type Peer<T: Owned + Copy, Edit: Owned + Copy> {
   internal readonly link: Link<T, Edit>,
   internal readonly run: Run,
   internal readonly inherited: Inheritance<T, Edit>? = none,
-  // Whether the hub is waiting to hear from this peer.
-  internal readonly owes_update: Bool = false,
+  internal readonly turn: Turn = :sent,
 }
 
 // The hub's value will replace `working`, and changes made between now and then are handed back.
@@ -61,7 +64,9 @@ pub fn Peer.new(take differ: Differ<T, Edit>, working: T) -> Peer<T, Edit> uses 
 }
 
 // Whether the peer has anything to tell the hub. If it hasn't, the app can skip `send`.
-pub fn Peer.needs_to_send(self, working: T) -> Bool { @owes_update or not @is_settled(working) }
+pub fn Peer.needs_to_send(self, working: T) -> Bool {
+  @turn == :owes_answer or not @is_settled(working)
+}
 
 // Returns the next message for the hub. Call it periodically, at least while `needs_to_send` says
 // so, since that's how edits are acknowledged and lost messages are made up for.
@@ -76,7 +81,7 @@ pub fn Peer.send(edit self, working: T) -> ToHub<Edit> fails BadDiff {
     result is :update(id, update) and id == session and @link.is_described_by(update)
   }
 
-  @owes_update = false
+  @turn = :sent
   match @state {
     :joining(none) => :join(@request)
     :joining(some(ticket)) => :resume(Resume { ticket, request: @request, run: @run, from: none })
@@ -115,7 +120,7 @@ pub fn Peer.receive(edit self, edit working: T, message: ToPeer<T, Edit>) -> Pee
   claim if result is :ignored
       and message is not :offer(_, _)
       and old @state is not :resuming(_, _) {
-    identical(self, Peer { ..old self, owes_update: @owes_update })
+    identical(self, Peer { ..old self, turn: @turn })
   }
 
   claim if result is :out_of_step { @state is :joining(_) }
@@ -148,7 +153,10 @@ pub fn Peer.receive(edit self, edit working: T, message: ToPeer<T, Edit>) -> Pee
       and identical(resync.unsent, @differ.diff(inherited.working, old working))
   }
 
-  if @calls_for_answer(message) { @owes_update = true }
+  if @turn != :owes_answer {
+    @turn = if @calls_for_answer(message) { :owes_answer } else { :heard }
+  }
+
   @note_speaker(:hub)
   match message {
     :snapshot(snapshot) if @awaited_snapshot() == snapshot.request =>
@@ -177,14 +185,19 @@ pub fn Peer.is_settled(self, working: T) -> Bool {
   @state is :live(_) and @link.is_settled(@differ, working)
 }
 
-// Edits are acknowledged each time that they arrive, since the last answer may have been lost. A
-// hub that speaks of another session is told of this one, as it may have gone back to an older
-// save.
+// Whether a hub that sent this message may be waiting to hear from the peer.
 fn Peer.calls_for_answer(self, message: ToPeer<T, Edit>) -> Bool {
-  match message {
-    :update(session, update) => not update.edits.is_empty() or not @is_in(session)
-    :snapshot(_) | :resync(_) | :offer(_, _) => true
-  }
+  // A hub that speaks of another session is told of this one. It may have gone back to an older
+  // save, or taken a late request to join.
+  :update(session, update) = message else return true
+  if not @is_in(session) { return true }
+
+  // Edits are acknowledged each time that they arrive, since the last answer may have been lost.
+  if not update.edits.is_empty() { return true }
+
+  // So may the answer to the snapshot, and then the hub repeats an empty update. One alone doesn't
+  // count, or a hub that answers every message would keep the peer talking.
+  @link.version == 0 and update.version == 0 and @turn != :sent
 }
 
 // Whether the peer is in this session, or will be once the hub has resumed it.

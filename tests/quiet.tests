@@ -209,3 +209,43 @@ test "a hub that goes back to an older save wakes its peers, even if they have n
   _ = room.rounds(5)
   expect room.rests_at(Board { title: "Plan" })
 }
+
+test "a peer whose session a late request has replaced is woken, whatever is lost" {
+  var room = Room(), earlier_run = Client("ann")
+  room.server.board.add("tea", 1)
+  expect room.server.receive("ann", earlier_run.send()) == :joined
+
+  // The tea is in the new session's snapshot, so the hub has no edits for Ann.
+  for _ in 0..each(0..3) { _ = room.server.send("ann") }  // These are lost.
+  _ = room.rounds(4)
+  expect room.rests_at(board_with(["tea"]))
+}
+
+test "the acknowledgment of a snapshot is sent again if it's lost" {
+  var room = Room()
+  room.clients.push(Client("cy"))
+  _ = room.rounds(1)
+  _ = room.clients[cy].send()  // This is lost.
+  expect room.server.needs_to_send("cy") and not room.clients[cy].needs_to_send()
+  expect room.rounds(3) == 3
+  expect room.rests_at(Board { title: "Plan" })
+}
+
+test "a hub that answers every message doesn't keep a peer talking" {
+  var server = Server(), client = Client.joined("ann", edit server)
+  if each(false, true) { client.board.add("tea", 1) }
+  expect client.needs_to_send()
+  _ = client.sync(edit server)
+  expect not client.needs_to_send() and not server.needs_to_send("ann")
+}
+
+test "once a session has had edits, no number of empty updates needs an answer" {
+  var room = Room()
+  room.server.board.add("tea", 1)
+  _ = room.rounds(2)
+  for _ in 0..3 {
+    room.hub_speaks(ann)
+    room.peer_speaks(bo)
+    expect room.is_silent()
+  }
+}
