@@ -4,7 +4,7 @@
 import shadowsync { ToHub, ToPeer }
 import ./board { Board, Change }
 import ./ends { Client, Server }
-import ./trips { Order, Story, plan, trips }
+import ./trips { Order, Pace, Story, plan, trips }
 
 type Step =
   | peer_adds
@@ -52,20 +52,20 @@ fn World.restart(edit self, restart: Restart) {
   }
 }
 
-fn World.trips(edit self, count: Int, order: Order) -> Story {
-  trips(count, edit @ann, edit @server, order)
+fn World.trips(edit self, count: Int, order: Order, pace: Pace = :always) -> Story {
+  trips(count, edit @ann, edit @server, order, pace)
 }
 
-fn expect_seamless(steps: [Step], restart: Restart, order: Order) {
+fn expect_seamless(steps: [Step], restart: Restart, order: Order, pace: Pace) {
   var plain = World.after(steps), restarted = World.after(steps)
   restarted.restart(restart)
 
   // After each round trip, the restarted world has been told as much as the plain one had two
   // before.
-  var expected = Story {}, story = restarted.trips(2, order)
+  var expected = Story {}, story = restarted.trips(2, order, pace)
   for _ in 0..4 {
-    expected.extend(plain.trips(1, order))
-    story.extend(restarted.trips(1, order))
+    expected.extend(plain.trips(1, order, pace))
+    story.extend(restarted.trips(1, order, pace))
     expect story.at_peer.size >= expected.at_peer.size and story.at_hub.size >= expected.at_hub.size
   }
 
@@ -82,12 +82,19 @@ fn Story.extend(edit self, later: Story) {
 
 test "a restart delays the same reports by at most two round trips" (steps: List<Step>) {
   for restart in Restart.all {
-    for order in Order.all { expect_seamless(steps, restart, order) }
+    for order in Order.all {
+      for pace in Pace.all { expect_seamless(steps, restart, order, pace) }
+    }
   }
 }
 
 test "a restart doesn't change who wins a conflict" {
-  expect_seamless([:peer_retitles, :hub_retitles], each(Restart.all), each(Order.all))
+  expect_seamless(
+    [:peer_retitles, :hub_retitles],
+    each(Restart.all),
+    each(Order.all),
+    each(Pace.all),
+  )
 }
 
 test "saving changes nothing, and the same moment gives the same save" (steps: List<Step>) {

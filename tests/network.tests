@@ -40,6 +40,8 @@ type World {
   members: List<Member>,
   // Whether a relay sorts the keys of each message's JSON.
   has_relay: Bool = false,
+  // Whether the ends only send on a yes.
+  is_quiet: Bool = false,
   edit_count: Int = 0,
   // The tallies that have to be on every board in the end.
   owed: Set<Text> = Set(),
@@ -83,8 +85,8 @@ fn World.act(edit self, action: Action, who: Size) {
       @members[who].retitle(title)
     }
     :retitle_hub => @server.board.title = @new_name("hub")
-    :peer_sends => _ = @members[who].send()
-    :hub_sends => _ = @send_to(who)
+    :peer_sends => if @may_peer_send(who) { _ = @members[who].send() }
+    :hub_sends => if @may_hub_send(who) { _ = @send_to(who) }
     :to_hub => if pick(edit @rng, @members[who].to_hub) is some(message) {
       @deliver_to_hub(who, message)
     }
@@ -92,6 +94,14 @@ fn World.act(edit self, action: Action, who: Size) {
       @deliver_to_peer(who, message)
     }
   }
+}
+
+fn World.may_peer_send(self, who: Size) -> Bool {
+  not @is_quiet or @members[who].client.needs_to_send()
+}
+
+fn World.may_hub_send(self, who: Size) -> Bool {
+  not @is_quiet or @server.needs_to_send(@members[who].client.name)
 }
 
 fn Member.retitle(edit self, title: Str) {
@@ -243,8 +253,12 @@ fn World.expect_nothing_twice(self) {
 fn World.settle(edit self) {
   for _ in 0..8 {
     for who in 0..@members.size {
-      request = @members[who].send()
-      @deliver_to_hub(who, request)
+      if @may_peer_send(who) {
+        request = @members[who].send()
+        @deliver_to_hub(who, request)
+      }
+
+      if not @may_hub_send(who) { continue }
       answer = @send_to(who) else panic("the hub can answer any peer that it has heard from")
       @deliver_to_peer(who, answer)
     }
@@ -255,6 +269,8 @@ fn World.settle(edit self) {
   expect @owed.all(tally => @server.board.tallies.has(tally))
   expect @members.all(member => member.open_titles.is_empty())
   expect @members.all(member => member.client.peer.is_settled(member.client.board))
+  expect not @members.any(member => member.client.needs_to_send())
+  expect not @members.any(member => @server.needs_to_send(member.client.name))
 }
 
 // Takes random steps, of which some are faults if any are given.
@@ -309,4 +325,19 @@ test "peers that restart leave nothing unconfirmed while the hub stays up" (seed
 test "restarts repeat nothing, and lose only what's reported as unconfirmed" (seed: u32) {
   var world = World(seed)
   world.run(Fault.all)
+}
+
+test "ends that only send on a yes are told everything, with no resync" (seed: u32) {
+  var world = World(seed)
+  world.is_quiet = true
+  world.run([])
+  expect world.alarms == 0
+  expect world.members.all(member => member.resyncs == 1 and member.ledger.is_all_told())
+}
+
+test "they lose nothing to damage, or to peers that restart" (seed: u32) {
+  var world = World(seed)
+  world.is_quiet = true
+  world.run([:damage_to_hub, :damage_to_peer, :restart_peer])
+  expect world.unconfirmed == 0
 }

@@ -1,6 +1,7 @@
 // Apps that ask before they send, and only send on a yes.
 
-import ./board { Board }
+import shadowsync { ToHub, ToPeer }
+import ./board { Board, Change }
 import ./ends { Client, Server }
 import ./trips { Story, board_with }
 
@@ -248,4 +249,29 @@ test "once a session has had edits, no number of empty updates needs an answer" 
     room.peer_speaks(bo)
     expect room.is_silent()
   }
+}
+
+test "ends fall silent on a slow link too, where their messages cross and pile up" {
+  var server = Server(Board { title: "Plan" }), client = Client("ann")
+  var to_hub = List<ToHub<Change>?>.filled(each(1..6), none)
+  var to_peer = List<ToPeer<Board, Change>?>.filled(each(1..6), none)
+  for spell in 0..4 {
+    if spell == 1 { client.restart() }
+    if spell == 2 { server = Server.restore(server.save()) }
+    if spell == 3 {
+      client.board.add("tea", 1)
+      server.board.add("jam", 1)
+    }
+
+    for _ in 0..60 {
+      to_hub.push(if client.needs_to_send() { client.send() } else { none })
+      to_peer.push(if server.needs_to_send("ann") { server.send("ann") } else { none })
+      if to_hub.remove(0) is some(message) { _ = server.receive("ann", message) }
+      if to_peer.remove(0) is some(message) { _ = client.receive(message) }
+    }
+
+    expect to_hub.all(message => message is none) and to_peer.all(message => message is none)
+  }
+
+  expect server.board == board_with(["tea", "jam"]) and client.board == server.board
 }

@@ -196,8 +196,16 @@ fn World.take_back(edit self, who: Size, resync: Resync<Board, Change>) {
 fn tallies_on(board: Board) -> Tallies { Set.of(board.tallies.keys()) }
 
 fn World.round_trip(edit self, who: Size) {
+  @peer_speaks(who)
+  @hub_speaks(who)
+}
+
+fn World.peer_speaks(edit self, who: Size) {
   @act(:peer_sends, who)
   @deliver_to_hub(who, @members[who].to_hub.size - 1)
+}
+
+fn World.hub_speaks(edit self, who: Size) {
   @act(:hub_sends, who)
   @deliver_to_peer(who, @members[who].to_peer.size - 1)
 }
@@ -207,12 +215,11 @@ fn World.expect_nothing_twice(self) {
   expect boards.all(board => board.tallies.all((_, tally) => tally == 1))
 }
 
-// Takes random steps, and then lets a few round trips through for everyone, which has to be enough.
-fn World.run(edit self, events: [Event]) {
+fn World.wander(edit self, steps: Int, events: [Event]) {
   traffic: List<Action> = [:peer_sends, :hub_sends, :to_hub, :to_peer]
   actions = Action.all + traffic + traffic
   rate = [0.05, 0.15, 0.4][@rng.below(3)]
-  for _ in 0..300 {
+  for _ in 0..steps {
     who = @rng.below(@members.size)
     if @rng.chance(rate) {
       @undergo(events[@rng.below(events.size)], who)
@@ -223,12 +230,52 @@ fn World.run(edit self, events: [Event]) {
     }
 
     @expect_nothing_twice()
+    expect @members.all(
+      member => @is_talking(member)
+        or member.client.board == @server.board
+        or not @remembers(member)
+    )
   }
+}
 
+fn World.remembers(self, member: Member) -> Bool { @server.hub.peers().has(member.client.name) }
+
+fn World.is_talking(self, member: Member) -> Bool {
+  member.client.needs_to_send() or @server.needs_to_send(member.client.name)
+}
+
+// Takes random steps, and then lets a few round trips through for everyone, which has to be enough.
+fn World.run(edit self, events: [Event]) {
+  @wander(300, events)
   for _ in 0..7 {
     for who in 0..@members.size { @round_trip(who) }
   }
 
+  @expect_level()
+}
+
+// Takes a few random steps at a time, since more edits would wake ends that were wrongly silent.
+// After each spell, the ends only send on a yes, except for the README's one round trip.
+fn World.run_quietly(edit self, events: [Event]) {
+  for _ in 0..25 {
+    @wander(@rng.below(16), events)
+    for who in 0..@members.size {
+      if not @remembers(@members[who]) { @round_trip(who) }
+    }
+
+    for _ in 0..9 {
+      for who in 0..@members.size {
+        if @members[who].client.needs_to_send() { @peer_speaks(who) }
+        if @server.needs_to_send(@members[who].client.name) { @hub_speaks(who) }
+      }
+    }
+
+    expect not @members.any(member => @is_talking(member))
+    @expect_level()
+  }
+}
+
+fn World.expect_level(self) {
   @expect_nothing_twice()
   for member in @members {
     expect member.client.board == @server.board
@@ -263,4 +310,15 @@ test "they have nothing unconfirmed, even if they crash during resyncs" (seed: u
   var world = World.careful(seed)
   world.run([:restore_peer, :restore_hub, :damage])
   expect world.unconfirmed == 0
+}
+
+test "ends that only send on a yes come level and fall silent, whatever went before" (seed: u32) {
+  var world = World(seed)
+  world.run_quietly(Event.all + [:save_peer, :save_hub, :restore_peer, :restore_hub])
+}
+
+test "they can skip the saves that go with sending, and still crash with no resync" (seed: u32) {
+  var world = World.careful(seed)
+  world.run_quietly([:restore_peer, :restore_hub])
+  expect world.snapshots == 0
 }

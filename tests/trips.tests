@@ -7,6 +7,9 @@ import ./ends { Client, Server }
 // Which end speaks first in each round trip.
 pub type Order = peer_first | hub_first
 
+// When an end sends.
+pub type Pace = always | on_a_yes
+
 // What the two apps were told, and how many messages held the whole value.
 pub data Story {
   at_peer: List<Report<Change>> = [],
@@ -20,12 +23,17 @@ pub fn trips(
   edit client: Client,
   edit server: Server,
   order: Order = :peer_first,
+  pace: Pace = :always,
 ) -> Story {
   var story = Story {}
   for _ in 0..count {
-    if order == :hub_first { story.hub_speaks(edit client, edit server) }
-    story.peer_speaks(edit client, edit server)
-    if order == :peer_first { story.hub_speaks(edit client, edit server) }
+    for is_peers_turn in [order == :peer_first, order == :hub_first] {
+      if is_peers_turn {
+        if pace == :always or client.needs_to_send() { story.peer_speaks(edit client, edit server) }
+      } else if pace == :always or server.needs_to_send(client.name) {
+        story.hub_speaks(edit client, edit server)
+      }
+    }
   }
 
   story
