@@ -195,9 +195,9 @@ fn Peer.calls_for_answer(self, message: ToPeer<T, Edit>) -> Bool {
   // Edits are acknowledged each time that they arrive, since the last answer may have been lost.
   if not update.edits.is_empty() { return true }
 
-  // So may the answer to the snapshot, and then the hub repeats an empty update. One alone doesn't
+  // If the answer to the snapshot was lost, the hub repeats an empty update. One alone doesn't
   // count, or a hub that answers every message would keep the peer talking.
-  @link.version == 0 and update.version == 0 and @turn != :sent
+  update.version == 0 and @turn != :sent
 }
 
 // Whether the peer is in this session, or will be once the hub has resumed it.

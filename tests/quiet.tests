@@ -275,3 +275,23 @@ test "ends fall silent on a slow link too, where their messages cross and pile u
 
   expect server.board == board_with(["tea", "jam"]) and client.board == server.board
 }
+
+test "a late message doesn't call off an acknowledgment" {
+  var room = Room()
+  room.clients[ann].board.add("tea", 1)
+  _ = room.rounds(2)
+  late = (room.clients[ann].send(), room.server.send("bo"))
+  room.clients[ann].board.add("jam", 1)
+  room.peer_speaks(ann)
+  room.hub_speaks(bo)
+  expect room.server.receive("ann", late.0) == :ignored
+  expect room.clients[bo].receive(late.1) == :ignored
+  expect room.server.needs_to_send("ann") and room.clients[bo].needs_to_send()
+}
+
+test "a restored hub that has heard from a peer still has to resume its session" {
+  var room = Room()
+  room.server = Server.restore(room.server.save())
+  room.peer_speaks(ann)
+  expect room.server.needs_to_send("ann")
+}
