@@ -44,7 +44,13 @@ pub data Told { rejected: Int = 0, unconfirmed: Int = 0, echoed: Int = 0 }
 pub data View { at_peer: Presses, at_hub: Presses, told: Told, resyncs: Int }
 
 // How things stand after the steps, and again after four round trips in which nothing goes wrong.
-pub data Ending { now: View, settled: View }
+pub data Ending {
+  now: View,
+  settled: View,
+  // Whether neither end needed to send after the steps, and whether the hub then listed the peer.
+  is_silent: Bool,
+  is_listed: Bool,
+}
 
 // Takes the steps in order. Returns none if an end fails.
 pub fn run(steps: [Step]) -> Ending? {
@@ -81,6 +87,11 @@ pub fn run(steps: [Step]) -> Ending? {
   // A bad network alone never causes a resync.
   claim if result is some(ending) and faults == 0 { ending.settled.resyncs == 1 }
 
+  // The ends are never silent with different copies, unless the hub has no record of the peer.
+  claim if result is some(ending) and ending.is_silent and (ending.is_listed or forgettings == 0) {
+    ending.now.at_peer == ending.now.at_hub
+  }
+
   var world = World.new()
   for done, step in steps {
     // The prover can find this one, but it's what the whole proof rests on.
@@ -95,6 +106,8 @@ pub fn run(steps: [Step]) -> Ending? {
   }
 
   now = world.view()
+  is_silent = world.is_silent()
+  is_listed = world.hub.peers().has(:ours)
   for trips in 0..4 {
     invariant world.is_sound() and world.trips_needed() <= 4 - trips
 
@@ -104,7 +117,7 @@ pub fn run(steps: [Step]) -> Ending? {
     if not world.round_trip() { return none }
   }
 
-  Ending { now, settled: world.view() }
+  Ending { now, settled: world.view(), is_silent, is_listed }
 }
 
 fn diff(before: Presses, after: Presses) -> List<Gain> {
@@ -150,6 +163,13 @@ fn World.new() -> World {
 
 fn World.view(self) -> View {
   View { at_peer: @at_peer, at_hub: @at_hub, told: @told, resyncs: @resyncs }
+}
+
+fn World.is_silent(self) -> Bool {
+  proved require @is_sound()
+  claim if result and (@hub.peers().has(:ours) or not @has_forgotten) { @at_peer == @at_hub }
+
+  not @peer.needs_to_send(@at_peer) and not @hub.needs_to_send(:ours, @at_hub)
 }
 
 fn World.take_step(edit self, step: Step) -> Bool {

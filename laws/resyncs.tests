@@ -38,3 +38,9 @@ test "four round trips bring the ends level after a resync" {
   expect run(steps)?.settled
     == View { at_peer: level, at_hub: level, told: Told { unconfirmed: 1 }, resyncs: 2 }
 }
+
+test "the ends fall silent once they've told each other everything" {
+  steps = exchange(0) + [:peer_presses]
+  expect run(steps)?.is_silent == false
+  expect run(steps + exchange(1)) is some(ending) and ending.is_silent and ending.is_listed
+}

@@ -68,7 +68,7 @@ spec fn World.is_hub_sound(self) -> Bool {
   @sessions.get(open.id) is some(noted)
     and identical(noted, open)
     and @at_hub.peer <= open.link.latest_shadow().value.peer
-    and (if open.link.version > 0 { @peer_session() == open.id })
+    and (if open.link.version > 0 or open.is_confirmed { @peer_session() == open.id })
     and (if @hub.resyncs_owed.get(:ours) == open.id { @peer_session() == open.id })
     and every id, session in @sessions {
       tells_truth(open, session)

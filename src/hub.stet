@@ -159,6 +159,19 @@ pub fn Hub.receive(
     not session.owes_snapshot
   }
 
+  // Edits are answered, even if they're a repeat.
+  claim if message is :update(_, update) and not update.edits.is_empty() {
+    @needs_to_send(name, working)
+  }
+
+  // An acknowledgment isn't, so the ends can't keep each other talking with them.
+  claim if message is :update(_, update)
+      and update.edits.is_empty()
+      and result is :ignored | :merged(_)
+      and not (old self).needs_to_send(name, old working) {
+    not @needs_to_send(name, working)
+  }
+
   claim @differs_only_for(name, old self)
 
   match message {
@@ -170,6 +183,11 @@ pub fn Hub.receive(
 
 // Whether the hub has anything to tell a peer. If it hasn't, the app can skip `send`.
 pub fn Hub.needs_to_send(self, name: Name, working: T) -> Bool {
+  claim if not @knows(name) { not result }
+  claim if @sessions.get(name) is some(session) and session.link.has_changes(@differ, working) {
+    result
+  }
+
   if @resyncs_owed.has(name) { return true }
   session = @sessions.get(name) else return false
   session.owes_snapshot
@@ -211,6 +229,16 @@ pub fn Hub.send(edit self, name: Name, working: T) -> ToPeer<T, Edit>? fails Bad
       (succeeds and result is :snapshot(_)) == session.owes_snapshot
         and not @sessions[name].owes_snapshot
     }
+  }
+
+  // A message that's skipped after a no would have had nothing in it.
+  claim if (old self).knows(name) and not (old self).needs_to_send(name, working) {
+    succeeds and result is :update(_, update) and update.edits.is_empty()
+  }
+
+  // One update is enough for a peer that has been heard from, unless it has edits to acknowledge.
+  claim if succeeds and result is :update(_, _) and @sessions[name].is_confirmed {
+    @needs_to_send(name, working) == (@sessions[name].link.in_flight is not none)
   }
 
   claim @differs_only_for(name, old self)

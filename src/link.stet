@@ -223,7 +223,14 @@ pub fn Link.unsent(self, differ: Differ<T, Edit>, working: T) -> List<Edit> {
 
 // Whether the other end has acknowledged every change in `working`.
 pub fn Link.is_settled(self, differ: Differ<T, Edit>, working: T) -> Bool {
+  claim result == not @has_changes(differ, working)
+
   @in_flight is none and @unsent(differ, working).is_empty()
+}
+
+// Whether this end has a change that the other hasn't acknowledged.
+pub spec fn Link.has_changes(self, differ: Differ<T, Edit>, working: T) -> Bool {
+  @in_flight is not none or differ.diff(@agreed.value, working).size > 0
 }
 
 // Sorts out the peer's changes, given the hub's last receipt for the session, if there is one.

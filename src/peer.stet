@@ -65,6 +65,8 @@ pub fn Peer.new(take differ: Differ<T, Edit>, working: T) -> Peer<T, Edit> uses 
 
 // Whether the peer has anything to tell the hub. If it hasn't, the app can skip `send`.
 pub fn Peer.needs_to_send(self, working: T) -> Bool {
+  claim if @state is not :live(_) or @link.has_changes(@differ, working) { result }
+
   @turn == :owes_answer or not @is_settled(working)
 }
 
@@ -80,6 +82,9 @@ pub fn Peer.send(edit self, working: T) -> ToHub<Edit> fails BadDiff {
   claim if old @state is :live(session) and succeeds {
     result is :update(id, update) and id == session and @link.is_described_by(update)
   }
+
+  // So a peer never goes on talking for the sake of an answer that it has given.
+  claim @needs_to_send(working) == (@state is not :live(_) or @link.has_changes(@differ, working))
 
   @turn = :sent
   match @state {
@@ -122,6 +127,9 @@ pub fn Peer.receive(edit self, edit working: T, message: ToPeer<T, Edit>) -> Pee
       and old @state is not :resuming(_, _) {
     identical(self, Peer { ..old self, turn: @turn })
   }
+
+  // Edits are answered, even if they're a repeat.
+  claim if message is :update(_, update) and not update.edits.is_empty() { @needs_to_send(working) }
 
   claim if result is :out_of_step { @state is :joining(_) }
   claim if result is :resynced(resync) {
