@@ -1,6 +1,9 @@
 // Times a round trip with one edit to a Map of 100,000 keys. The default checksum should make that
 // take at most about twice as long as a plain hash of the JSON does. Timings vary too much for the
 // gate, so run this by hand: `stet build slow/main.stet -o tmp/slow && tmp/slow`.
+//
+// It also times asking a hub about 200 idle peers, which should take no longer than a diff for
+// each.
 
 import json { Json }
 import shadowsync { Differ, Hub, Peer }
@@ -47,7 +50,31 @@ fn compare<K: Key + Owned + Copy + Json>(label: Str, keys: [K]) {
   Console.print("{label}: {best_time(differ, keys)}, against {plain} with a plain hash")
 }
 
+fn time_asking(key_count: Size) {
+  differ = Differ<Map<Text, Int>, (Text, Int)>.new(diff, patch)
+  var theirs = Map<Text, Int>(), hub = Hub<Int, Map<Text, Int>, (Text, Int)>.new(differ)
+  for n in 0..key_count { theirs["key {n}"] = n }
+  for name in 0..200 {
+    var mine = Map<Text, Int>(), peer = Peer.new(differ, mine)
+    while peer.needs_to_send(mine) {
+      _ = hub.receive(name, edit theirs, peer.send(mine))
+      _ = peer.receive(edit mine, hub.send(name, theirs) else panic("the hub has heard from it"))
+    }
+  }
+
+  shadows = List.filled(200, theirs)
+  start = Clock.monotonic()
+  if shadows.any(shadow => not diff(shadow, theirs).is_empty()) { panic("the copies differ") }
+  diffed = Clock.monotonic()
+  if hub.peers().any(name => hub.needs_to_send(name, theirs)) { panic("a peer isn't idle") }
+  asked = Clock.monotonic()
+  Console.print(
+    "Asking, {key_count} keys: {asked - diffed}, against {diffed - start} for the diffs"
+  )
+}
+
 fn main() {
   compare<Text>("Text keys", List.filled_by(100_000, n => "key {n}"))
   compare<Int>("Int keys", List.filled_by(100_000, n => n))
+  for key_count in [10_000, 100_000] { time_asking(key_count) }
 }

@@ -1,7 +1,7 @@
 // Apps that ask before they send, and only send on a yes.
 
-import shadowsync { ToHub, ToPeer }
-import ./board { Board, Change }
+import shadowsync { Differ, Hub, Peer, ToHub, ToPeer }
+import ./board { Board, Change, diff, patch }
 import ./ends { Client, Server }
 import ./trips { Story, board_with }
 
@@ -294,4 +294,19 @@ test "a restored hub that has heard from a peer still has to resume its session"
   room.server = Server.restore(room.server.save())
   room.peer_speaks(ann)
   expect room.server.needs_to_send("ann")
+}
+
+fn checksum_of_untitled(board: Board) -> u32 {
+  if board.title != "" { panic("a changed board was checksummed") }
+  0
+}
+
+test "asking doesn't checksum the changes, as sending does" {
+  differ = Differ { diff, patch, checksum: checksum_of_untitled }
+  var server = Server { hub: Hub.new(differ), board: Board {} }
+  var client = Client { name: "ann", peer: Peer.new(differ, Board {}) }
+  for _ in 0..2 { _ = client.sync(edit server) }
+  client.board.title = "Mine"
+  server.board.title = "Theirs"
+  expect client.needs_to_send() and server.needs_to_send("ann")
 }
