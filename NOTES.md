@@ -19,7 +19,7 @@ None.
 8. With the default checksum, the order of a Map's keys or a Set's items alone never causes a resync
    or keeps a peer from joining.
 
-The rest hold if an end's earlier run has stopped, and an app that goes back to a save discards any
+Rules 9 to 13 hold if an end's earlier run has stopped, and an app that goes back to a save discards any
 later ones.
 
 9. Whichever save I restore and however often, no edit is applied twice, and `unsent` is safe to apply
@@ -87,4 +87,5 @@ These are about asking an end whether it needs to send.
 - A hub needs to send to a peer that has joined until it hears from it in the new session, since a late
   request may have started that session. So a Peer acknowledges its snapshot.
 - A Peer needs to send after any message that isn't for its session, which may cost one needless message
-  for each late one. Until its session's first edits, it also answers a hub that speaks twice in a row.
+  for each late one. Until its session's first edits, it also answers a hub that sends twice in a row,
+  since that's all that tells it that its acknowledgment of the snapshot was lost.

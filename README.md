@@ -65,7 +65,8 @@ demo/main.stet is a longer program, with messages in JSON, a conflict and a serv
 |-|-|
 | `Differ.new(diff, patch)` | Bundles your functions with a checksum of the value's JSON, which ignores the order of Maps and Sets. If that order matters, or the value has no JSON or contains itself, write `Differ { diff, patch, checksum }`. |
 | `differ.apply(edit value, edits)` | Applies the edits that fit, and returns the rest. |
-| `peer.send(working)`, `hub.send(name, working)` | Returns the next message. Keep calling it even when nothing has changed, but see "Slow links". It fails with `BadDiff` if your patch refuses what your diff just made. |
+| `peer.send(working)`, `hub.send(name, working)` | Returns the next message. Keep calling it on a timer, but see "Staying quiet" and "Slow links". It fails with `BadDiff` if your patch refuses what your diff just made. |
+| `peer.needs_to_send(working)`, `hub.needs_to_send(name, working)` | Says whether that end has anything to send. If it hasn't, you can skip `send`. |
 | `peer.receive(edit working, message)`, `hub.receive(name, edit working, message)` | Brings in the other end's edits, and says what happened. |
 | `peer.is_settled(working)` | Says whether the peer is in a session, and the hub has acknowledged every local change. |
 | `hub.peers()`, `hub.remove(name)` | Lists the peers, or forgets one. The hub never forgets a peer by itself. |
@@ -240,6 +241,73 @@ shadow is only kept whole if your diff can't reproduce it, as when the checksum 
 that diff ignores. Saving a Hub takes a few diffs for each peer, so a busy one should make many
 peers' messages, save once, and then let them all go out.
 
+## Staying quiet
+An app can ask `needs_to_send` on its timer. After a no it can skip `send`, and the save that goes
+with it, though it may still send. Asking changes nothing. It costs at most one diff, and no copy or
+checksum of the value.
+
+The answer is yes:
+- for a Peer that's joining, and for an end that was restored, until its session is resumed.
+- for an end with a change that the other hasn't acknowledged. One that's undone before it's sent
+  doesn't count.
+- when the other end needs to hear from this one, as when its edits or its snapshot have just
+  arrived, or the hub hasn't yet heard from a peer in a new session.
+
+It's no for two ends that are level and have told each other so, and for a name that isn't among
+`hub.peers()`. Once editing stops and messages get through, ends that only send on a yes fall silent.
+Until then an end goes on saying yes, so only ask about those that you can reach. A quiet peer hears
+of others' edits when the hub sends them, so the hub needs its own timer.
+
+**One limit.** A hub can't wake a peer that it has no record of. So after a hub starts afresh or
+otherwise forgets a peer, by `remove` or by going back to a save from before it joined, your app has
+to get one round trip through unprompted. The easy way is to do that whenever a connection opens, and
+to close a peer's connection when you remove it.
+
+This loop needs the last example's `Phone` and `Server`:
+
+```stet
+fn Phone.tick(edit self) -> ToHub<Change>? {
+  if @peer.needs_to_send(@note) { @request() } else { none }
+}
+
+// Saves once for all the messages, and not at all if there are none.
+fn Server.tick(edit self, connected: [Str]) -> Map<Text, ToPeer<Note, Change>> {
+  var messages = Map<Text, ToPeer<Note, Change>>()
+  for name in connected {
+    if @hub.needs_to_send(name, @note) { messages[name] = @hub.send(name, @note) else continue }
+  }
+
+  if not messages.is_empty() { io.save("server.json", json.encode(@hub.save(@note))) }
+  messages
+}
+
+fn main() {
+  var server = Server.open(), ann = Phone.open()
+
+  // Ann's connection has opened, so both ends send without asking.
+  greeting = ann.request()
+  if server.answer("ann", greeting) is some(answer) { ann.take_answer(answer) }
+
+  // Each end does its half on its own timer, with the network in between.
+  var sent = 0
+  for second in 0..100 {
+    if second == 50 { ann.like() }
+    if ann.tick() is some(request) {
+      _ = server.hub.receive("ann", edit server.note, request)
+      sent += 1
+    }
+
+    for _, message in server.tick(["ann"]) {
+      ann.take_answer(message)
+      sent += 1
+    }
+  }
+
+  // The first run prints "1 at the hub, in 3 messages".
+  Console.print("{server.note.likes} at the hub, in {sent} messages")
+}
+```
+
 ## What's proved
 The proofs are checked for sample values: the counters in laws/ and, for the first four points below,
 the demo's shopping list. They don't cover your own diff and patch.
@@ -262,6 +330,12 @@ the demo's shopping list. They don't cover your own diff and patch.
   with an old ticket leaves the session's id and shadows alone.
 - If the hub has forgotten a restored peer, a resync calls all that the peer set aside from its save
   `unconfirmed`, and only later changes `unsent`. Setting those aside is only tested.
+- An end says yes to `needs_to_send` if it has a change that isn't acknowledged, or edits have just
+  arrived, and a peer does while it's joining or resuming. A hub says no for a name that it doesn't
+  list, and after a no for one that it does, its message would have had no edits.
+- A peer in a session that has just sent says yes only for its own changes. So does a hub that has just
+  sent an update to a peer that it has heard from in that session. An update with no edits doesn't turn
+  a hub's no into a yes, unless it calls for a resync.
 - A restored end has the save's working copy, versions and batches in flight, and its shadows match
   the saved checksums. No save makes restoring panic (laws/saves.stet).
 
@@ -276,6 +350,8 @@ again.
   message arrives.
 - Nothing is `unconfirmed` unless the hub has restarted or removed the peer.
 - Lost, repeated and reordered messages alone cause no resync after the first.
+- Whenever both ends say no to `needs_to_send`, the copies are the same, unless the hub has restarted
+  or removed the peer and doesn't list it.
 
 That proof follows one run of one peer, and restores no saves. Each batch is a single edit, the
 hub's edits always fit, and other peers' edits are stood in for by the hub's own. A hub that
@@ -294,13 +370,16 @@ messages and restarts. There, each report is checked against what the other end 
 is followed until it arrives, is reported, is handed back or is overwritten by its author. That
 covers passing edits between peers, a peer that restarts, and whole runs with longer batches or with
 edits of the hub's that don't fit. `is_settled`, the default checksum and the message formats are
-only tested too. test/readme.sh runs both examples above, and proves that no edit makes their diff
+only tested too. test/readme.sh runs the examples above, and proves that no edit makes their diff
 or patch panic. test/undo.sh and test/copies.sh check that the compiler refuses an app that copies a
 Peer or a Hub.
 
 Making a save, and all that "Saving" promises about whole runs, are only tested. A hub and two peers
 are saved and restored at random, with and without a checksum, and runs with a restart are compared
 with the same runs without one.
+
+That ends which only send on a yes do come level and fall silent is only tested, on those random
+networks, with and without restores. slow/main.stet times asking.
 
 Whether the shadows agree is checked at run time, by a 32-bit checksum. It covers the value, and not
 the ids or the list of rejections, so carry messages over something that detects damage. Telling a

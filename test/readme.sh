@@ -1,7 +1,7 @@
 #!/bin/sh
 # Callers copy the README's examples, so this checks them just as they're written there.
 set -e
-mkdir -p tmp/readme tmp/saving
+mkdir -p tmp/readme tmp/saving tmp/quiet
 
 block() {
   awk -v wanted="$1" '/^```$/ { inside = 0 } inside; /^```stet$/ { inside = ++count == wanted }' README.md |
@@ -15,6 +15,16 @@ rm -f tmp/saving/*.json
 for likes in 0 1 2; do
   test "$(cd tmp/saving && ./app)" = "Plan: $likes at the hub, $((likes + 1)) here"
 done
+
+# The third replaces the second's main. Its second run restores both ends, and its third has a hub
+# that starts afresh.
+{ sed '/^fn main/,/^}/d' tmp/saving/main.stet; block 3; } > tmp/quiet/main.stet
+stet build tmp/quiet/main.stet --dev -o tmp/quiet/app
+rm -f tmp/quiet/*.json
+test "$(cd tmp/quiet && ./app)" = "1 at the hub, in 3 messages"
+test "$(cd tmp/quiet && ./app)" = "2 at the hub, in 4 messages"
+rm tmp/quiet/server.json
+test "$(cd tmp/quiet && ./app)" = "1 at the hub, in 3 messages"
 
 example=tmp/readme/main.stet
 block 1 > $example
