@@ -309,53 +309,66 @@ fn main() {
 ```
 
 ## What's proved
-The proofs are checked for sample values: the counters in laws/ and, for the first four points below,
-the demo's shopping list. They don't cover your own diff and patch.
+The proofs are about sample values, and don't cover your own diff and patch. They use the counters in
+laws/, and "Merging and resyncing" uses the demo's shopping list too. Each point under the first three
+headings is about one call, whatever the message or the save holds.
 
-**One call,** whatever the message holds:
-- An update is merged exactly when it's for the current session, has news, and fits the shadow,
-  unless that session is still being resumed after a restore. Its edits are then tried on the
-  working copy once, in order. One that's ignored or out of step leaves the working copy alone.
+**Merging and resyncing**
+- An update is merged exactly when it's for the current session, has news, and fits the shadow. There
+  are two exceptions: the session is still being resumed after a restore, or the hub's batch of edits
+  has crossed with the peer's, which goes first.
+- A merged update's edits are tried on the working copy once, in order. An update that's ignored or
+  out of step leaves the working copy alone.
 - `applied` and `rejected_here` are exactly the edits that did and didn't fit, and the acknowledgment
   names exactly the second kind. `rejected_there` is exactly the edits that an acknowledgment names.
-- A resync sorts the batch in flight by the receipt that it finds in the snapshot. If that says the
-  batch arrived, only its rejected edits are handed back. That leaves out a restored peer whose
-  receipt is missing, or counts batches that it never sent.
+- If a resync's snapshot says that the peer's batch in flight arrived, only its rejected edits are
+  handed back. If it says that it didn't, the batch is `unsent`, and if it can't say, `unconfirmed`.
+  For a restored peer, that's only proved if the snapshot can say, and counts no batch that the peer
+  has no record of sending.
 - An end that reports `:out_of_step` asks for a resync in its next message, unless its session has been
   replaced or removed by then.
-- The hub owes no resync to a peer that has just joined or been removed, and no snapshot to one that
-  it has just heard from in its session. `peers()` lists each peer that `send` has a message for,
-  once. A call for one peer leaves the others' sessions alone.
-- A restored hub neither merges nor sends a session's edits until that's resumed. A request to resume
-  with an old ticket leaves the session's id and shadows alone.
-- If the hub has forgotten a restored peer, a resync calls all that the peer set aside from its save
-  `unconfirmed`, and only later changes `unsent`. Setting those aside is only tested.
-- An end says yes to `needs_to_send` if it has a change that isn't acknowledged, or edits have just
-  arrived, and a peer does while it's joining or resuming. A hub says no for a name that it doesn't
-  list, and after a no for one that it does, its message would have had no edits.
-- A peer in a session that has just sent says yes only for its own changes. So does a hub that has just
-  sent an update to a peer that it has heard from in that session. An update with no edits doesn't turn
-  a hub's no into a yes, unless it calls for a resync.
-- A restored end has the save's working copy, versions and batches in flight, and its shadows match
-  the saved checksums. No save makes restoring panic (laws/saves.stet).
 
-**A Peer and a Hub that share counters** (laws/resyncs.stet), however messages are lost, repeated or
-reordered. An update's checksum may be damaged, requests from the peer's earlier runs may turn up, and
-the hub may restart or remove the peer. The peer's edits may not fit, and its app applies `unsent`
-again.
+**Peers and saves**
+- The hub owes no resync to a peer that has just joined or been removed, and no snapshot to one whose
+  update has just arrived in its session.
+- `peers()` lists each peer that `send` has a message for, once. A call for one peer leaves the others'
+  sessions alone.
+- No save makes restoring panic (laws/saves.stet). If it succeeds, the end has the save's working copy,
+  versions and batches in flight, and its shadows match the saved checksums. That a good save is
+  accepted is only tested.
+- A restored hub neither merges nor sends a session's edits until that's resumed. An out-of-date
+  request to resume leaves the session's id and shadows alone. Judging whether it's safe to resume is
+  only tested.
+- If a snapshot shows that the hub has forgotten a restored peer, the changes from its save are all
+  `unconfirmed`, and only later ones are `unsent`. Finding the save's changes is only tested.
+
+**Asking `needs_to_send`**
+- An end says yes if it has a change that isn't acknowledged, or edits have just arrived. A peer also
+  says yes while it's joining or resuming.
+- A hub says no for a name that it doesn't list. After a no for one that it does, its message would have
+  had no edits.
+- A peer in a session that has just sent says yes only for its own changes. So does a hub that has just
+  sent an update, if it has noted hearing from the peer in that session. Making that note is only
+  tested, so nothing proves that a hub ever says no for a peer that it lists.
+- An update with no edits doesn't turn a hub's no into a yes, unless it calls for a resync.
+
+**Whole runs of a Peer and a Hub that share counters** (laws/resyncs.stet). Messages may be lost,
+repeated or reordered, an update's checksum may be damaged, and requests to join from the peer's earlier
+runs may turn up. The hub may forget the peer, by starting afresh or removing it. The peer's edits may
+not fit, and its app applies `unsent` again.
 - No edit is applied twice, the peer's are never echoed, and the hub has none that the peer was told
   didn't fit.
 - From any point, four good round trips leave the copies the same, with every edit that wasn't
-  reported as rejected or `unconfirmed`. In a good one, nobody edits, nothing is lost, and no late
-  message arrives.
-- Nothing is `unconfirmed` unless the hub has restarted or removed the peer.
+  reported as rejected or `unconfirmed`. In a good one, both ends send without asking, nobody edits,
+  nothing is lost, and no late message arrives.
+- Nothing is `unconfirmed` if the hub has never forgotten the peer.
 - Lost, repeated and reordered messages alone cause no resync after the first.
-- Whenever both ends say no to `needs_to_send`, the copies are the same, unless the hub has restarted
-  or removed the peer and doesn't list it.
+- Whenever both ends say no to `needs_to_send`, the copies are the same, unless the hub has forgotten
+  the peer and doesn't list it.
 
 That proof follows one run of one peer, and restores no saves. Each batch is a single edit, the
 hub's edits always fit, and other peers' edits are stood in for by the hub's own. A hub that
-restarts keeps its working copy, and draws an id that it hasn't used.
+starts afresh keeps its working copy, and draws an id that it hasn't used.
 
 **Also, for counters:**
 - A run of a hub never merges the same message from a peer twice, whatever it's sent in between. Nor does a
