@@ -55,3 +55,71 @@ I saw each of these. README.md or NOTES.md allows them, but they could hurt a us
 - Four slips at once in a scratch copy, to check what README.md calls proved. The hub took no note of
   hearing from a peer, each kind of restore refused every save, and any two versions counted as in
   step. Every claim was still proved, so README.md now says that those parts are only tested.
+
+## 2027-01-07, of 828e835
+A second look, at what the review above left out: other types of value, upgrades, long spells offline
+and hostile peers. Two bugs, both in saves. Unless a value is named, the inputs use the demo's list.
+
+### Bugs
+**1. A save can be restored with wrong numbers, and no warning, after the app upgrades its value's type.**
+- Input: the example of `stet doc HOW.migrate`. The value is a `Stock`, which says `is_saved = true`,
+  and has tea at a `price` of 3 dollars. The hub has no peers yet, and is saved and read as in README.md,
+  by `json.encode(hub.save(…))` and `json.decode<HubSave<…>>`. The next release keeps cents, so `Item`
+  gets `version = 2` and an `upgrade` that multiplies by 100. It restores that save. `stet check` and
+  `stet accept` pass for both releases, with no warning.
+- Right answer: tea at 300 cents, or a failure. A restore must never change what the value means.
+- What it did: the restore succeeded, with tea at 3 cents. The `upgrade` never ran. It's the same with
+  a peer, if the app has its own checksum. With a peer and the default checksum, it fails with
+  `:wrong_checksum`, but `save.working`, which README.md says can still be read, has 3 cents too.
+- Stet's page says to mark the outermost saved type, which README.md's examples don't do. With the
+  save inside such a record, `save.working` has 300, but with a peer and the default checksum the
+  restore still fails.
+
+**2. A Peer's save grows with every launch while it's offline, without limit.**
+- Input: README.md's `Phone` and `Server`, with a title of 100,000 letters. Ann joins and goes offline.
+  Then, 200 times, she opens the app (`Phone.open`), adds one letter to the title, and saves.
+- Right answer: about 0.3 MB each time. README.md says that the save holds the value "three times from
+  a restore until the hub answers", and NOTES.md that "nothing piles up while an end is offline".
+  NOTES.md does say that each run's changes are kept apart, but not what that costs.
+- What it did: 2.1 MB after 10 launches, 10.1 MB after 50 and 40.2 MB after 200, for a value of 100 KB.
+  An app is told to save after each edit, so it writes that much each time. She then synced correctly,
+  with one message of 0.2 MB, and her save shrank to 0.2 MB.
+
+### For the owner to decide
+I saw each of these. README.md or NOTES.md allows them, or is silent, but they could hurt a user.
+1. **A change that was undone before it was sent can undo someone else's.** The list has 6 eggs. Ann
+   saves, adds a tea, syncs, and is restored from that save. Offline, she crosses off the eggs, is saved
+   and restored, and puts them back. Meanwhile Bo crosses them off and syncs. Her `unsent` has both
+   edits. Only the second fits, so everyone has 6 eggs again. Without her second restart they stay off.
+2. **One peer can leave a hub unable to restart, if the value holds a `json.Tree`.** With a patch that
+   puts a tree at a path, a peer sends two edits that are each 60 levels deep, one inside the other.
+   They're merged. Stet reads only 100 levels, so the hub's next save and its snapshots for other peers
+   can't be decoded. README.md only asks that `patch` doesn't panic.
+3. **A relay that rewrites JSON can keep every peer from joining,** though README.md says that one may
+   sort keys. Each of these gave `:out_of_step` for 20 snapshots out of 20: a `json.RawJson` of
+   `"caf\u00e9"` through Stet's own `Tree.sort`, a `json.Tree` whose `1.0` is rewritten as `1`, and an
+   F64 whose `-0` is rewritten as `0`. NOTES.md names only the first. A save with that text in a
+   `json.Unknown` fails with `:wrong_checksum` once it's sorted.
+4. **A new Set field locks out older peers, even if they keep unknown fields.** The peer's value has
+   `rest: json.Unknown`, and the hub's has gained `tags`. As a List of two items, the peer joins. As a
+   Set of the same two, it never does, although the JSON is the same. With one item it joins.
+5. **The same import at two peers makes idle messages large.** Ann and Bo each add the same 100,000
+   items, and Bo's are rejected. Both are level and settled, but every later message to Bo lists those
+   rejections again: 589 KB, against 108 bytes to Ann. A hundred idle rounds on a timer sent 59 MB.
+6. **NOTES.md's order of upgrading can stall a peer.** It says to upgrade peers first. But a new Peer
+   that's restored sends only messages that a hub from before saves (9adfca7) can't decode.
+7. **A damaged count outlasts a restart of the hub.** One request to join had its count changed from 0
+   to 8. The peer was still locked out after the hub was restored, until it was restarted itself.
+
+### What I tried
+- 22 kinds of value through a relay that sorts keys, with both ends restored from sorted JSON. They had
+  renamed, skipped, flattened and versioned fields, Sets of bytes, Maps with odd keys, a Deque, a
+  SortedMap, an IdMap and a BitSet. All synced with no needless resync, apart from the Unknown in 3.
+- A value that contains itself, up to 127 levels deep, with saves as JSON and as bytes.
+- 100,000 random runs, in bytes, of a hostile peer beside an honest one. It forged ids, tickets,
+  versions and rejections, with the largest and smallest integers. Nothing panicked, the hub's save
+  restored after every step, and the honest peer lost nothing and had no resync after its first.
+- Today's ends against those of 57ec77a, with restores, and of 9adfca7, without. All came level.
+- Repeated, crossed and late messages with a value of a million keys. Thousands took 0.1 s in all.
+- README.md's last example in a new project, by `stet add` and `stet release`, which passed.
+- Large types. The default checksum added up to 4 s to a build, and 19 s for one extreme type.
