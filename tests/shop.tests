@@ -7,6 +7,7 @@ import shadowsync { Differ }
 pub data InDollars is Json, Bytes { name: Text, price: u32 }
 
 pub data InCents { name: Text, price: Int }
+
 pub InCents is Json, Bytes {
   version = 2
   fn upgrade(take old: InDollars) -> InCents {
