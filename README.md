@@ -241,6 +241,23 @@ shadow is only kept whole if your diff can't reproduce it, as when the checksum 
 that diff ignores. Saving a Hub takes a few diffs for each peer, so a busy one should make many
 peers' messages, save once, and then let them all go out.
 
+## Upgrading your app
+A save says which version of each of your records it holds (`stet doc HOW.migrate`). As it's read, from
+JSON or bytes, your upgrades reach every value, edit and peer's name in it.
+
+**If you keep a save inside a record of your own, that record has to say `is_saved = true`,** from the
+start. Otherwise Stet writes no versions in it, and runs no upgrades. A list, a Map or a tuple needs
+nothing.
+
+**Saves from before this package wrote versions** are read as before if none of your records has a
+version. If any has, reading one fails, since nothing says which version it holds. So take this
+package a release before you give a record its first version.
+- If you use `stet accept`, it notices that at your first version, and asks you to give up the old data
+  with `:lost`. Only those saves are given up.
+- If you know which types such a save holds, you can read it with no upgrades, as
+  `type OldSave = distinct PeerSave<…>` with a line of its own. Write its `value` out, and that's a
+  save with versions.
+
 ## Staying quiet
 An app can ask `needs_to_send` on its timer. After a no it can skip `send`, and the save that goes
 with it, though it may still send. Asking changes nothing. It costs at most one diff, and no copy or

@@ -7,10 +7,12 @@ part src/messages, src/peer, src/peer_save, src/hub, src/hub_save
 
 import bytes { Bytes }
 import clock
+import format { Coded }
 import json { Json }
 import ./src/differ as differs
 import ./src/link as links { Leftovers, Link, SavedLink, Side, is_count }
 import ./src/packing { Packed, Packing }
+import ./src/versions { working_name }
 
 pub type Differ<T, Edit> = differs.Differ<T, Edit>
 pub type BadDiff = links.BadDiff

@@ -12,8 +12,36 @@ pub type HubSave<Name: Key + Owned + Copy, T: Owned + Copy, Edit: Owned + Copy> 
 }
 
 HubSave is Equal
-pub HubSave<Name: Json, T: Json, Edit: Json> is Json
-pub HubSave<Name: Bytes<For>, T: Bytes<For>, Edit: Bytes<For>> is Bytes
+
+pub HubSave<Name: Json, T: Json, Edit: Json> is Json {
+  is_saved = true
+  version = 2
+  fn upgrade(take old: HubSaveV1<Name, T, Edit>) -> HubSave<Name, T, Edit> { old.upgraded() }
+}
+
+pub HubSave<Name: Bytes<For>, T: Bytes<For>, Edit: Bytes<For>> is Bytes {
+  is_saved = true
+  version = 2
+  fn upgrade(take old: HubSaveV1<Name, T, Edit>) -> HubSave<Name, T, Edit> { old.upgraded() }
+}
+
+// A HubSave that was written without versions.
+data HubSaveV1<Name: Key + Owned + Copy, T: Owned + Copy, Edit: Owned + Copy> {
+  working: T,
+  next_count: Int,
+  shadows: List<Packed<T, Edit>>,
+  sessions: List<SavedSession<Name, Edit>>,
+  resyncs_owed: Map<Name, Id>,
+}
+
+pub HubSaveV1<Name: Coded<F>, T: Coded<F>, Edit: Coded<F>> is Coded {
+  working as working_name<(Name, T, Edit), F>
+}
+
+fn HubSaveV1.upgraded(take self) -> HubSave<Name, T, Edit> {
+  HubSaveV1 { working, next_count, shadows, sessions, resyncs_owed } = take self
+  HubSave { working, next_count, shadows, sessions, resyncs_owed }
+}
 
 data SavedSession<Name: Key + Owned + Copy, Edit: Owned + Copy> {
   name: Name,

@@ -15,8 +15,37 @@ pub type PeerSave<T: Owned + Copy, Edit: Owned + Copy> {
 }
 
 PeerSave is Equal
-pub PeerSave<T: Json, Edit: Json> is Json
-pub PeerSave<T: Bytes<For>, Edit: Bytes<For>> is Bytes
+
+pub PeerSave<T: Json, Edit: Json> is Json {
+  is_saved = true
+  version = 2
+  fn upgrade(take old: PeerSaveV1<T, Edit>) -> PeerSave<T, Edit> { old.upgraded() }
+}
+
+pub PeerSave<T: Bytes<For>, Edit: Bytes<For>> is Bytes {
+  is_saved = true
+  version = 2
+  fn upgrade(take old: PeerSaveV1<T, Edit>) -> PeerSave<T, Edit> { old.upgraded() }
+}
+
+// A PeerSave that was written without versions.
+data PeerSaveV1<T: Owned + Copy, Edit: Owned + Copy> {
+  working: T,
+  request: Id,
+  run: Run,
+  is_joining: Bool,
+  joined: Joined?,
+  shadow: T,
+  link: SavedLink<Edit>,
+  inherited: Inheritance<T, Edit>?,
+}
+
+pub PeerSaveV1<T: Coded<F>, Edit: Coded<F>> is Coded { working as working_name<(T, Edit), F> }
+
+fn PeerSaveV1.upgraded(take self) -> PeerSave<T, Edit> {
+  PeerSaveV1 { working, request, run, is_joining, joined, shadow, link, inherited } = take self
+  PeerSave { working, request, run, is_joining, joined, shadow, link, inherited }
+}
 
 // The changes that were in no batch when a Peer was saved. Another run may have sent them since, so
 // they're kept apart from later ones until the hub has answered.

@@ -64,10 +64,15 @@ test "a snapshot from before saves were added can still be read" {
 const sample_peer_save = `{"working":{"title":"Plan","tallies":{"tea":1,"jam":1,"milk":1}},"request":{"run":5,"count":0},"run":{"first":5,"restores":1,"own":6},"is_joining":false,"joined":{"session":{"run":7,"count":0},"first_session":{"run":7,"count":0}},"shadow":{"title":"Plan","tallies":{}},"link":{"version":0,"checksum":1619567923,"is_last_batch_own":false,"rejected":[],"in_flight":{"edits":[{"add":["tea",1]}],"checksum":1530571740}},"inherited":{"changes":[{"run":{"first":5,"restores":0,"own":5},"edits":[{"add":["jam",1]}]}],"working":{"title":"Plan","tallies":{"tea":1,"jam":1}}}}`
 const sample_hub_save = `{"working":{"title":"Plan","tallies":{"tea":1,"bun":1}},"next_count":1,"shadows":[{"edits":[{"add":["bun",-1]}]}],"sessions":[{"name":"ann","id":{"run":7,"count":0},"started_as":{"run":7,"count":0},"request":{"run":5,"count":0},"run":{"first":5,"restores":0,"own":5},"shadow":0,"link":{"version":1,"checksum":1530571740,"is_last_batch_own":false,"rejected":[],"in_flight":{"edits":[{"add":["bun",1]}],"checksum":471565647}},"first_session":{"run":7,"count":0},"owes_snapshot":false}],"resyncs_owed":{}}`
 
+// The samples are from before saves had versions, and this is how they're written now.
+fn with_versions(sample: Str) -> Text { `{"stet_version":2,` + sample[1..] }
+
 test "saves' JSON stays the same, and their session can be resumed" {
-  peer_save = json.decode_strict<PeerSave<Board, Change>>(sample_peer_save)
-  hub_save = json.decode_strict<HubSave<Text, Board, Change>>(sample_hub_save)
-  expect json.encode(peer_save) == sample_peer_save and json.encode(hub_save) == sample_hub_save
+  peer_json = with_versions(sample_peer_save)
+  hub_json = with_versions(sample_hub_save)
+  peer_save = json.decode_strict<PeerSave<Board, Change>>(each(sample_peer_save, peer_json))
+  hub_save = json.decode_strict<HubSave<Text, Board, Change>>(each(sample_hub_save, hub_json))
+  expect json.encode(peer_save) == peer_json and json.encode(hub_save) == hub_json
   var server = Server.restore(hub_save), ann = Client("ann")
   ann.restore(peer_save)
   expect trips(4, edit ann, edit server).is_seamless()
