@@ -1,0 +1,154 @@
+// A hub and its peers, each of which runs one of two releases of an app. Messages go as JSON, and
+// each end saves when README.md says to.
+
+import bytes { Anywhere, Bytes }
+import json { Json }
+import shadowsync { Differ, Hub, HubSave, Peer, PeerSave, ToHub, ToPeer }
+import ./shop { Medium }
+
+pub data Release<T: Owned + Copy + Json + Bytes<Anywhere>, Edit: Owned + Copy + Json + Bytes<Anywhere>> {
+  differ: Differ<T, Edit>,
+  medium: Medium,
+  // The ends that run this release.
+  server: (Hub<Text, T, Edit>, T)? = none,
+  phones: Map<Text, (Peer<T, Edit>, T)> = Map(),
+  // Each end's latest save, if this release wrote it.
+  files: Map<Text, List<u8>> = Map(),
+  // The edits that were reported as rejected or `unconfirmed`.
+  troubles: List<Edit> = [],
+}
+
+pub fn Release.value_at(self, name: Str) -> read T {
+  if @phones.get(name) is some(phone) { return phone.1 }
+  (@server else panic("{name} doesn't run this release")).1
+}
+
+pub fn Release.runs(self, name: Str) -> Bool {
+  if name == "hub" { @server is not none } else { @phones.has(name) }
+}
+
+pub fn Release.edit_at(edit self, name: Str, change: Edit) {
+  if edit @phones.get(name) is some(phone) { _ = @differ.patch(edit phone.1, change) }
+  if name == "hub" and edit @server is some(server) { _ = @differ.patch(edit server.1, change) }
+  @save(name)
+}
+
+pub fn Release.save(edit self, name: Str) {
+  if @phones.get(name) is some((peer, value)) { @files[name] = @medium.write(peer.save(value)) }
+  if name == "hub" and @server is some((hub, value)) { @files[name] = @medium.write(hub.save(value)) }
+}
+
+fn Release.open(edit self, name: Str, file: [u8]) {
+  if name == "hub" {
+    save = @medium.read<HubSave<Text, T, Edit>>(file) else panic("the hub's save can't be read")
+    @server = Hub.restore(@differ, save)
+  } else {
+    save = @medium.read<PeerSave<T, Edit>>(file) else panic("{name}'s save can't be read")
+    @phones[name] = Peer.restore(@differ, save)
+  }
+
+  @files[name] = copy file
+}
+
+fn Release.close(edit self, name: Str) -> List<u8>? {
+  if name == "hub" { @server = none } else { _ = @phones.swap_remove(name) }
+  @files.swap_remove(name)
+}
+
+fn Release.request(edit self, name: Str) -> Text? {
+  edit phone = try @phones.get(name)
+  message = json.encode(phone.0.send(phone.1))
+  @save(name)
+  message
+}
+
+fn Release.take_request(edit self, name: Str, text: Str) {
+  edit server = @server else return
+  if server.0.receive(name, edit server.1, json.decode<ToHub<Edit>>(text)) is :merged(report) {
+    @troubles.extend(report.rejected_here + report.rejected_there)
+  }
+}
+
+fn Release.answer(edit self, name: Str) -> Text? {
+  edit server = try @server
+  message = json.encode(try server.0.send(name, server.1))
+  @save("hub")
+  message
+}
+
+fn Release.take_answer(edit self, name: Str, text: Str) {
+  edit phone = @phones.get(name) else return
+  match phone.0.receive(edit phone.1, json.decode<ToPeer<T, Edit>>(text)) {
+    :ignored | :out_of_step => {}
+    :merged(report) => @troubles.extend(report.rejected_here + report.rejected_there)
+    :resynced(resync) => {
+      rejected = @differ.apply(edit phone.1, resync.unsent)
+      @troubles.extend(resync.rejected_there + resync.unconfirmed + rejected)
+      @save(name)
+    }
+  }
+}
+
+pub data World<
+  Old: Owned + Copy + Json + Bytes<Anywhere>,
+  OldEdit: Owned + Copy + Json + Bytes<Anywhere>,
+  New: Owned + Copy + Json + Bytes<Anywhere>,
+  NewEdit: Owned + Copy + Json + Bytes<Anywhere>> {
+  earlier: Release<Old, OldEdit>,
+  later: Release<New, NewEdit>,
+}
+
+pub const peers: List<Text> = ["ann", "bo"]
+
+// Returns a hub with this value, and peers that have joined it. All run the earlier release.
+pub fn World.new(earlier: Differ<Old, OldEdit>, later: Differ<New, NewEdit>, value: Old, medium: Medium) -> World<Old, OldEdit, New, NewEdit> {
+  var world = World {
+    earlier: Release { differ: earlier, medium, server: (Hub.new(earlier), value) },
+    later: Release { differ: later, medium },
+  }
+
+  for name in peers { world.earlier.phones[name] = (Peer.new(earlier, value), value) }
+  world.rounds(2)
+  world
+}
+
+// Restores an end from its latest save, in the later release.
+pub fn World.upgrade(edit self, name: Str) {
+  @later.open(name, @earlier.close(name) else @later.close(name) else panic("{name} has no save"))
+}
+
+// Restores an end from its latest save, in the release that it runs.
+pub fn World.restart(edit self, name: Str) {
+  if @earlier.close(name) is some(file) { @earlier.open(name, file) } else { @upgrade(name) }
+}
+
+pub fn World.request(edit self, name: Str) -> Text {
+  @earlier.request(name) else @later.request(name) else panic("{name} isn't running")
+}
+
+pub fn World.take_request(edit self, name: Str, text: Str) {
+  @earlier.take_request(name, text)
+  @later.take_request(name, text)
+}
+
+pub fn World.answer(edit self, name: Str) -> Text? { @earlier.answer(name) else @later.answer(name) }
+
+pub fn World.take_answer(edit self, name: Str, text: Str) {
+  @earlier.take_answer(name, text)
+  @later.take_answer(name, text)
+}
+
+pub fn World.rounds(edit self, count: Int) {
+  for _ in 0..count {
+    for name in peers {
+      @take_request(name, @request(name))
+      if @answer(name) is some(text) { @take_answer(name, text) }
+    }
+  }
+}
+
+// Expects every end to pass a test, with nothing rejected or `unconfirmed` on the way.
+pub fn World.expect_everywhere(self, is_right: fn(New) -> Bool) {
+  for name in peers + ["hub"] { expect is_right(@later.value_at(name)) }
+  expect @earlier.troubles.is_empty() and @later.troubles.is_empty()
+}
