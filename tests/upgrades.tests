@@ -2,9 +2,10 @@
 
 import bytes { Bytes }
 import json { Json }
+import random
 import shadowsync { Differ }
 import ./board { Board, Change, diff, differ, patch }
-import ./releases { World }
+import ./releases { World, peers }
 import ./shop { InCents, InDollars, Medium, Stock, cents, dollars, tea_for_3 }
 
 // A Board in the next release.
@@ -76,4 +77,58 @@ test "jam that was added at 2 dollars arrives once, at 200 cents" {
   world.rounds(5)
   right = [InCents { name: "tea", price: 300 }, InCents { name: "jam", price: 200 }]
   world.expect_everywhere(stock => stock.items == right)
+}
+
+// Adds an item that costs as many dollars as its name says.
+fn add_item(edit world: Shops, name: Str, price: u32) {
+  if world.earlier.runs(name) {
+    world.earlier.edit_at(name, :add(InDollars { name: "{price}", price }))
+  } else {
+    world.later.edit_at(name, :add(InCents { name: "{price}", price: Int(price) * 100 }))
+  }
+}
+
+test "whenever each end upgrades, every item arrives once, at its right price" (
+  seed: u32,
+  checksum: Checksum,
+  medium: Medium,
+) {
+  var rng = random.new(seed), world = shops(checksum, medium)
+  var right: List<InCents> = [InCents { name: "tea", price: 300 }]
+
+  // Any message may be lost, repeated or late, even from before an upgrade.
+  var to_hub = List<(Text, Text)>(), to_peers = List<(Text, Text)>()
+  ends = peers + ["hub"]
+  for step in 1..=100 {
+    end = ends[rng.below(ends.size)]
+    peer = peers[rng.below(peers.size)]
+    match rng.below(24) {
+      0 => world.upgrade(end)
+      1..=2 => world.restart(end)
+      3..=6 => {
+        add_item(edit world, end, u32(step))
+        right.push(InCents { name: "{step}", price: step * 100 })
+      }
+      7..=12 => {
+        text = world.request(peer)
+        if rng.chance(0.7) { world.take_request(peer, text) }
+        to_hub.push((peer, text))
+      }
+      13..=18 => if world.answer(peer) is some(text) {
+        if rng.chance(0.7) { world.take_answer(peer, text) }
+        to_peers.push((peer, text))
+      }
+      19..=20 => if rng.choice(to_hub) is some((name, text)) { world.take_request(name, text) }
+      21..=22 => if rng.choice(to_peers) is some((name, text)) { world.take_answer(name, text) }
+      else => world.rounds(2)
+    }
+  }
+
+  for end in ends {
+    if world.earlier.runs(end) { world.upgrade(end) }
+  }
+
+  world.rounds(8)
+  right.sort_by(item => item.name)
+  world.expect_everywhere(stock => stock.items.sorted_by(item => item.name) == right)
 }
