@@ -1,7 +1,9 @@
 # Notes
 
 ## Open questions
-None.
+- Is it enough that an app's own record around a save has to say `is_saved = true`? Without that, Stet
+  writes no versions, and an upgrade is silently skipped. A save can only notice that by code that makes
+  `stet check` stop the app after every change to its types, so for now README.md just gives the rule.
 
 ## Rules that must always hold
 1. No edit of mine is applied twice, however messages are lost, repeated, delayed or reordered.
@@ -32,7 +34,7 @@ later ones.
     restart. Late messages aside, it costs at most two extra round trips, and edits, conflicts and
     reports go as if there had been no restart.
 13. Saving changes nothing. Restoring a save that contradicts itself, or whose shadows don't match the
-    checksum, fails with an error and never panics.
+    checksum at the same revision, fails with an error and never panics.
 
 These are about asking an end whether it needs to send.
 
@@ -42,6 +44,11 @@ These are about asking an end whether it needs to send.
     through, they fall silent.
 16. Rules 1 to 13 hold for those ends too, so they're never silent with different copies. If the hub
     has forgotten a peer, that takes one round trip that the app gets through unprompted.
+
+These are about upgrades, which rule 12 doesn't cover, and the size of a save.
+
+17. Upgrading my app never silently changes what a saved value means, and never loses or doubles a saved
+    edit, within the limits that README.md gives.
 
 ## Other rules
 - An end has one batch of edits in flight at a time. Later changes wait in the working copy until
@@ -54,6 +61,7 @@ These are about asking an end whether it needs to send.
 - The hub's copy survives a resync. Two copies on their own are a hub and one peer.
 - A peer from before saves were added can't resume a session, so upgrade peers before a hub is restored.
   It can still read a newer hub's snapshots as JSON, but not always as bytes.
+- A release from before saves had versions can't read a newer save.
 - The messages that resume a session after a restore are `:ignored`, so apps have no new outcome to
   handle. A Peer isn't settled until its session has been resumed.
 - A Peer that was saved while it waited for a snapshot asks for a new one. It ignores any that were sent

@@ -63,7 +63,7 @@ demo/main.stet is a longer program, with messages in JSON, a conflict and a serv
 ## Using it
 | Call | What it does |
 |-|-|
-| `Differ.new(diff, patch)` | Bundles your functions with a checksum of the value's JSON, which ignores the order of Maps and Sets. If that order matters, or the value has no JSON or contains itself, write `Differ { diff, patch, checksum }`. |
+| `Differ.new(diff, patch)` | Bundles your functions with a checksum of the value's JSON, which ignores the order of Maps and Sets. If that order matters, or the value has no JSON or contains itself, write `Differ { diff, patch, checksum }`. Either can have a `revision`. See "Upgrading your app". |
 | `differ.apply(edit value, edits)` | Applies the edits that fit, and returns the rest. |
 | `peer.send(working)`, `hub.send(name, working)` | Returns the next message. Keep calling it on a timer, but see "Staying quiet" and "Slow links". It fails with `BadDiff` if your patch refuses what your diff just made. |
 | `peer.needs_to_send(working)`, `hub.needs_to_send(name, working)` | Says whether that end has anything to send. If it hasn't, you can skip `send`. |
@@ -102,7 +102,7 @@ away:
   changes from before a restart, if your app kept just the working copy and not a save.
 - Edits that a hub acknowledged and then lost, so a hub should save before a message goes out.
 
-**Endless resyncs.** Both ends need the same patch and checksum, or they'll keep resyncing.
+**Endless resyncs.** Both ends need the same patch, checksum and revision, or they'll keep resyncing.
 
 **The order of keys.** The default checksum ignores the order of a Map or a Set at any depth, so a
 relay or a database may sort your JSON's keys. It still notices the order of a list. An app whose Map
@@ -139,16 +139,17 @@ import io
 import json { Json }
 import team/shadowsync { Differ, Hub, HubSave, Peer, PeerSave, ToHub, ToPeer }
 
+fn differ() -> Differ<Note, Change> { Differ.new(diff, patch) }
+
 type Phone { peer: Peer<Note, Change>, note: Note }
 
 fn Phone.open() -> Phone {
-  differ = Differ.new(diff, patch)
   if not io.exists("phone.json") {
-    return Phone { peer: Peer.new(differ, Note {}), note: Note {} }
+    return Phone { peer: Peer.new(differ(), Note {}), note: Note {} }
   }
 
   save = json.decode<PeerSave<Note, Change>>(io.read("phone.json"))
-  (peer, note) = Peer.restore(differ, save)
+  (peer, note) = Peer.restore(differ(), save)
   Phone { peer, note }
 }
 
@@ -169,9 +170,8 @@ fn Phone.take_answer(edit self, answer: ToPeer<Note, Change>) {
   lost = match @peer.receive(edit @note, answer) {
     :ignored | :out_of_step => return
     :merged(report) => report.rejected_there
-    :resynced(resync) => resync.rejected_there
-      + resync.unconfirmed
-      + Differ.new(diff, patch).apply(edit @note, resync.unsent)
+    :resynced(resync) =>
+      resync.rejected_there + resync.unconfirmed + differ().apply(edit @note, resync.unsent)
   }
 
   for change in lost { Console.print("Please check this edit: {change}") }
@@ -181,13 +181,12 @@ fn Phone.take_answer(edit self, answer: ToPeer<Note, Change>) {
 type Server { hub: Hub<Text, Note, Change>, note: Note }
 
 fn Server.open() -> Server {
-  differ = Differ.new(diff, patch)
   if not io.exists("server.json") {
-    return Server { hub: Hub.new(differ), note: Note { title: "Plan" } }
+    return Server { hub: Hub.new(differ()), note: Note { title: "Plan" } }
   }
 
   save = json.decode<HubSave<Text, Note, Change>>(io.read("server.json"))
-  (hub, note) = Hub.restore(differ, save)
+  (hub, note) = Hub.restore(differ(), save)
   Server { hub, note }
 }
 
@@ -232,31 +231,15 @@ trips, whose messages are `:ignored`, and then edits, conflicts and reports go o
   changes in between may be `unconfirmed` too. That takes a backup from two or more restores ago.
 
 **A bad save.** Restoring fails with `:contradiction` if the save contradicts itself, and with
-`:wrong_checksum` if its shadows don't match the Differ's checksum. You can still read
-`save.working`. Nothing checks the rest of a save, so store it somewhere that detects damage.
+`:wrong_checksum` if its shadows don't match the Differ's checksum, but see "Upgrading your app". You
+can still read `save.working`. Nothing checks the rest of a save, so store it somewhere that detects
+damage.
 
 **Size and time.** A Peer's save holds the value twice, or three times from a restore until the hub
 answers. A Hub's holds it once, with the shadows as differences, and each peer's batch in flight. A
 shadow is only kept whole if your diff can't reproduce it, as when the checksum notices something
 that diff ignores. Saving a Hub takes a few diffs for each peer, so a busy one should make many
 peers' messages, save once, and then let them all go out.
-
-## Upgrading your app
-A save says which version of each of your records it holds (`stet doc HOW.migrate`). As it's read, from
-JSON or bytes, your upgrades reach every value, edit and peer's name in it.
-
-**If you keep a save inside a record of your own, that record has to say `is_saved = true`,** from the
-start. Otherwise Stet writes no versions in it, and runs no upgrades. A list, a Map or a tuple needs
-nothing.
-
-**Saves from before this package wrote versions** are read as before if none of your records has a
-version. If any has, reading one fails, since nothing says which version it holds. So take this
-package a release before you give a record its first version.
-- If you use `stet accept`, it notices that at your first version, and asks you to give up the old data
-  with `:lost`. Only those saves are given up.
-- If you know which types such a save holds, you can read it with no upgrades, as
-  `type OldSave = distinct PeerSave<…>` with a line of its own. Write its `value` out, and that's a
-  save with versions.
 
 ## Staying quiet
 An app can ask `needs_to_send` on its timer. After a no it can skip `send`, and the save that goes
@@ -324,6 +307,42 @@ fn main() {
   Console.print("{server.note.likes} at the hub, in {sent} messages")
 }
 ```
+
+## Upgrading your app
+**Raise your Differ's `revision` in each release that changes the type of your value or your edits.**
+It starts at 0. To add a field to the examples' `Note`, these two lines are all that change:
+
+```stet
+data Note is Json { title: Text = "", likes: Size = 0, pinned: Bool = false }
+fn differ() -> Differ<Note, Change> { Differ.new(diff, patch, revision: 1) }
+```
+
+Each end then restores its save as usual, and they can upgrade in any order. It costs each peer a
+resync, and no edit is lost, doubled or newly `unconfirmed`. Your app has to apply `unsent`, as ever.
+- Ends with different revisions don't sync. The peer refuses each snapshot, as `:out_of_step`, and keeps
+  its changes. It goes on asking, so have it wait between tries. Drop any message that you can't read.
+- The checksums in a save of an earlier revision can't be checked. A save of a later one is refused, so
+  to take a change back, raise the revision again.
+- If you don't raise it, a save is refused if the change shows in its checksums. If it doesn't show,
+  ends that mean different things by a value may sync.
+
+**To change what a field means,** also give its record a new version and an `upgrade`
+(`stet doc HOW.migrate`). As a save is read, from JSON or bytes, your upgrades reach every value, edit
+and peer's name in it. So upgrade your edits too: a price in an edit has to be in a record that gets a
+new version. If a Peer's batch in flight no longer fits, restoring fails with `:contradiction`.
+
+**If you keep a save inside a record of your own, that record has to say `is_saved = true`,** from the
+start. Otherwise Stet writes no versions in it, and runs no upgrades. A list, a Map or a tuple needs
+nothing.
+
+**Saves from before this package wrote versions** are read as before if none of your records has a
+version. If any has, reading one fails, since nothing says which version it holds. So take this
+package a release before you give a record its first version.
+- If you use `stet accept`, it notices that at your first version, and asks you to give up the old data
+  with `:lost`. Only those saves are given up.
+- If you know which types such a save holds, you can read it with no upgrades, as
+  `type OldSave = distinct PeerSave<…>` with a line of its own. Write its `value` out, and that's a
+  save with versions.
 
 ## What's proved
 The proofs are about sample values, and don't cover your own diff and patch. They use the counters in

@@ -9,7 +9,7 @@ import bytes { Bytes }
 import clock
 import format { Coded }
 import json { Json }
-import ./src/differ as differs
+import ./src/differ as differs { with_revision }
 import ./src/link as links { Leftovers, Link, SavedLink, Side, is_count }
 import ./src/packing { Packed, Packing }
 import ./src/versions { working_name }

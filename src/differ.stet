@@ -18,6 +18,10 @@ pub data Differ<T: Owned + Copy, Edit: Owned + Copy> {
 
   // Summarizes a value, so that the ends can tell when their shadows disagree.
   checksum: fn(T) -> u32,
+
+  // Raise this in each release that changes the type of the value or of its edits. Saves of an
+  // earlier revision can then be restored, and ends with different revisions don't sync.
+  revision: u32 = 0,
 }
 
 // Makes a Differ whose checksum is a hash of the value's JSON, which ignores the order of its Maps
@@ -26,9 +30,14 @@ pub data Differ<T: Owned + Copy, Edit: Owned + Copy> {
 pub fn Differ.new<T: Owned + Copy + Json, Edit: Owned + Copy>(
   take diff: fn(T, T) -> List<Edit>,
   take patch: fn(edit T, Edit) -> Bool,
+  revision: u32 = 0,
 ) -> Differ<T, Edit> {
-  Differ { diff, patch, checksum: json_checksum }
+  Differ { diff, patch, checksum: json_checksum, revision }
 }
+
+// What a snapshot's checksum is sent as, so that a peer with another revision refuses it, even one
+// from before revisions. The odd factor spreads them out, since an app's checksums may be small.
+pub fn with_revision(checksum: u32, revision: u32) -> u32 { checksum ^ (revision *% 0x9e3779b9) }
 
 // Applies each edit that fits, in order, and returns those that don't.
 pub fn Differ.apply(self, edit value: T, edits: [Edit]) -> List<Edit> {

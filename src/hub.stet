@@ -248,7 +248,7 @@ pub fn Hub.send(edit self, name: Name, working: T) -> ToPeer<T, Edit>? fails Bad
   if session.stale_ticket.take() is some(stale) { return :offer(stale, @new_id()) }
   if session.owes_snapshot {
     session.owes_snapshot = false
-    return :snapshot(session.snapshot())
+    return :snapshot(session.snapshot(@differ.revision))
   }
 
   if session.is_suspended { return :offer(session.id, @new_id()) }
@@ -345,6 +345,14 @@ fn Hub.start_session(
   :joined
 }
 
+// Gives a peer a new session, just as a late request to join would, but with no snapshot until it
+// asks. The hub keeps its receipt for the old one.
+fn Hub.replace_session(edit self, name: Name, working: T) {
+  Session { request, ticket, run, .. } = @sessions[name]
+  _ = @start_session(name, working, request, ticket, run)
+  @sessions[name].owes_snapshot = false
+}
+
 fn Hub.new_id(edit self) -> Id { replace(edit @next_session, @next_session.next()) }
 
 fn Hub.receive_update(
@@ -391,12 +399,12 @@ fn Session.can_resume(self, from: Bookmark?) -> Bool {
     and bookmark.position.is_in_step_with(@link.position())
 }
 
-fn Session.snapshot(self) -> Snapshot<T> {
+fn Session.snapshot(self, revision: u32) -> Snapshot<T> {
   Snapshot {
     request: @ticket else @request,
     session: @id,
     value: @link.agreed.value,
-    checksum: @link.agreed.checksum,
+    checksum: with_revision(@link.agreed.checksum, revision),
     previous: @previous,
     first_session: @first_session,
   }

@@ -9,6 +9,7 @@ pub type HubSave<Name: Key + Owned + Copy, T: Owned + Copy, Edit: Owned + Copy> 
   shadows: List<Packed<T, Edit>>,
   sessions: List<SavedSession<Name, Edit>>,
   resyncs_owed: Map<Name, Id>,
+  revision: u32 = 0,
 }
 
 HubSave is Equal
@@ -32,6 +33,7 @@ data HubSaveV1<Name: Key + Owned + Copy, T: Owned + Copy, Edit: Owned + Copy> {
   shadows: List<Packed<T, Edit>>,
   sessions: List<SavedSession<Name, Edit>>,
   resyncs_owed: Map<Name, Id>,
+  revision: u32 = 0,
 }
 
 pub HubSaveV1<Name: Coded<F>, T: Coded<F>, Edit: Coded<F>> is Coded {
@@ -39,8 +41,8 @@ pub HubSaveV1<Name: Coded<F>, T: Coded<F>, Edit: Coded<F>> is Coded {
 }
 
 fn HubSaveV1.upgraded(take self) -> HubSave<Name, T, Edit> {
-  HubSaveV1 { working, next_count, shadows, sessions, resyncs_owed } = take self
-  HubSave { working, next_count, shadows, sessions, resyncs_owed }
+  HubSaveV1 { working, next_count, shadows, sessions, resyncs_owed, revision } = take self
+  HubSave { working, next_count, shadows, sessions, resyncs_owed, revision }
 }
 
 data SavedSession<Name: Key + Owned + Copy, Edit: Owned + Copy> {
@@ -76,6 +78,7 @@ pub fn Hub.save(self, working: T) -> HubSave<Name, T, Edit> {
     shadows: chain,
     sessions,
     resyncs_owed: @resyncs_owed,
+    revision: @differ.revision,
   }
 }
 
@@ -85,17 +88,44 @@ pub fn Hub.restore(
   save: HubSave<Name, T, Edit>,
 ) -> (Hub<Name, T, Edit>, T) fails BadSave uses Random {
   claim if succeeds {
-    (hub, working) = result
-    identical(working, save.working) and every _, session in hub.sessions { session.is_suspended }
+    identical(result.1, save.working) and save.revision <= result.0.differ.revision
   }
 
-  claim if succeeds {
-    every saved in save.sessions {
-      result.0.sessions.get(saved.name) is some(session)
-        and session.id == saved.id
-        and identical(session.link.save(), saved.link)
-        and saved.link.fits(result.0.differ, session.link.agreed.value)
+  claim if succeeds and save.revision == result.0.differ.revision {
+    result.0.is_restored_from(save)
+  }
+
+  // No session outlasts an upgrade, so no edit from another revision is merged.
+  claim if succeeds and save.revision < result.0.differ.revision {
+    every _, session in result.0.sessions {
+      session.started_as.count >= save.next_count
+        and identical(session.link.agreed.value, save.working)
     }
+  }
+
+  if save.revision > differ.revision { fail :wrong_checksum }
+  if save.revision == differ.revision { return (Hub.from_save(differ, save), save.working) }
+
+  // Nothing can check that an upgrade left the shadows as it leaves the peers', so each peer
+  // resyncs.
+  var hub = Hub.from_save(differ, save.without_shadows(differ))
+  for name in hub.sessions.keys() { hub.replace_session(name, save.working) }
+  (hub, save.working)
+}
+
+spec fn Hub.is_restored_from(self, save: HubSave<Name, T, Edit>) -> Bool {
+  (every _, session in @sessions { session.is_suspended }) and every saved in save.sessions {
+    @sessions.get(saved.name) is some(session)
+      and session.id == saved.id
+      and identical(session.link.save(), saved.link)
+      and saved.link.fits(@differ, session.link.agreed.value)
+  }
+}
+
+fn Hub.from_save(take differ: Differ<T, Edit>, save: HubSave<Name, T, Edit>) -> Hub<Name, T, Edit>
+    fails BadSave {
+  claim if succeeds {
+    identical(result.differ, old differ) and result.is_restored_from(save)
   }
 
   if not is_count(save.next_count) { fail :contradiction }
@@ -123,7 +153,19 @@ pub fn Hub.restore(
 
   // The earlier run may have given out more ids after the save.
   next_session = Id { ..Id.first(), count: save.next_count }
-  (Hub { differ, next_session, sessions, resyncs_owed: save.resyncs_owed }, save.working)
+  Hub { differ, next_session, sessions, resyncs_owed: save.resyncs_owed }
+}
+
+// Returns this with the working copy in place of every shadow, and no batch in flight.
+fn HubSave.without_shadows(self, differ: Differ<T, Edit>) -> HubSave<Name, T, Edit> {
+  checksum = differ.checksum(@working)
+  sessions = @sessions.map(saved => SavedSession {
+    ..saved,
+    shadow: 0,
+    link: SavedLink { ..saved.link, checksum, in_flight: none },
+  })
+
+  HubSave { ..self, shadows: [:edits([])], sessions }
 }
 
 fn SavedSession.new<Name: Key + Owned + Copy, T: Owned + Copy, Edit: Owned + Copy>(

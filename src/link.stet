@@ -64,7 +64,7 @@ BadDiff is Shown {
 }
 
 // Why a save can't be restored. A wrong checksum means that the save is damaged, or was made with
-// another Differ.
+// another Differ, whose revision wasn't an earlier one.
 pub type BadSave = contradiction | wrong_checksum
 
 BadSave is Shown {
@@ -184,6 +184,20 @@ pub fn Link.restore(
   }
 }
 
+// Returns this with the checksums that its shadows have now, after an upgrade has changed them.
+pub fn SavedLink.with_new_checksums<Edit: Owned + Copy, T: Owned + Copy>(
+  self,
+  differ: Differ<T, Edit>,
+  value: T,
+) -> SavedLink<Edit> fails BadSave {
+  var saved = SavedLink { ..self, checksum: differ.checksum(value) }
+  if edit saved.in_flight is some(batch) {
+    batch.checksum = (patched(differ, value, batch.edits) else fail :contradiction).checksum
+  }
+
+  saved
+}
+
 // Whether the batch applies to this shadow, and both checksums are right.
 pub spec fn SavedLink.fits<Edit: Owned + Copy, T: Owned + Copy>(
   self,
@@ -195,6 +209,10 @@ pub spec fn SavedLink.fits<Edit: Owned + Copy, T: Owned + Copy>(
       differ.all_fit(value, batch.edits)
         and batch.checksum == differ.checksum(differ.after(value, batch.edits))
     }
+}
+
+pub spec fn SavedLink.edits_in_flight(self) -> [Edit] {
+  if @in_flight is some(batch) { batch.edits } else { [] }
 }
 
 pub fn SavedLink.is_possible(self) -> Bool {

@@ -69,6 +69,7 @@ pub data Snapshot<T: Owned + Copy> {
   request: Id,
   session: Id,
   value: T,
+  // Of the value and the hub's revision.
   checksum: u32,
   // How the peer's last session ended, of those since `first_session` in which the hub merged
   // anything. There may be unused ones after it, which a late request can start.

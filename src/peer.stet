@@ -141,7 +141,7 @@ pub fn Peer.receive(edit self, edit working: T, message: ToPeer<T, Edit>) -> Pee
   claim (result is :resynced(_))
     == (message is :snapshot(snapshot)
       and (old self).awaited_snapshot() == snapshot.request
-      and snapshot.checksum == @differ.checksum(snapshot.value))
+      and snapshot.checksum == with_revision(@differ.checksum(snapshot.value), @differ.revision))
 
   claim if result is :resynced(resync) and message is :snapshot(snapshot) {
     receipt = snapshot.receipt_for(old @joined)
@@ -261,7 +261,7 @@ fn Peer.leave(edit self, session: Id) -> PeerOutcome<T, Edit> {
 
 fn Peer.start_session(edit self, edit working: T, snapshot: Snapshot<T>) -> PeerOutcome<T, Edit> {
   link = Link.new(:peer, @differ, snapshot.value)
-  if link.agreed.checksum != snapshot.checksum {
+  if with_revision(link.agreed.checksum, @differ.revision) != snapshot.checksum {
     if @state is :resuming(ticket, _) { @state = :joining(ticket) }
     return :out_of_step
   }

@@ -12,6 +12,7 @@ pub type PeerSave<T: Owned + Copy, Edit: Owned + Copy> {
   shadow: T,
   link: SavedLink<Edit>,
   inherited: Inheritance<T, Edit>?,
+  revision: u32 = 0,
 }
 
 PeerSave is Equal
@@ -38,13 +39,15 @@ data PeerSaveV1<T: Owned + Copy, Edit: Owned + Copy> {
   shadow: T,
   link: SavedLink<Edit>,
   inherited: Inheritance<T, Edit>?,
+  revision: u32 = 0,
 }
 
 pub PeerSaveV1<T: Coded<F>, Edit: Coded<F>> is Coded { working as working_name<(T, Edit), F> }
 
 fn PeerSaveV1.upgraded(take self) -> PeerSave<T, Edit> {
-  PeerSaveV1 { working, request, run, is_joining, joined, shadow, link, inherited } = take self
-  PeerSave { working, request, run, is_joining, joined, shadow, link, inherited }
+  PeerSaveV1 { working, request, run, is_joining, joined, shadow, link, inherited, revision } =
+    take self
+  PeerSave { working, request, run, is_joining, joined, shadow, link, inherited, revision }
 }
 
 // The changes that were in no batch when a Peer was saved. Another run may have sent them since, so
@@ -69,24 +72,44 @@ pub fn Peer.save(self, working: T) -> PeerSave<T, Edit> {
     shadow: @link.agreed.value,
     link: @link.save(),
     inherited: @inherited,
+    revision: @differ.revision,
   }
 }
 
 // Returns the saved peer and its working copy. The peer's earlier run must have stopped.
 pub fn Peer.restore(take differ: Differ<T, Edit>, save: PeerSave<T, Edit>) -> (Peer<T, Edit>, T)
     fails BadSave uses Random {
-  claim succeeds
-    == (save.is_possible() and save.link.is_possible() and save.link.fits(old differ, save.shadow))
+  claim succeeds == (save.is_possible() and save.link.is_possible() and save.fits(old differ))
+  claim if succeeds and save.revision == (old differ).revision {
+    identical(result.0.link.save(), save.link)
+  }
+
+  // An upgraded peer keeps its batch in flight, but sends no edits until it has a new session.
+  claim if succeeds and save.revision < (old differ).revision {
+    result.0.state is :joining(_)
+      and result.0.link.version == save.link.version
+      and identical(result.0.link.edits_in_flight(), save.link.edits_in_flight())
+  }
+
   claim if succeeds {
     (peer, working) = result
     identical(working, save.working)
-      and identical(peer.link.save(), save.link)
       and identical(peer.link.agreed.value, save.shadow)
       and peer.state is not :live(_) | :joining(none)
   }
 
   if not save.is_possible() { fail :contradiction }
-  link = Link.restore(:peer, differ, save.shadow, save.link)
+  if save.revision > differ.revision { fail :wrong_checksum }
+
+  // After an upgrade, the link only serves to tell which changes the hub lacks.
+  is_upgraded = save.revision < differ.revision
+  saved_link = if is_upgraded {
+    save.link.with_new_checksums(differ, save.shadow)
+  } else {
+    save.link
+  }
+
+  link = Link.restore(:peer, differ, save.shadow, saved_link)
   var changes: List<RunChanges<Edit>> = save.inherited?.changes else []
   edits = match save.inherited {
     some(earlier) => differ.diff(earlier.working, save.working)
@@ -100,7 +123,7 @@ pub fn Peer.restore(take differ: Differ<T, Edit>, save: PeerSave<T, Edit>) -> (P
   peer = Peer {
     differ,
     request: save.request,
-    state: if save.is_joining { :joining(ticket) } else { :resuming(ticket, none) },
+    state: if save.is_joining or is_upgraded { :joining(ticket) } else { :resuming(ticket, none) },
     joined: save.joined,
     link,
     run: Run { ..save.run, restores: save.run.restores + 1, own: ticket.run },
@@ -108,6 +131,12 @@ pub fn Peer.restore(take differ: Differ<T, Edit>, save: PeerSave<T, Edit>) -> (P
   }
 
   (peer, save.working)
+}
+
+// Whether the batch in flight applies to the shadow, and the checksums are right or out of date.
+spec fn PeerSave.fits(self, differ: Differ<T, Edit>) -> Bool {
+  if @revision < differ.revision { return differ.all_fit(@shadow, @link.edits_in_flight()) }
+  @revision == differ.revision and @link.fits(differ, @shadow)
 }
 
 fn PeerSave.is_possible(self) -> Bool {

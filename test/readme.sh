@@ -1,7 +1,7 @@
 #!/bin/sh
 # Callers copy the README's examples, so this checks them just as they're written there.
 set -e
-mkdir -p tmp/readme tmp/saving tmp/quiet
+mkdir -p tmp/readme tmp/saving tmp/quiet tmp/upgraded
 
 block() {
   awk -v wanted="$1" '/^```$/ { inside = 0 } inside; /^```stet$/ { inside = ++count == wanted }' README.md |
@@ -15,6 +15,11 @@ rm -f tmp/saving/*.json
 for likes in 0 1 2; do
   test "$(cd tmp/saving && ./app)" = "Plan: $likes at the hub, $((likes + 1)) here"
 done
+
+# The fourth replaces two of the second's lines, and carries on from its saves.
+{ sed '/^data Note/d; /^fn differ()/d' tmp/saving/main.stet; block 4; } > tmp/upgraded/main.stet
+stet build tmp/upgraded/main.stet --dev -o tmp/upgraded/app
+test "$(cd tmp/saving && ../upgraded/app)" = "Plan: 3 at the hub, 4 here"
 
 # The third replaces the second's main. Its second run restores both ends, and its third has a hub
 # that starts afresh.

@@ -35,7 +35,9 @@ pub fn Release.edit_at(edit self, name: Str, change: Edit) {
 
 pub fn Release.save(edit self, name: Str) {
   if @phones.get(name) is some((peer, value)) { @files[name] = @medium.write(peer.save(value)) }
-  if name == "hub" and @server is some((hub, value)) { @files[name] = @medium.write(hub.save(value)) }
+  if name == "hub" and @server is some((hub, value)) {
+    @files[name] = @medium.write(hub.save(value))
+  }
 }
 
 fn Release.open(edit self, name: Str, file: [u8]) {
@@ -89,11 +91,7 @@ fn Release.take_answer(edit self, name: Str, text: Str) {
   }
 }
 
-pub data World<
-  Old: Owned + Copy + Json + Bytes<Anywhere>,
-  OldEdit: Owned + Copy + Json + Bytes<Anywhere>,
-  New: Owned + Copy + Json + Bytes<Anywhere>,
-  NewEdit: Owned + Copy + Json + Bytes<Anywhere>> {
+pub data World<Old: Owned + Copy + Json + Bytes<Anywhere>, OldEdit: Owned + Copy + Json + Bytes<Anywhere>, New: Owned + Copy + Json + Bytes<Anywhere>, NewEdit: Owned + Copy + Json + Bytes<Anywhere>> {
   earlier: Release<Old, OldEdit>,
   later: Release<New, NewEdit>,
 }
@@ -101,13 +99,21 @@ pub data World<
 pub const peers: List<Text> = ["ann", "bo"]
 
 // Returns a hub with this value, and peers that have joined it. All run the earlier release.
-pub fn World.new(earlier: Differ<Old, OldEdit>, later: Differ<New, NewEdit>, value: Old, medium: Medium) -> World<Old, OldEdit, New, NewEdit> {
+pub fn World.new(
+  earlier: Differ<Old, OldEdit>,
+  later: Differ<New, NewEdit>,
+  value: Old,
+  medium: Medium,
+) -> World<Old, OldEdit, New, NewEdit> {
   var world = World {
     earlier: Release { differ: earlier, medium, server: (Hub.new(earlier), value) },
     later: Release { differ: later, medium },
   }
 
-  for name in peers { world.earlier.phones[name] = (Peer.new(earlier, value), value) }
+  for name in peers {
+    world.earlier.phones[name] = (Peer.new(earlier, value), value)
+  }
+
   world.rounds(2)
   world
 }
@@ -131,7 +137,9 @@ pub fn World.take_request(edit self, name: Str, text: Str) {
   @later.take_request(name, text)
 }
 
-pub fn World.answer(edit self, name: Str) -> Text? { @earlier.answer(name) else @later.answer(name) }
+pub fn World.answer(edit self, name: Str) -> Text? {
+  @earlier.answer(name) else @later.answer(name)
+}
 
 pub fn World.take_answer(edit self, name: Str, text: Str) {
   @earlier.take_answer(name, text)

@@ -45,7 +45,7 @@ fn patch<Item: Owned + Copy + Equal>(edit stock: Stock<Item>, change: Change<Ite
 
 pub fn dollars() -> Differ<Stock<InDollars>, Change<InDollars>> { Differ.new(diff, patch) }
 
-pub fn cents() -> Differ<Stock<InCents>, Change<InCents>> { Differ.new(diff, patch) }
+pub fn cents() -> Differ<Stock<InCents>, Change<InCents>> { Differ.new(diff, patch, revision: 1) }
 
 pub fn tea_for_3() -> Stock<InDollars> { Stock { items: [InDollars { name: "tea", price: 3 }] } }
 

@@ -4,7 +4,7 @@ import bytes { Bytes }
 import json { Json }
 import random
 import shadowsync { Differ }
-import ./board { Board, Change, diff, differ, patch }
+import ./board { Board, Change, diff, differ, higher_checksum, patch }
 import ./releases { World, peers }
 import ./shop { InCents, InDollars, Medium, Stock, cents, dollars, tea_for_3 }
 
@@ -28,7 +28,7 @@ fn pinned_patch(edit pinned: Pinned, change: Change) -> Bool {
   fits
 }
 
-fn pinned_differ() -> Differ<Pinned, Change> { Differ.new(pinned_diff, pinned_patch) }
+fn pinned_differ() -> Differ<Pinned, Change> { Differ.new(pinned_diff, pinned_patch, revision: 1) }
 
 test "a new field costs nobody an edit, whichever end gets it first" {
   var world = World(differ(), pinned_differ(), Board { title: "Plan" }, each(Medium.all))
@@ -41,6 +41,31 @@ test "a new field costs nobody an edit, whichever end gets it first" {
 
   right = Pinned { title: "Plan", tallies: Map.of_pairs([("tea", 1)]) }
   world.expect_everywhere(value => value == right)
+}
+
+test "a save whose checksums are wrong is refused, unless its revision is an earlier one" {
+  revision: u32 = each(0, 1, 2)
+  saver = Differ { ..differ(), revision: 1 }
+  var world = World(saver, Differ { ..saver, checksum: higher_checksum, revision }, Board {}, :json)
+  name = each("hub", "ann")
+  if revision == 2 { world.upgrade(name) } else { expect world.upgrade(name) fails :wrong_checksum }
+}
+
+test "a save of a later revision is refused, even if its checksums are right" {
+  var world = World(Differ { ..differ(), revision: 1 }, differ(), Board {}, :json)
+  expect world.upgrade(each("hub", "ann")) fails :wrong_checksum
+}
+
+test "an upgraded peer is still told that its edit in flight was rejected" {
+  var world = World(differ(), pinned_differ(), Board { title: "Plan" }, :json)
+  world.earlier.edit_at("hub", :retitle("Plan", "Theirs"))
+  world.earlier.edit_at("ann", :retitle("Plan", "Mine"))
+  world.take_request("ann", world.request("ann"))
+  _ = world.answer("ann")  // This is lost.
+  for name in ["hub", "ann"] { world.upgrade(name) }
+  world.rounds(5)
+  expect world.later.troubles == [:retitle("Plan", "Mine")]
+  expect world.later.value_at("ann") == Pinned { title: "Theirs" }
 }
 
 fn item_count<Item: Owned + Copy>(stock: Stock<Item>) -> u32 { u32.wrap(stock.items.size) }

@@ -17,7 +17,8 @@ fn saved_alone<Item: Owned + Copy>(
 test "tea that was saved at 3 dollars is restored at 300 cents" {
   medium = each(Medium.all)
   file = medium.write(saved_alone(dollars(), tea_for_3()))
-  (_, stock) = Hub.restore(cents(), try medium.read<ShopSave<InCents>>(file))
+  later = Differ { ..cents(), revision: each(0, 1) }
+  (_, stock) = Hub.restore(later, try medium.read<ShopSave<InCents>>(file))
   expect stock.items == [InCents { name: "tea", price: 300 }]
 }
 

@@ -65,7 +65,9 @@ const sample_peer_save = `{"working":{"title":"Plan","tallies":{"tea":1,"jam":1,
 const sample_hub_save = `{"working":{"title":"Plan","tallies":{"tea":1,"bun":1}},"next_count":1,"shadows":[{"edits":[{"add":["bun",-1]}]}],"sessions":[{"name":"ann","id":{"run":7,"count":0},"started_as":{"run":7,"count":0},"request":{"run":5,"count":0},"run":{"first":5,"restores":0,"own":5},"shadow":0,"link":{"version":1,"checksum":1530571740,"is_last_batch_own":false,"rejected":[],"in_flight":{"edits":[{"add":["bun",1]}],"checksum":471565647}},"first_session":{"run":7,"count":0},"owes_snapshot":false}],"resyncs_owed":{}}`
 
 // The samples are from before saves had versions, and this is how they're written now.
-fn with_versions(sample: Str) -> Text { `{"stet_version":2,` + sample[1..] }
+fn with_versions(sample: Str) -> Text {
+  `{"stet_version":2,` + sample[1..sample.size - 1] + `,"revision":0}`
+}
 
 test "saves' JSON stays the same, and their session can be resumed" {
   peer_json = with_versions(sample_peer_save)
