@@ -1,6 +1,7 @@
 // A save mustn't grow with the number of peers that lack a change.
 
 import json
+import random
 import ./board { Board }
 import ./ends { Client, Server }
 import ./trips { trips }
@@ -50,4 +51,46 @@ test "nor is one edit to a long title" {
   }
 
   expect_small_save(server, clients, 1_000_000)
+}
+
+// Each of these words is in just one change, so it shows how often that change is saved.
+fn word(step: Int) -> Text { "<{step}>" }
+
+test "no change is saved more than a few times, whoever comes and goes" (seed: u32) {
+  var rng = random.new(seed), server = Server()
+  var clients = List.filled_by(24, n => visitor(n, edit server))
+
+  // The hub's last message to each peer, until its batch is no longer in flight.
+  var in_flight = List<Text>.filled(clients.size, "")
+  for step in 0..300 {
+    who = rng.below(clients.size)
+    edit client = clients[who]
+    if rng.chance(0.03) { server.board.title = word(step) }
+    if rng.chance(0.02) { server = Server.restore(server.save()) }
+    if rng.chance(0.1) { client.board.add(word(step + 1000), 1) }
+
+    // Changes that come and go, so that the number of edits says nothing of a shadow's age.
+    name = "tally {rng.below(6)}"
+    server.board.add(name, 1 - 2 * server.board.tally(name))
+
+    for _ in 0..rng.below(6) {
+      if rng.chance(0.5) {
+        message = server.send(client.name)
+        if message is :update(_, _) { in_flight[who] = json.encode(message) }
+        if rng.chance(0.8) { _ = client.receive(message) }
+      } else if server.receive("peer {who}", client.send()) is :merged(_) {
+        in_flight[who] = ""
+      }
+    }
+
+    if step % 30 != 29 { continue }
+    save = json.encode(server.save())
+    batches = in_flight.join("")
+    for earlier in 0..=step {
+      expect save.count(word(earlier)) <= 3 + batches.count(word(earlier))
+
+      // A peer's own edit can also be in its shadow before it's in any later one.
+      expect save.count(word(earlier + 1000)) <= 5 + batches.count(word(earlier + 1000))
+    }
+  }
 }
