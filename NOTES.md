@@ -49,6 +49,7 @@ These are about upgrades, which rule 12 doesn't cover, and the size of a save.
 
 17. Upgrading my app never silently changes what a saved value means, and never loses or doubles a saved
     edit, within the limits that README.md gives.
+18. A save doesn't hold a large change once for each offline peer.
 
 ## Other rules
 - An end has one batch of edits in flight at a time. Later changes wait in the working copy until
@@ -71,6 +72,8 @@ These are about upgrades, which rule 12 doesn't cover, and the size of a save.
 - A backup from two or more restores ago can leave later offline changes `unconfirmed`, since the hub
   keeps only the latest run of each peer. The owner accepts that.
 - A hub's save holds a batch once for each peer that it's in flight to. The owner accepts that too.
+- A hub's save from before it noted when each peer left keeps the order of its shadows. So if it was too
+  large, later saves only shrink as those peers come back or are removed, or the revision is raised.
 - A Peer's saved batch is `unconfirmed` if the hub has merged anything after it, since the hub no longer
   knows which of its edits fitted.
 - What a working copy held when its Peer was made isn't a local change. The first snapshot replaces

@@ -236,10 +236,13 @@ can still read `save.working`. Nothing checks the rest of a save, so store it so
 damage.
 
 **Size and time.** A Peer's save holds the value twice, or three times from a restore until the hub
-answers. A Hub's holds it once, with the shadows as differences, and each peer's batch in flight. A
-shadow is only kept whole if your diff can't reproduce it, as when the checksum notices something
-that diff ignores. Saving a Hub takes a few diffs for each peer, so a busy one should make many
-peers' messages, save once, and then let them all go out.
+answers.
+
+A Hub's holds the value once, with the shadows as differences, and each peer's batch in flight. A
+change is in those differences twice, however many peers lack it, or up to four times if its author
+hasn't caught up since. A shadow is only kept whole if your diff can't reproduce it, as when the
+checksum notices something that diff ignores. Saving a Hub takes a few diffs for each peer, so a busy
+one should make many peers' messages, save once, and then let them all go out.
 
 ## Staying quiet
 An app can ask `needs_to_send` on its timer. After a no it can skip `send`, and the save that goes

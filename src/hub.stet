@@ -24,6 +24,7 @@ internal type Session<T: Owned + Copy, Edit: Owned + Copy> {
   // The peer's run that started it, or last resumed it.
   internal readonly run: Run,
   internal readonly link: Link<T, Edit>,
+  internal readonly taken: Taken,
   // These two are as in a Snapshot.
   internal readonly previous: Ending?,
   internal readonly first_session: Id,
@@ -41,6 +42,12 @@ internal type Session<T: Owned + Copy, Edit: Owned + Copy> {
   internal readonly is_suspended: Bool = false,
 }
 
+// When a link's shadows were taken from the working copy, by the hub's `clock`. Only the peer's own
+// edits have changed them since. A save goes by this to put like shadows together.
+internal data Taken { agreed: Int, in_flight: Int }
+
+fn Taken.at(time: Int) -> Taken { Taken { agreed: time, in_flight: time } }
+
 // A Name is the caller's name for one Peer, such as the id of a device or a browser tab. A Hub
 // can't be copied, since an earlier copy would merge edits again if it were put back.
 pub unique type Hub<Name: Key + Owned + Copy, T: Owned + Copy, Edit: Owned + Copy> {
@@ -49,6 +56,8 @@ pub unique type Hub<Name: Key + Owned + Copy, T: Owned + Copy, Edit: Owned + Cop
   internal readonly sessions: Map<Name, Session<T, Edit>> = Map(),
   // The session that each peer's next message will ask it to leave.
   internal readonly resyncs_owed: Map<Name, Id> = Map(),
+  // Counts the times that a shadow has been taken from the working copy.
+  internal readonly clock: Int = 0,
 }
   // So no id is given out twice. A restored hub has a new run, and goes on with the saved count.
   claim every _, session in @sessions {
@@ -252,7 +261,14 @@ pub fn Hub.send(edit self, name: Name, working: T) -> ToPeer<T, Edit>? fails Bad
   }
 
   if session.is_suspended { return :offer(session.id, @new_id()) }
+  is_repeat = session.link.in_flight is not none
   update = session.link.send(@differ, working)
+  if not is_repeat {
+    @clock += 1
+    session.taken.in_flight = @clock
+    if update.edits.is_empty() { session.taken.agreed = @clock }
+  }
+
   session.owes_update = false
   :update(session.id, update)
 }
@@ -330,6 +346,7 @@ fn Hub.start_session(
   previous = if @sessions.get(name) is some(session) { session.last_used() } else { none }
   first_session = @sessions.get(name)?.first_session else id
   link = Link.new(:hub, @differ, working)
+  @clock += 1
   @sessions[name] = Session {
     id,
     started_as: id,
@@ -337,6 +354,7 @@ fn Hub.start_session(
     ticket,
     run,
     link,
+    taken: Taken.at(@clock),
     previous,
     first_session,
   }
@@ -378,9 +396,13 @@ fn Hub.receive_update(
 
   // Edits are acknowledged each time that they arrive, since the last answer may have been lost.
   if not update.edits.is_empty() { session.owes_update = true }
+  is_acknowledgment = update.version > session.link.version
   match session.link.receive(@differ, edit working, update) {
     :ignored => :ignored
-    :merged(report) => :merged(report)
+    :merged(report) => {
+      if is_acknowledgment { session.taken.agreed = session.taken.in_flight }
+      :merged(report)
+    }
     :out_of_step => {
       @resyncs_owed[name] = id
       :out_of_step

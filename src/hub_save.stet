@@ -55,6 +55,8 @@ data SavedSession<Name: Key + Owned + Copy, Edit: Owned + Copy> {
   // Its place in `shadows`.
   shadow: Size,
   link: SavedLink<Edit>,
+  // An earlier release's saves don't have this.
+  taken: Taken? = none,
   previous: Ending?,
   first_session: Id,
   owes_snapshot: Bool,
@@ -65,7 +67,8 @@ data SavedSession<Name: Key + Owned + Copy, Edit: Owned + Copy> {
 pub fn Hub.save(self, working: T) -> HubSave<Name, T, Edit> {
   var shadows = List<read links.Shadow<T>>()
   for _, session in @sessions { shadows.push(session.link.agreed) }
-  Packing { chain, places } = packing.pack(@differ, working, shadows)
+  times = @sessions.map((_, session) => session.taken.agreed)
+  Packing { chain, places } = packing.pack(@differ, working, shadows, times)
 
   var sessions = List<SavedSession<Name, Edit>>()
   for name, session in @sessions {
@@ -153,7 +156,8 @@ fn Hub.from_save(take differ: Differ<T, Edit>, save: HubSave<Name, T, Edit>) -> 
 
   // The earlier run may have given out more ids after the save.
   next_session = Id { ..Id.first(), count: save.next_count }
-  Hub { differ, next_session, sessions, resyncs_owed: save.resyncs_owed }
+  clock = sessions.map((_, session) => session.taken.in_flight).max() else 0
+  Hub { differ, next_session, sessions, resyncs_owed: save.resyncs_owed, clock }
 }
 
 // Returns this with the working copy in place of every shadow, and no batch in flight.
@@ -182,6 +186,7 @@ fn SavedSession.new<Name: Key + Owned + Copy, T: Owned + Copy, Edit: Owned + Cop
     run: session.run,
     shadow,
     link: session.link.save(),
+    taken: session.taken,
     previous: session.previous,
     first_session: session.first_session,
     owes_snapshot: session.owes_snapshot,
@@ -200,6 +205,7 @@ fn Session.restore<Name: Key + Owned + Copy, T: Owned + Copy, Edit: Owned + Copy
     ticket: saved.ticket,
     run: saved.run,
     link: Link.restore(:hub, differ, shadow, saved.link),
+    taken: saved.taken else Taken.at(saved.shadow),
     previous: saved.previous,
     first_session: saved.first_session,
     owes_snapshot: saved.owes_snapshot,
@@ -214,6 +220,8 @@ fn Session.restore<Name: Key + Owned + Copy, T: Owned + Copy, Edit: Owned + Copy
 fn Session.is_possible(self) -> Bool {
   is_up_to(@first_session, @started_as)
     and is_up_to(@started_as, @id)
+    and is_count(@taken.in_flight)
+    and @taken.agreed <= @taken.in_flight
     and (@is_at_start() or not @owes_snapshot)
     and (@previous is not some(ending)
       or (is_up_to(@first_session, ending.session) and ending.session.count < @started_as.count))

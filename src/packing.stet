@@ -13,32 +13,41 @@ pub data Packing<T: Owned + Copy, Edit: Owned + Copy> {
   places: List<Size>,
 }
 
+// `times` says when each shadow was taken from the working copy.
 pub fn pack<T: Owned + Copy, Edit: Owned + Copy>(
   differ: Differ<T, Edit>,
   working: T,
   shadows: [read Shadow<T>],
+  times: [Int],
 ) -> Packing<T, Edit> {
-  // This puts like shadows together, so a large change that many peers lack isn't kept for each.
-  // The furthest behind goes first, so that the other differences run the way that edits did.
-  ranks = shadows.map(shadow => (-differ.diff(shadow.value, working).size, shadow.checksum))
-  order = List.filled_by(shadows.size, at => at).sorted_by(at => ranks[at])
+  require times.size == shadows.size
+
+  // The chain goes back to the oldest shadow, and then follows the working copy's history, so it
+  // passes each change once in each direction. Diffs couldn't find that order, since nothing says
+  // how large an edit is.
+  order = List.filled_by(shadows.size, at => at).sorted_by(at => times[at])
 
   var chain = List<Packed<T, Edit>>(), places = List<Size>.filled(shadows.size, 0)
   var last = Shadow { value: working, checksum: differ.checksum(working) }
+  var latest_by_checksum = Map<u32, Size>()
   for at in order {
     shadow = shadows[at]
-    if chain.is_empty() or not are_same(differ, last, shadow) {
-      edits = differ.diff(last.value, shadow.value)
-      if patched(differ, last.value, edits) is some(rebuilt) and are_same(differ, rebuilt, shadow) {
-        chain.push(:edits(edits))
-        last = rebuilt
-      } else {
-        chain.push(:whole(shadow.value))
-        last = shadow
-      }
+    if latest_by_checksum.get(shadow.checksum) is some(twin)
+        and are_same(differ, shadows[twin], shadow) {
+      places[at] = places[twin]
+      continue
     }
 
-    places[at] = chain.size - 1
+    latest_by_checksum[shadow.checksum] = at
+    places[at] = chain.size
+    edits = differ.diff(last.value, shadow.value)
+    if patched(differ, last.value, edits) is some(rebuilt) and are_same(differ, rebuilt, shadow) {
+      chain.push(:edits(edits))
+      last = rebuilt
+    } else {
+      chain.push(:whole(shadow.value))
+      last = shadow
+    }
   }
 
   Packing { chain, places }

@@ -2,12 +2,17 @@ import json
 import xxh
 import /tests/board { Board, Change, diff, differ, no_checksum }
 
-// Packs the boards, and expects to get them back.
-fn packed(own: Differ<Board, Change>, working: Board, boards: [Board]) -> Packing<Board, Change> {
+// Packs the boards, and expects to get them back. By default, they were taken in order.
+fn packed(
+  own: Differ<Board, Change>,
+  working: Board,
+  boards: [Board],
+  times: List<Int>? = none,
+) -> Packing<Board, Change> {
   shadows = boards.map(board => Shadow { value: board, checksum: own.checksum(board) })
   var borrowed = List<read Shadow<Board>>()
   for shadow in shadows { borrowed.push(shadow) }
-  packing = pack(own, working, borrowed)
+  packing = pack(own, working, borrowed, times else List.filled_by(boards.size, at => at))
   values = unpack(own, working, packing.chain)
   for at, shadow in shadows {
     value = values[packing.places[at]]
@@ -61,14 +66,16 @@ test "a large change that many peers lack isn't kept for each" {
     boards.push(board)
   }
 
-  chain = packed(differ(), working, boards).chain
+  times = List.filled_by(40, at => if at % 2 == 0 { 100 + at } else { at })
+  chain = packed(differ(), working, boards, times).chain
   expect chain.count(link => not (link is :edits(edits) and edits.size == 1)) == 2
 }
 
 test "a value that only gains entries is kept whole just once" {
-  boards = [2, 0, 3, 1].map(count => board_of(Item.all[..count]))
+  counts: List<Int> = [2, 0, 3, 1]
+  boards = counts.map(count => board_of(Item.all[..count]))
   growing = Differ { ..differ(), diff: growing_diff }
-  chain = packed(growing, board_of(Item.all), boards).chain
+  chain = packed(growing, board_of(Item.all), boards, counts).chain
   expect chain.count(link => link is :whole(_)) == 1
 }
 

@@ -94,3 +94,18 @@ test "no change is saved more than a few times, whoever comes and goes" (seed: u
     }
   }
 }
+
+test "a peer's own change isn't saved more often than the hub's, once that peer is level" {
+  var server = Server()
+  _ = visitor(0, edit server)
+  server.board.add("tea", 1)
+  var ann = visitor(1, edit server)
+  server.board.add("jam", 1)
+  _ = visitor(2, edit server)
+  server.board.add("jam", -1)
+  ann.board.title = word(0)
+  _ = trips(2, edit ann, edit server)
+  server.board.add("bun", 1)
+  _ = visitor(3, edit server)
+  expect json.encode(server.save()).count(word(0)) <= 3
+}

@@ -72,9 +72,11 @@ fn with_versions(sample: Str) -> Text {
 test "saves' JSON stays the same, and their session can be resumed" {
   peer_json = with_versions(sample_peer_save)
   hub_json = with_versions(sample_hub_save)
+    .replace(`,"first_session"`, `,"taken":{"agreed":1,"in_flight":2},"first_session"`)
+  expect json.encode(json.decode_strict<PeerSave<Board, Change>>(peer_json)) == peer_json
+  expect json.encode(json.decode_strict<HubSave<Text, Board, Change>>(hub_json)) == hub_json
   peer_save = json.decode_strict<PeerSave<Board, Change>>(each(sample_peer_save, peer_json))
   hub_save = json.decode_strict<HubSave<Text, Board, Change>>(each(sample_hub_save, hub_json))
-  expect json.encode(peer_save) == peer_json and json.encode(hub_save) == hub_json
   var server = Server.restore(hub_save), ann = Client("ann")
   ann.restore(peer_save)
   expect trips(4, edit ann, edit server).is_seamless()
