@@ -1,4 +1,4 @@
-// A save mustn't grow with the number of peers that lack a change.
+// A save mustn't grow with the number of peers that lack a change, or with the number of launches.
 
 import json
 import random
@@ -108,4 +108,17 @@ test "a peer's own change isn't saved more often than the hub's, once that peer 
   server.board.add("bun", 1)
   _ = visitor(3, edit server)
   expect json.encode(server.save()).count(word(0)) <= 3
+}
+
+test "a peer's save doesn't grow as she adds a letter in each of 200 launches" {
+  set_time_limit(120s)
+  var server = Server(Board { title: "a".repeat(100_000) }), ann = visitor(0, edit server)
+  for _ in 0..200 {
+    ann.restart()
+    ann.board.title.add("b")
+    expect json.encode(ann.save()).size < 1_000_000
+  }
+
+  expect trips(4, edit ann, edit server).is_seamless()
+  expect server.board.title == "a".repeat(100_000) + "b".repeat(200) and ann.board == server.board
 }
