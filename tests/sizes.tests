@@ -4,7 +4,7 @@ import json
 import random
 import ./board { Board }
 import ./ends { Client, Server }
-import ./trips { trips }
+import ./trips { plan, trips }
 
 // Returns a peer that has joined, and gone offline once both ends said no.
 fn visitor(n: Int, edit server: Server) -> Client {
@@ -121,4 +121,25 @@ test "a peer's save doesn't grow as she adds a letter in each of 200 launches" {
 
   expect trips(4, edit ann, edit server).is_seamless()
   expect server.board.title == "a".repeat(100_000) + "b".repeat(200) and ann.board == server.board
+}
+
+type Deed = retitle | add | take_away | send
+
+test "whatever a peer does offline, its save is no larger for being launched more often" (
+  launches: List<List<Deed>>,
+) {
+  var (_, ann) = plan()
+  for n in 0..20 * launches.size {
+    for deed in launches[n % launches.size] {
+      match deed {
+        :retitle => ann.board.title = word(n)
+        :add => ann.board.add("tea", 1)
+        :take_away => ann.board.add("tea", -1)
+        :send => _ = ann.send()
+      }
+    }
+
+    ann.restart()
+    expect json.encode(ann.save()).size < 1500
+  }
 }
