@@ -4,6 +4,10 @@
 - Is it enough that an app's own record around a save has to say `is_saved = true`? Without that, Stet
   writes no versions, and an upgrade is silently skipped. A save can only notice that by code that makes
   `stet check` stop the app after every change to its types, so for now README.md just gives the rule.
+- Is it all right that changes which cancel out among a Peer's joined launches aren't reported? Say that a
+  backup's third offline launch added a tea, which later reached the hub. Ann goes back to that backup,
+  takes the tea away and restarts. The hub keeps it, and only `replaced` shows that she took it away.
+  That bends rule 10, but a save that could tell would have to grow with the launches.
 
 ## Rules that must always hold
 1. No edit of mine is applied twice, however messages are lost, repeated, delayed or reordered.
@@ -49,7 +53,7 @@ These are about upgrades, which rule 12 doesn't cover, and the size of a save.
 
 17. Upgrading my app never silently changes what a saved value means, and never loses or doubles a saved
     edit, within the limits that README.md gives.
-18. A save doesn't hold a large change once for each offline peer.
+18. A save doesn't grow with the number of launches, or hold a large change once for each offline peer.
 
 ## Other rules
 - An end has one batch of edits in flight at a time. Later changes wait in the working copy until
@@ -67,8 +71,8 @@ These are about upgrades, which rule 12 doesn't cover, and the size of a save.
   handle. A Peer isn't settled until its session has been resumed.
 - A Peer that was saved while it waited for a snapshot asks for a new one. It ignores any that were sent
   to its earlier run, which may have used them.
-- Until a restored Peer hears from the hub, it keeps each earlier run's changes apart. So `unconfirmed`
-  or `unsent` may list an edit from one run, and then one that undoes it from the next.
+- Until a restored Peer hears from the hub, it keeps its first two runs' changes apart from the rest. So
+  `unconfirmed` or `unsent` may list an edit from one run, and then one that undoes it from the next.
 - A backup from two or more restores ago can leave later offline changes `unconfirmed`, since the hub
   keeps only the latest run of each peer. The owner accepts that.
 - A hub's save holds a batch once for each peer that it's in flight to. The owner accepts that too.

@@ -228,15 +228,20 @@ trips, whose messages are `:ignored`, and then edits, conflicts and reports go o
 - An end's earlier run must have stopped before you restore it. Its late messages may still arrive.
 - An app that goes back to a save must discard any later ones.
 - If a peer goes back to a backup, and is saved and restored again before it reaches the hub, the
-  changes in between may be `unconfirmed` too. That takes a backup from two or more restores ago.
+  changes in between may be `unconfirmed` too. That takes a backup from two or more restores ago, or
+  one that holds offline changes from three or more launches.
+- The rule behind that: until it hears from the hub, a Peer keeps apart the changes of its first two
+  launches that made any. Those of later launches are joined into one net change, all of which is
+  `unconfirmed` if the hub may have taken any of it. Changes since the latest restore are never joined.
 
 **A bad save.** Restoring fails with `:contradiction` if the save contradicts itself, and with
 `:wrong_checksum` if its shadows don't match the Differ's checksum, but see "Upgrading your app". You
 can still read `save.working`. Nothing checks the rest of a save, so store it somewhere that detects
 damage.
 
-**Size and time.** A Peer's save holds the value twice, or three times from a restore until the hub
-answers.
+**Size and time.** A Peer's save holds the value twice, and its batch in flight. From a restore until
+the hub answers, it holds the value three times, and up to three lists of edits, however often it's
+launched.
 
 A Hub's holds the value once, with the shadows as differences, and each peer's batch in flight. A
 change is in those differences twice, however many peers lack it, or up to four times if its author

@@ -231,12 +231,14 @@ pub fn Link.accounts_for(self, receipt: Receipt) -> Bool {
   receipt.version <= @version or (receipt.version - 1 == @version and @in_flight is not none)
 }
 
+// Returns the shadow, with any batch in flight applied.
+pub fn Link.latest_value(self) -> read T {
+  if @in_flight is some(batch) { batch.shadow.value } else { @agreed.value }
+}
+
 // Returns the changes that are in no batch yet.
 pub fn Link.unsent(self, differ: Differ<T, Edit>, working: T) -> List<Edit> {
-  match @in_flight {
-    some(batch) => differ.diff(batch.shadow.value, working)
-    none => differ.diff(@agreed.value, working)
-  }
+  differ.diff(@latest_value(), working)
 }
 
 // Whether the other end has acknowledged every change in `working`.

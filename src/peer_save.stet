@@ -53,12 +53,17 @@ fn PeerSaveV1.upgraded(take self) -> PeerSave<T, Edit> {
 // The changes that were in no batch when a Peer was saved. Another run may have sent them since, so
 // they're kept apart from later ones until the hub has answered.
 internal data Inheritance<T: Owned + Copy, Edit: Owned + Copy> {
-  // Oldest first. There are several if the peer was saved again before the hub answered.
+  // Oldest first. There are several if the peer was saved again before the hub answered. All but
+  // the last fit in turn, from the link's latest shadow.
   changes: List<RunChanges<Edit>>,
   // The working copy as it was restored.
   working: T,
 }
 
+// The changes of any more runs than this are joined, so that a save doesn't grow with each launch.
+const runs_kept_apart = 2
+
+// Joined changes go by the first of their runs, so they're in doubt if any of them is.
 internal data RunChanges<Edit: Owned + Copy> { run: Run, edits: List<Edit> }
 
 // Returns a save of the peer and its working copy.
@@ -117,6 +122,8 @@ pub fn Peer.restore(take differ: Differ<T, Edit>, save: PeerSave<T, Edit>) -> (P
   }
 
   if not edits.is_empty() { changes.push(RunChanges { run: save.run, edits }) }
+  var inherited = Inheritance { changes, working: save.working }
+  inherited.join_later_runs(differ, link)
 
   // The hub won't accept this ticket, but the one that it offers instead can only be for this run.
   ticket = Id.first()
@@ -127,7 +134,7 @@ pub fn Peer.restore(take differ: Differ<T, Edit>, save: PeerSave<T, Edit>) -> (P
     joined: save.joined,
     link,
     run: Run { ..save.run, restores: save.run.restores + 1, own: ticket.run },
-    inherited: Inheritance { changes, working: save.working },
+    inherited,
   }
 
   (peer, save.working)
@@ -145,6 +152,22 @@ fn PeerSave.is_possible(self) -> Bool {
     and runs.all(run => run.first == @request.run and is_count(run.restores))
     and runs.map(run => run.restores).is_sorted()
     and (@joined is not none or (@is_joining and @link.version == 0 and @link.in_flight is none))
+}
+
+// Puts the net change in place of the later runs' changes. That starts sooner if a run's don't fit,
+// as when the app's patch would refuse them.
+fn Inheritance.join_later_runs(edit self, differ: Differ<T, Edit>, link: Link<T, Edit>) {
+  if @changes.size < 2 { return }
+  var value = copy link.latest_value(), kept = 0
+  for changes in @changes[..min(runs_kept_apart, @changes.size - 1)] {
+    var next = copy value
+    if not differ.apply(edit next, changes.edits).is_empty() { break }
+    value = next
+    kept += 1
+  }
+
+  @changes.truncate(kept + 1)
+  @changes[kept].edits = differ.diff(value, @working)
 }
 
 // Sorts out the changes of a restored peer, when the hub may have merged some that it has no record

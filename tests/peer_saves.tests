@@ -1,7 +1,7 @@
 import bytes
 import json
-import shadowsync { PeerSave, ToHub, ToPeer }
-import ./board { Board, Change }
+import shadowsync { Differ, Peer, PeerSave, ToHub, ToPeer }
+import ./board { Board, Change, differ, patch }
 import ./ends { Client, Server }
 import ./trips { Order, Story, board_with, plan, trips }
 
@@ -140,6 +140,47 @@ test "an offline run's changes are unconfirmed once that run or a later one has 
   ann.restore(save)
   ann.board.add("milk", 1)
   expect trips(3, edit ann, edit server).hands_back(["tea", "jam"], ["milk"])
+}
+
+test "later changes are only in doubt if a backup has changes from three runs or more" {
+  var (server, ann) = plan()
+  saved = ["tea", "jam", "milk", "oats"][..each(1..=4)]
+  for name in saved {
+    ann.restart()
+    ann.board.add(name, 1)
+  }
+
+  backup = ann.save()
+  _ = trips(3, edit ann, edit server)
+  ann.restore(backup)
+  for name in ["rice", "salt"] {
+    ann.board.add(name, 1)
+    ann.restart()
+  }
+
+  ann.board.add("bun", 1)
+  story = trips(3, edit ann, edit server)
+  if saved.size < 3 {
+    expect story.hands_back(saved, ["rice", "salt", "bun"])
+  } else {
+    expect story.hands_back(saved + ["rice", "salt"], ["bun"])
+  }
+}
+
+fn fussy_patch(edit board: Board, change: Change) -> Bool {
+  change is not :retitle(_, "Rude") and patch(edit board, change)
+}
+
+test "a change that the app's patch refuses doesn't spoil later saves" {
+  var (server, ann) = plan()
+  for title in ["Rude", "A", "B", "C", "Polite"] {
+    ann.board.title = title
+    ann.peer = Peer.restore(Differ { ..differ(), patch: fussy_patch }, ann.save()).0
+  }
+
+  server.hub.remove("ann")
+  expect trips(3, edit ann, edit server).resyncs is [resync]
+    and resync.unconfirmed == [:retitle("Plan", "A"), :retitle("A", "B"), :retitle("B", "Polite")]
 }
 
 type Gap = not_joined | removed | afresh
