@@ -9,6 +9,8 @@ data Recount { item: Text, before: Int?, after: Int? }
 
 fn recounts(before: Shopping, after: Shopping) -> List<Recount> {
   Set.of(before.keys() + after.keys())
+    .keys()
+    .sorted()
     .map(item => Recount { item, before: before.get(item), after: after.get(item) })
     .filter(change => change.before != change.after)
 }
@@ -93,4 +95,44 @@ test "a jam in each of 200 launches is one unsent edit" {
   expect ann.sync(edit shop) is [resync]
     and resync.unsent == [Recount { item: "jam", before: none, after: 200 }]
     and resync.unconfirmed.is_empty()
+}
+
+type Item = eggs | jam | milk
+type Count = Int where 0 <= it <= 2
+
+// What Ann sets each item to in one launch. With 0, she crosses it off.
+type Launch = List<(Item, Count)>
+
+fn Phone.make_changes(edit self, launch: Launch) {
+  for (item, count) in launch {
+    if count == 0 { _ = @list.swap_remove(item.name) } else { @list[item.name] = count }
+  }
+}
+
+test "after going back to a backup, restarts make no difference to what's handed back" (
+  before_backup: (Launch, Launch),
+  launches: List<Launch>,
+  last: Launch,
+) {
+  var (shop, ann) = after_backup()
+  _ = ann.sync(edit shop)
+  level = copy ann.list
+  ann.make_changes(before_backup.0)
+  ann.restore(ann.save())
+  halfway = copy ann.list
+  ann.make_changes(before_backup.1)
+  backup = ann.save()
+  ann.list["bun"] = 1
+  _ = ann.sync(edit shop)
+
+  ann.restore(backup)
+  for launch in launches {
+    ann.make_changes(launch)
+    ann.restore(ann.save())
+  }
+
+  ann.make_changes(last)
+  [resync] = ann.sync(edit shop) else panic("an older save costs one resync")
+  expect resync.unsent == recounts(backup.working, resync.replaced)
+  expect resync.unconfirmed == recounts(level, halfway) + recounts(halfway, backup.working)
 }
