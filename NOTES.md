@@ -72,7 +72,7 @@ These are about upgrades, which rule 12 doesn't cover, and the size of a save.
 - A Peer that was saved while it waited for a snapshot asks for a new one. It ignores any that were sent
   to its earlier run, which may have used them.
 - Until a restored Peer hears from the hub, it keeps its first two runs' changes apart from the rest. So
-  `unconfirmed` or `unsent` may list an edit from one run, and then one that undoes it from the next.
+  `unconfirmed` may list an edit from one run, and then one that undoes it from the next.
 - A backup from two or more restores ago can leave later offline changes `unconfirmed`, since the hub
   keeps only the latest run of each peer. The owner accepts that.
 - A hub's save holds a batch once for each peer that it's in flight to. The owner accepts that too.

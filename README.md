@@ -92,7 +92,8 @@ peer's. It just receives the edit that replaces it.
 save, the peer's working copy may be replaced with the hub's. `:resynced` hands back what that took
 away:
 - `unsent` has the changes that the hub doesn't have, so applying them again can't apply them twice.
-  They came after any rejected or `unconfirmed` edits, and may build on those or undo them.
+  They're one net change, however many launches they span. They came after any rejected or
+  `unconfirmed` edits, and may build on those or undo them.
 - `unconfirmed` has the edits that were in flight to a hub which has since started afresh or removed
   the peer, and a save's changes whose fate isn't known. The hub may or may not have applied them.
 - `replaced` is the old working copy.

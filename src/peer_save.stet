@@ -187,8 +187,19 @@ fn Inheritance.leftovers(
 
   Leftovers {
     unconfirmed: (link.in_flight?.edits else []) + edits_in(@changes[..doubtful]),
-    unsent: edits_in(@changes[doubtful..]) + differ.diff(@working, working),
+    unsent: differ.diff(@value_after(doubtful, differ, link), working),
   }
+}
+
+// Returns the working copy as it was after the first `count` of the changes.
+fn Inheritance.value_after(self, count: Size, differ: Differ<T, Edit>, link: Link<T, Edit>) -> T {
+  if count == @changes.size { return @working }
+  var value = copy link.latest_value()
+  if not differ.apply(edit value, edits_in(@changes[..count])).is_empty() {
+    panic("these fitted when the peer was restored")
+  }
+
+  value
 }
 
 fn edits_in<Edit: Owned + Copy>(runs: [RunChanges<Edit>]) -> List<Edit> {
