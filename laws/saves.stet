@@ -1,19 +1,19 @@
-// Proves that no save, however it's damaged, makes restoring panic. Each law returns whether the
-// save was accepted.
+// Proves that no save, however it's damaged, makes restoring panic, at any revision. Those laws
+// return whether the save was accepted.
 
-import ../shadowsync { Hub, HubSave, Peer, PeerSave }
+import ../shadowsync { Differ, Hub, HubSave, Peer, PeerSave }
 import ./two_ends { Gain, Presses, differ }
 
-pub fn restores_peer(save: PeerSave<Presses, Gain>) -> Bool {
+pub fn restores_peer(save: PeerSave<Presses, Gain>, revision: u32) -> Bool {
   claim never panics
 
-  _ = Peer.restore(differ(), save) catch _ { return false }
+  _ = Peer.restore(Differ { ..differ(), revision }, save) catch _ { return false }
   true
 }
 
-pub fn restores_hub(save: HubSave<Text, Presses, Gain>) -> Bool {
+pub fn restores_hub(save: HubSave<Text, Presses, Gain>, revision: u32) -> Bool {
   claim never panics
 
-  _ = Hub.restore(differ(), save) catch _ { return false }
+  _ = Hub.restore(Differ { ..differ(), revision }, save) catch _ { return false }
   true
 }

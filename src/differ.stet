@@ -37,7 +37,11 @@ pub fn Differ.new<T: Owned + Copy + Json, Edit: Owned + Copy>(
 
 // What a snapshot's checksum is sent as, so that a peer with another revision refuses it, even one
 // from before revisions. The odd factor spreads them out, since an app's checksums may be small.
-pub fn with_revision(checksum: u32, revision: u32) -> u32 { checksum ^ (revision *% 0x9e3779b9) }
+pub fn with_revision(checksum: u32, revision: u32) -> u32 { checksum +% revision *% 0x9e3779b9 }
+
+claim every checksum: u32, one: u32, other: u32 {
+  (with_revision(checksum, one) == with_revision(checksum, other)) == (one == other)
+}
 
 // Applies each edit that fits, in order, and returns those that don't.
 pub fn Differ.apply(self, edit value: T, edits: [Edit]) -> List<Edit> {

@@ -240,6 +240,12 @@ pub fn Hub.send(edit self, name: Name, working: T) -> ToPeer<T, Edit>? fails Bad
     }
   }
 
+  claim if succeeds and result is :snapshot(snapshot) {
+    shadow = @sessions[name].link.agreed
+    identical(snapshot.value, shadow.value)
+      and snapshot.checksum == with_revision(shadow.checksum, @differ.revision)
+  }
+
   // A message that's skipped after a no would have had nothing in it.
   claim if (old self).knows(name) and not (old self).needs_to_send(name, working) {
     succeeds and result is :update(_, update) and update.edits.is_empty()

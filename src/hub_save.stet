@@ -100,10 +100,7 @@ pub fn Hub.restore(
 
   // No session outlasts an upgrade, so no edit from another revision is merged.
   claim if succeeds and save.revision < result.0.differ.revision {
-    every _, session in result.0.sessions {
-      session.started_as.count >= save.next_count
-        and identical(session.link.agreed.value, save.working)
-    }
+    every _, session in result.0.sessions { save.came_before(session) }
   }
 
   if save.revision > differ.revision { fail :wrong_checksum }
@@ -112,8 +109,23 @@ pub fn Hub.restore(
   // Nothing can check that an upgrade left the shadows as it leaves the peers', so each peer
   // resyncs.
   var hub = Hub.from_save(differ, save.without_shadows(differ))
-  for name in hub.sessions.keys() { hub.replace_session(name, save.working) }
+  names = hub.sessions.keys()
+  for done, name in names {
+    invariant hub.differ.revision > save.revision
+    invariant hub.next_session.count == save.next_count + done and hub.clock <= (1 << 56) + done
+    invariant every other: Name { hub.sessions.has(other) == names.has(other) }
+    invariant every earlier in names[..done] { save.came_before(hub.sessions[earlier]) }
+
+    hub.replace_session(name, save.working)
+  }
+
   (hub, save.working)
+}
+
+// Whether a session has an id that the saved hub hadn't given out, and starts from its working
+// copy.
+spec fn HubSave.came_before(self, session: Session<T, Edit>) -> Bool {
+  session.id.count >= @next_count and identical(session.link.agreed.value, @working)
 }
 
 spec fn Hub.is_restored_from(self, save: HubSave<Name, T, Edit>) -> Bool {
@@ -139,6 +151,7 @@ fn Hub.from_save(take differ: Differ<T, Edit>, save: HubSave<Name, T, Edit>) -> 
     invariant every _, session in sessions {
       session.is_suspended
         and session.id.count < save.next_count
+        and is_count(session.taken.in_flight)
         and if session.owes_snapshot { session.link.version == 0 }
     }
 

@@ -103,6 +103,11 @@ pub fn Peer.restore(take differ: Differ<T, Edit>, save: PeerSave<T, Edit>) -> (P
       and peer.state is not :live(_) | :joining(none)
   }
 
+  // So a save doesn't grow with each launch.
+  claim if succeeds {
+    result.0.inherited is some(inherited) and inherited.changes.size <= 3
+  }
+
   if not save.is_possible() { fail :contradiction }
   if save.revision > differ.revision { fail :wrong_checksum }
 
