@@ -49,7 +49,8 @@ These are about asking an end whether it needs to send.
 16. Rules 1 to 13 hold for those ends too, so they're never silent with different copies. If the hub
     has forgotten a peer, that takes one round trip that the app gets through unprompted.
 
-These are about upgrades, which rule 12 doesn't cover, and the size of a save.
+These are about upgrades, and the size of a save. Rule 12 doesn't cover an upgrade, and ends only come
+level or fall silent once they have the same revision.
 
 17. Upgrading my app never silently changes what a saved value means, and never loses or doubles a saved
     edit, within the limits that README.md gives.
@@ -66,7 +67,7 @@ These are about upgrades, which rule 12 doesn't cover, and the size of a save.
 - The hub's copy survives a resync. Two copies on their own are a hub and one peer.
 - A peer from before saves were added can't resume a session, so upgrade peers before a hub is restored.
   It can still read a newer hub's snapshots as JSON, but not always as bytes.
-- A release from before saves had versions can't read a newer save.
+- A release of this package from before saves had versions can't read a newer save.
 - The messages that resume a session after a restore are `:ignored`, so apps have no new outcome to
   handle. A Peer isn't settled until its session has been resumed.
 - A Peer that was saved while it waited for a snapshot asks for a new one. It ignores any that were sent

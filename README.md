@@ -378,12 +378,18 @@ headings is about one call, whatever the message or the save holds.
   update has just arrived in its session.
 - `peers()` lists each peer that `send` has a message for, once. A call for one peer leaves the others'
   sessions alone.
-- No save makes restoring panic (laws/saves.stet). If it succeeds, the end has the save's working copy,
-  versions and batches in flight, and its shadows match the saved checksums. That a good save is
-  accepted is only tested.
-- A restored hub neither merges nor sends a session's edits until that's resumed. An out-of-date
-  request to resume leaves the session's id and shadows alone. Judging whether it's safe to resume is
-  only tested.
+- No save makes restoring panic (laws/saves.stet). If it succeeds, the end has the save's working copy.
+  At the same revision, it also has the save's versions and batches in flight, and its shadows match the
+  saved checksums. That a good save is accepted is only tested.
+- A save of a later revision is refused. After one of an earlier revision, a Peer keeps its shadow and its
+  batch in flight, and waits for a snapshot. Each of a Hub's sessions is then a new one, which starts from
+  the working copy. That it keeps the old ones' receipts is only tested.
+- A snapshot carries the hub's revision in its checksum. A peer with another revision refuses it, if the
+  two ends' checksums of the value are the same.
+- A hub that's restored at the same revision neither merges nor sends a session's edits until that's
+  resumed. An out-of-date request to resume leaves the session's id and shadows alone. Judging whether
+  it's safe to resume is only tested.
+- A Peer that has just been restored holds at most three lists of its earlier launches' changes.
 - If a snapshot shows that the hub has forgotten a restored peer, the changes from its save are all
   `unconfirmed`, and only later ones are `unsent`. Finding the save's changes is only tested.
 
@@ -434,7 +440,11 @@ Peer or a Hub.
 
 Making a save, and all that "Saving" promises about whole runs, are only tested. A hub and two peers
 are saved and restored at random, with and without a checksum, and runs with a restart are compared
-with the same runs without one.
+with the same runs without one. The sizes of saves are only tested too, and so is `unsent` being the net
+change across launches.
+
+That your upgrades reach everything in a save is tested on generated saves. That ends lose and double
+nothing as they upgrade is tested on random runs with two releases of an app.
 
 That ends which only send on a yes do come level and fall silent is only tested, on those random
 networks, with and without restores. slow/main.stet times asking.
