@@ -234,6 +234,7 @@ trips, whose messages are `:ignored`, and then edits, conflicts and reports go o
 - The rule behind that: until it hears from the hub, a Peer keeps apart the changes of its first two
   launches that made any. Those of later launches are joined into one net change, all of which is
   `unconfirmed` if the hub may have taken any of it. Changes since the latest restore are never joined.
+  Joined changes that cancel out aren't listed, even if the hub took one of them before you went back.
 
 **A bad save.** Restoring fails with `:contradiction` if the save contradicts itself, and with
 `:wrong_checksum` if its shadows don't match the Differ's checksum, but see "Upgrading your app". You
@@ -245,7 +246,7 @@ the hub answers, it holds the value three times, and up to three lists of edits,
 launched.
 
 A Hub's holds the value once, with the shadows as differences, and each peer's batch in flight. A
-change is in those differences twice, however many peers lack it, or up to four times if its author
+change is in those differences at most twice, however many peers lack it, or four times if its author
 hasn't caught up since. A shadow is only kept whole if your diff can't reproduce it, as when the
 checksum notices something that diff ignores. Saving a Hub takes a few diffs for each peer, so a busy
 one should make many peers' messages, save once, and then let them all go out.
