@@ -354,6 +354,15 @@ package a release before you give a record its first version.
   `type OldSave = distinct PeerSave<…>` with a line of its own. Write its `value` out, and that's a
   save with versions.
 
+## Limits
+- Stet can't read back JSON that's nested more than 100 levels deep. If a peer's edits can nest your value
+  that deeply, have `patch` refuse them, or the hub's saves and snapshots will be unreadable.
+- A relay may sort your JSON's keys. But one that respells numbers or strings, such as `1.0` as `1`, can
+  keep a peer from joining, because the checksum may no longer match.
+- Idle messages repeat the last batch's rejections, so they stay large after a large batch is rejected.
+- A restored Peer can't talk to a hub from before this package had saves, and a peer from then can't resume
+  its session with a restored Hub. So upgrade both ends before you restore either.
+
 ## What's proved
 The proofs are about sample values, and don't cover your own diff and patch. They use the counters in
 laws/, and "Merging and resyncing" uses the demo's shopping list too. Each point under the first three
