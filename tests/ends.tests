@@ -2,6 +2,7 @@
 
 import shadowsync { Hub, HubOutcome, HubSave, Peer, PeerOutcome, PeerSave, ToHub, ToPeer }
 import ./board { Board, Change, differ }
+import ./transport { damaged_answer }
 
 pub data Server { hub: Hub<Text, Board, Change>, board: Board }
 pub data Client { name: Text, peer: Peer<Board, Change>, board: Board = Board {} }
@@ -60,4 +61,9 @@ pub fn Client.sync(edit self, edit server: Server) -> PeerOutcome<Board, Change>
   message = @send()
   _ = server.receive(@name, message)
   @receive(server.send(@name))
+}
+
+// Has the client find that the hub's shadow disagrees with its own.
+pub fn Client.disagree_with(edit self, edit server: Server) {
+  expect @receive(damaged_answer(server.send(@name))) == :out_of_step
 }

@@ -3,7 +3,7 @@ import json
 import shadowsync { Differ, Hub, HubSave }
 import ./board { Board, Change, differ, higher_checksum }
 import ./ends { Client, Server }
-import ./relay { relayed }
+import ./transport { damaged_request, relayed }
 import ./trips { Order, board_with, plan, trips }
 
 type Save = HubSave<Text, Board, Change>
@@ -76,9 +76,7 @@ test "a hub that's saved while a peer joins sends it one snapshot" {
 test "a resync that the hub owed when it was saved still happens" {
   var (server, ann) = plan()
   ann.board.add("tea", 1)
-  var message = ann.send()
-  if edit message is :update(_, update) { update.checksum ^= 1 }
-  expect server.receive("ann", message) == :out_of_step
+  expect server.receive("ann", damaged_request(ann.send())) == :out_of_step
   server = Server.restore(server.save())
   expect server.send("ann") is :resync(_)
 }

@@ -10,7 +10,7 @@ import shadowsync { ToHub, ToPeer }
 import ./board { Board, Change, differ }
 import ./ends { Client, Server }
 import ./ledger { Ledger }
-import ./relay { relayed }
+import ./transport { relayed }
 
 type Action =
   | edit_peer

@@ -6,7 +6,8 @@ import json { Json }
 import shadowsync { HubSave, PeerSave }
 import ./board { Board, Change }
 import ./ends { Client, Server }
-import ./shop { InCents, Medium, Stock }
+import ./shop { InCents, Stock }
+import ./transport { Medium }
 import ./trips { board_with, trips }
 
 // The hub has merged Ann's tea, and its answer with a bun was lost. She has since added one tally

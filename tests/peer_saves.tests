@@ -3,6 +3,7 @@ import json
 import shadowsync { Differ, Peer, PeerSave, ToHub, ToPeer }
 import ./board { Board, Change, differ, patch }
 import ./ends { Client, Server }
+import ./transport { damaged_request }
 import ./trips { Order, Story, board_with, plan, trips }
 
 type Save = PeerSave<Board, Change>
@@ -202,18 +203,11 @@ test "all of a current save's changes are unconfirmed if the hub has no record o
   expect story.hands_back(["tea", "jam", "milk"], ["bun"])
 }
 
-// Has the client find that the hub's shadow disagrees with its own.
-fn disagree(edit client: Client, edit server: Server) {
-  var message = server.send(client.name)
-  if edit message is :update(_, update) { update.checksum ^= 1 }
-  expect client.receive(message) == :out_of_step
-}
-
 test "a save that's made during a resync hands back its changes as unsent, but only once" {
   var (server, ann) = plan()
   ann.board.add("tea", 1)
   _ = ann.send()
-  disagree(edit ann, edit server)
+  ann.disagree_with(edit server)
   ann.board.add("jam", 1)
   save = ann.save()
   request = ann.send()
@@ -230,7 +224,7 @@ test "a save that's made during a resync hands back its changes as unsent, but o
 test "a peer that's restored during a resync ignores the answers that an earlier run got" {
   var (server, ann) = plan()
   ann.board.add("tea", 1)
-  disagree(edit ann, edit server)
+  ann.disagree_with(edit server)
   save = ann.save()
   ann.restore(save)
   var late = List<ToPeer<Board, Change>>()
@@ -248,8 +242,7 @@ test "a peer that's restored during a resync ignores the answers that an earlier
 test "a session whose shadows disagree isn't resumed" {
   var (server, ann) = plan()
   ann.board.add("tea", 1)
-  var damaged = ann.send()
-  if edit damaged is :update(_, update) { update.checksum ^= 1 }
+  damaged = damaged_request(ann.send())
   ann.restart()
   _ = ann.sync(edit server)
   expect server.receive("ann", damaged) == :out_of_step
@@ -281,7 +274,7 @@ test "a restored peer's later resyncs take no longer, and leave nothing unconfir
   for _ in 0..2 {
     ann.board.add("tea", 1)
     _ = ann.send()
-    disagree(edit ann, edit server)
+    ann.disagree_with(edit server)
     expect trips(1, edit ann, edit server).hands_back([], ["tea"])
     _ = trips(1, edit ann, edit server)
   }

@@ -1,14 +1,9 @@
 // Many servers and databases sort the keys of the JSON that passes through them.
 
-import json { Json }
 import shadowsync { Differ, Hub, Peer, PeerOutcome, Report }
 import ./board { Board, Change }
 import ./ends { Client, Server }
-
-pub fn relayed<Message: Json + Owned>(message: Message) -> Message {
-  sorted = json.sort_keys(json.encode(message)) else panic("the relay can't parse the message")
-  json.try_decode<Message>(sorted) else panic("the message can't be read with its keys sorted")
-}
+import ./transport { relayed }
 
 fn relayed_sync(edit client: Client, edit server: Server) -> PeerOutcome<Board, Change> {
   message = relayed(client.send())

@@ -4,7 +4,7 @@
 import bytes { Anywhere, Bytes }
 import json { Json }
 import shadowsync { Differ, Hub, HubSave, Peer, PeerSave, ToHub, ToPeer }
-import ./shop { Medium }
+import ./transport { Medium }
 
 pub data Release<T: Owned + Copy + Json + Bytes<Anywhere>, Edit: Owned + Copy + Json + Bytes<Anywhere>> {
   differ: Differ<T, Edit>,

@@ -7,7 +7,7 @@ import random { Rng }
 import shadowsync { Differ, Hub, HubSave, Peer, PeerSave, Resync, ToHub, ToPeer }
 import ./board { Board, Change, differ, no_checksum }
 import ./ends { Client, Server }
-import ./relay { relayed }
+import ./transport { damaged_request, relayed }
 
 type Action =
   | edit_peer
@@ -148,9 +148,9 @@ fn World.undergo(edit self, event: Event, who: Size) {
       (hub, board) = Hub.restore(@differ, relayed(@backups[at]))
       @server = Server { hub, board }
     }
-    :damage => if edit @members[who].to_hub.last() is :update(_, update) {
+    :damage => if edit @members[who].to_hub.last() is some(message) and message is :update(_, _) {
       // Both the damaged message and a sound one can arrive.
-      update.checksum ^= 1
+      message = damaged_request(message)
       @deliver_to_hub(who, @members[who].to_hub.size - 1)
       @act(:peer_sends, who)
     }

@@ -1,15 +1,11 @@
 import shadowsync { Differ, Hub, Resync, ToHub }
 import ./board { Board, Change, diff, differ, patch }
 import ./ends { Client, Server }
-
-fn with_wrong_checksum(take message: ToHub<Change>) -> ToHub<Change> {
-  if edit message is :update(_, update) { update.checksum ^= 1 }
-  message
-}
+import ./transport { damaged_request }
 
 // Makes the round trips in which the client learns that it's out of step, and then joins again.
 fn resync(edit client: Client, edit server: Server) -> Resync<Board, Change> {
-  message = with_wrong_checksum(client.send())
+  message = damaged_request(client.send())
   _ = server.receive(client.name, message)
   expect client.receive(server.send(client.name)) == :out_of_step
   rejoin(edit client, edit server)
@@ -19,13 +15,6 @@ fn rejoin(edit client: Client, edit server: Server) -> Resync<Board, Change> {
   :resynced(handed_back) = client.sync(edit server) else panic("no snapshot came")
   expect client.board == server.board
   handed_back
-}
-
-// Has the client find that the hub's shadow disagrees with its own.
-fn disagree(edit client: Client, edit server: Server) {
-  var message = server.send(client.name)
-  if edit message is :update(_, update) { update.checksum ^= 1 }
-  expect client.receive(message) == :out_of_step
 }
 
 test "when the hub finds that the shadows disagree, the peer gets back all that wasn't applied" {
@@ -75,7 +64,7 @@ test "an edit that the hub applied isn't handed back, though its acknowledgment 
   ann.board.add("tea", 1)
   _ = server.receive("ann", ann.send())
   ann.board.add("jam", 1)
-  disagree(edit ann, edit server)
+  ann.disagree_with(edit server)
   handed_back = rejoin(edit ann, edit server)
   expect handed_back.unsent == [:add("jam", 1)] and handed_back.unconfirmed.is_empty()
   expect ann.board.tally("tea") == 1
@@ -86,7 +75,7 @@ test "a rejection is reported by the resync if its acknowledgment was lost" {
   server.board.title = "Supper"
   ann.board.title = "Lunch"
   _ = server.receive("ann", ann.send())
-  disagree(edit ann, edit server)
+  ann.disagree_with(edit server)
   handed_back = rejoin(edit ann, edit server)
   expect handed_back.rejected_there == [:retitle("", "Lunch")] and handed_back.unsent.is_empty()
 }
@@ -97,7 +86,7 @@ test "a resync reports only the part of a batch that was rejected" {
   ann.board.title = "Lunch"
   ann.board.add("tea", 1)
   _ = server.receive("ann", ann.send())
-  disagree(edit ann, edit server)
+  ann.disagree_with(edit server)
   handed_back = rejoin(edit ann, edit server)
   expect handed_back.rejected_there == [:retitle("", "Lunch")]
   expect handed_back.unsent.is_empty() and handed_back.unconfirmed.is_empty()
@@ -118,7 +107,7 @@ test "an edit that was handed back isn't applied if its message turns up later" 
   var server = Server(), ann = Client.joined("ann", edit server)
   ann.board.add("tea", 1)
   late = ann.send()
-  disagree(edit ann, edit server)
+  ann.disagree_with(edit server)
   expect rejoin(edit ann, edit server).unsent == [:add("tea", 1)]
   expect server.receive("ann", late) == :unknown_session
   expect server.board == Board {}
@@ -127,7 +116,7 @@ test "an edit that was handed back isn't applied if its message turns up later" 
 
 test "changes made while the peer waits for its snapshot are handed back too" {
   var server = Server(), ann = Client.joined("ann", edit server)
-  disagree(edit ann, edit server)
+  ann.disagree_with(edit server)
   _ = server.receive("ann", ann.send())
   _ = server.send("ann")  // This is lost.
   ann.board.add("tea", 1)
@@ -277,7 +266,7 @@ test "a request from before the last resync doesn't cause another" {
 
 fn server_owing_resync() -> Server {
   var server = Server(), ann = Client.joined("ann", edit server)
-  expect server.receive("ann", with_wrong_checksum(ann.send())) == :out_of_step
+  expect server.receive("ann", damaged_request(ann.send())) == :out_of_step
   server
 }
 

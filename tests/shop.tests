@@ -1,6 +1,6 @@
 // Two releases of a shop's app. The first keeps its prices in dollars, and the second in cents.
 
-import bytes { Anywhere, Bytes }
+import bytes { Bytes }
 import json { Json }
 import shadowsync { Differ }
 
@@ -48,19 +48,3 @@ pub fn dollars() -> Differ<Stock<InDollars>, Change<InDollars>> { Differ.new(dif
 pub fn cents() -> Differ<Stock<InCents>, Change<InCents>> { Differ.new(diff, patch, revision: 1) }
 
 pub fn tea_for_3() -> Stock<InDollars> { Stock { items: [InDollars { name: "tea", price: 3 }] } }
-
-pub type Medium = json | bytes
-
-pub fn Medium.write<T: Json + Bytes<Anywhere>>(self, value: T) -> List<u8> {
-  match self {
-    :json => json.encode(value).into_bytes()
-    :bytes => bytes.encode(value)
-  }
-}
-
-pub fn Medium.read<T: Owned + Json + Bytes<Anywhere>>(self, file: [u8]) -> T? {
-  match self {
-    :json => json.try_decode<T>(try file.utf8())
-    :bytes => bytes.try_decode<T>(file)
-  }
-}

@@ -6,7 +6,8 @@ import random
 import shadowsync { Differ }
 import ./board { Board, Change, diff, differ, higher_checksum, patch }
 import ./releases { World, peers }
-import ./shop { InCents, InDollars, Medium, Stock, cents, dollars, tea_for_3 }
+import ./shop { InCents, InDollars, Stock, cents, dollars, tea_for_3 }
+import ./transport { Medium }
 
 // A Board in the next release.
 data Pinned is Json, Bytes {

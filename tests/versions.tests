@@ -3,7 +3,8 @@
 import bytes { Anywhere, Bytes }
 import json { Json }
 import shadowsync { Differ, Hub, HubSave, PeerSave }
-import ./shop { Change, InCents, InDollars, Medium, Stock, cents, dollars, tea_for_3 }
+import ./shop { Change, InCents, InDollars, Stock, cents, dollars, tea_for_3 }
+import ./transport { Medium }
 
 type ShopSave<Item: Owned + Copy> = HubSave<Text, Stock<Item>, Change<Item>>
 
