@@ -1,23 +1,23 @@
 import json { Json }
 import shadowsync { Differ, Hub, HubSave, Peer, PeerSave, ToHub }
 import ./board { Board, Change, differ, higher_checksum }
-import ./ends { Client, Server }
+import ./ends { Client, Server, joined_client }
 import ./trips { plan, trips }
 
 // Returns ends that have something in every part of their saves. They only retitle, since the
 // board's patch can overflow on a huge tally.
 fn busy_ends() -> (Server, Client) {
   var (server, ann) = plan()
-  var bo = Client.joined("bo", edit server)
-  bo.board.title = "Bo's"
+  var bo = joined_client("bo", edit server)
+  bo.value.title = "Bo's"
   _ = trips(1, edit bo, edit server)
-  bo = Client.joined("bo", edit server)
-  ann.board.title = "Mine"
+  bo = joined_client("bo", edit server)
+  ann.value.title = "Mine"
   _ = server.receive("ann", ann.send())
   _ = server.send("ann")
-  ann.board.title = "Offline"
+  ann.value.title = "Offline"
   ann.restart()
-  ann.board.title = "Restored"
+  ann.value.title = "Restored"
   (server, ann)
 }
 
@@ -54,7 +54,7 @@ test "a peer's save with any number wrong is refused, or else the peer catches u
     }
 
     _ = trips(6, edit ann, edit server)
-    expect ann.board == server.board
+    expect ann.value == server.value
   }
 
   expect refused > 0
@@ -67,13 +67,13 @@ test "a hub's save with any number wrong is refused, or else its peer catches up
     save = json.try_decode<HubSave<Text, Board, Change>>(misprints(json.encode(server.save()))[n])
       else continue
     expect save.working.title == "Bo's"
-    server = Server.restore(save) catch _ {
+    server.restore(save) catch _ {
       refused += 1
       continue
     }
 
     _ = trips(6, edit ann, edit server)
-    expect ann.board == server.board
+    expect ann.value == server.value
   }
 
   expect refused > 0
@@ -100,7 +100,7 @@ test "a hub's save that contradicts itself is refused" {
     (`"count":1},"receipt"`, `"count":0},"receipt"`),
     (`"title":"Bo's"`, `"title":"Cy's"`),
   )
-  expect Server.restore(altered(server.save(), words, replacement)) fails :contradiction
+  expect Server.from_save(differ(), altered(server.save(), words, replacement)) fails :contradiction
 }
 
 test "a peer's save that contradicts itself is refused" {
@@ -121,17 +121,17 @@ test "a save whose shadows don't match the checksum is refused, and still has th
   other = Differ { ..differ(), checksum: higher_checksum }
   hub_save = server.save()
   expect Hub.restore(other, hub_save) fails :wrong_checksum
-  expect hub_save.working == server.board
+  expect hub_save.working == server.value
   peer_save = ann.save()
   expect Peer.restore(other, peer_save) fails :wrong_checksum
-  expect peer_save.working == ann.board
+  expect peer_save.working == ann.value
 }
 
 test "nothing that a peer sends spoils the hub's save" (messages: List<ToHub<Change>>) {
   var (server, _) = plan()
   for message in messages {
     _ = server.receive("ann", message)
-    server = Server.restore(server.save())
+    server.restart()
   }
 
   expect server.hub.peers() == ["ann"]

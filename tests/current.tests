@@ -34,10 +34,10 @@ fn World.after(steps: [Step]) -> World {
 
 fn World.take_step(edit self, step: Step, title: Str) {
   match step {
-    :peer_adds => @ann.board.add("tea", 1)
-    :hub_adds => @server.board.add("tea", 1)
-    :peer_retitles => @ann.board.title = title
-    :hub_retitles => @server.board.title = title
+    :peer_adds => @ann.value.add("tea", 1)
+    :hub_adds => @server.value.add("tea", 1)
+    :peer_retitles => @ann.value.title = title
+    :hub_retitles => @server.value.title = title
     :peer_sends => @to_hub = @ann.send()
     :hub_sends => @to_peer = @server.send("ann")
     :to_hub => if @to_hub is some(message) { _ = @server.receive("ann", message) }
@@ -48,7 +48,7 @@ fn World.take_step(edit self, step: Step, title: Str) {
 fn World.restart(edit self, restart: Restart) {
   for _ in 0..if restart == :both_twice { 2 } else { 1 } {
     if restart != :hub { @ann.restart() }
-    if restart != :peer { @server = Server.restore(@server.save()) }
+    if restart != :peer { @server.restart() }
   }
 }
 
@@ -62,7 +62,7 @@ fn expect_seamless(steps: [Step], restart: Restart, order: Order, pace: Pace) {
 
   // After each round trip, the restarted world has been told as much as the plain one had two
   // before.
-  var expected = Story {}, story = restarted.trips(2, order, pace)
+  var expected: Story = Story {}, story = restarted.trips(2, order, pace)
   for _ in 0..4 {
     expected.extend(plain.trips(1, order, pace))
     story.extend(restarted.trips(1, order, pace))
@@ -70,10 +70,10 @@ fn expect_seamless(steps: [Step], restart: Restart, order: Order, pace: Pace) {
   }
 
   expect story == expected and story.is_seamless()
-  expect restarted.server.board == plain.server.board and restarted.ann.board == plain.ann.board
+  expect restarted.server.value == plain.server.value and restarted.ann.value == plain.ann.value
 }
 
-fn Story.extend(edit self, later: Story) {
+fn Story.extend(edit self, later: Story<T, Edit>) {
   @at_peer.extend(later.at_peer)
   @at_hub.extend(later.at_hub)
   @resyncs.extend(later.resyncs)
@@ -101,7 +101,7 @@ test "saving changes nothing, and the same moment gives the same save" (steps: L
   var world = World.after(steps)
   before = (world.ann.save(), world.server.save())
   expect (world.ann.save(), world.server.save()) == before
-  expect before.0.working == world.ann.board and before.1.working == world.server.board
+  expect before.0.working == world.ann.value and before.1.working == world.server.value
   var plain = World.after(steps)
   expect world.trips(3, :peer_first) == plain.trips(3, :peer_first)
 }

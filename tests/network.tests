@@ -7,8 +7,8 @@
 
 import random { Rng }
 import shadowsync { ToHub, ToPeer }
-import ./board { Board, Change, differ }
-import ./ends { Client, Server }
+import ./board { Board, Change }
+import ./ends { Client, Server, new_client, new_server }
 import ./ledger { Ledger }
 import ./transport { relayed }
 
@@ -52,8 +52,8 @@ type World {
 }
 
 fn World.new(seed: u32) -> World {
-  members = ["ann", "bo", "cy"].map(name => Member { client: Client(name) })
-  World { rng: random.new(seed), server: Server(), members }
+  members = ["ann", "bo", "cy"].map(name => Member { client: new_client(name) })
+  World { rng: random.new(seed), server: new_server(), members }
 }
 
 fn World.new_name(edit self, author: Str) -> Text {
@@ -72,19 +72,19 @@ fn World.act(edit self, action: Action, who: Size) {
   match action {
     :edit_peer => {
       tally = @new_name(name)
-      @members[who].client.board.add(tally, 1)
+      @members[who].client.value.add(tally, 1)
       _ = @owed.add(tally)
     }
     :edit_hub => {
       tally = @new_name("hub")
-      @server.board.add(tally, 1)
+      @server.value.add(tally, 1)
       _ = @owed.add(tally)
     }
     :retitle_peer => {
       title = @new_name(name)
       @members[who].retitle(title)
     }
-    :retitle_hub => @server.board.title = @new_name("hub")
+    :retitle_hub => @server.value.title = @new_name("hub")
     :peer_sends => if @may_peer_send(who) { _ = @members[who].send() }
     :hub_sends => if @may_hub_send(who) { _ = @send_to(who) }
     :to_hub => if pick(edit @rng, @members[who].to_hub) is some(message) {
@@ -106,11 +106,11 @@ fn World.may_hub_send(self, who: Size) -> Bool {
 
 fn Member.retitle(edit self, title: Str) {
   // A title that was never sent is its author's to overwrite.
-  if not @ledger.is_in_flight(@client.board.title) {
-    _ = @open_titles.swap_remove(@client.board.title)
+  if not @ledger.is_in_flight(@client.value.title) {
+    _ = @open_titles.swap_remove(@client.value.title)
   }
 
-  @client.board.title = title
+  @client.value.title = title
   _ = @open_titles.add(title)
 }
 
@@ -132,7 +132,7 @@ fn Member.send(edit self) -> ToHub<Change> {
 fn World.send_to(edit self, who: Size) -> ToPeer<Board, Change>? {
   edit member = @members[who]
   listings = @server.hub.peers().count(name => name == member.client.name)
-  answer = @server.hub.send(member.client.name, @server.board)
+  answer = @server.hub.send(member.client.name, @server.value)
   expect listings == if answer is none { 0 } else { 1 }
   message = try answer
   if message is :update(_, update) {
@@ -158,13 +158,13 @@ fn World.suffer(edit self, fault: Fault, who: Size) {
       @deliver_to_peer(who, :update(session, damaged))
     }
     :restart_hub => {
-      @server = Server(@server.board)
+      @server.start_afresh()
       for edit member in @members { member.ledger.hub_forgot() }
     }
     :restart_peer => {
       // The app loses its working copy, and with it whatever the hub doesn't have yet.
-      @owed.retain(tally => not tally.starts_with(name) or @server.board.tallies.has(tally))
-      @members[who].client = Client(name)
+      @owed.retain(tally => not tally.starts_with(name) or @server.value.tallies.has(tally))
+      @members[who].client = new_client(name)
       @members[who].open_titles.clear()
       @members[who].ledger.peer_restarted()
     }
@@ -178,33 +178,33 @@ fn World.suffer(edit self, fault: Fault, who: Size) {
 fn World.deliver_to_hub(edit self, who: Size, sent: ToHub<Change>) {
   message = if @has_relay { relayed(sent) } else { sent }
   edit member = @members[who]
-  before = copy @server.board
+  before = copy @server.value
   outcome = @server.receive(member.client.name, message)
   if outcome is :out_of_step | :unknown_session { @alarms += 1 }
   if outcome is :merged(report) {
     expect report.applied.all(change => is_by(member.client.name, change))
-    member.ledger.hub_merged(message, report, before, @server.board)
+    member.ledger.hub_merged(message, report, before, @server.value)
     member.close_titles(report.applied)
     for title in titles_in(report.applied) { expect @titles.add(title) }
   } else {
-    expect @server.board == before
+    expect @server.value == before
   }
 }
 
 fn World.deliver_to_peer(edit self, who: Size, sent: ToPeer<Board, Change>) {
   message = if @has_relay { relayed(sent) } else { sent }
   edit member = @members[who]
-  before = copy member.client.board
+  before = copy member.client.value
   match member.client.receive(message) {
-    :ignored => { expect member.client.board == before }
+    :ignored => { expect member.client.value == before }
     :out_of_step => {
       @alarms += 1
-      expect member.client.board == before
+      expect member.client.value == before
     }
     :merged(report) => {
       received = report.applied + report.rejected_here
       expect not received.any(change => is_by(member.client.name, change))
-      member.ledger.peer_merged(message, report, before, member.client.board)
+      member.ledger.peer_merged(message, report, before, member.client.value)
       member.close_titles(report.rejected_there)
     }
     :resynced(resync) => {
@@ -220,10 +220,10 @@ fn World.deliver_to_peer(edit self, who: Size, sent: ToPeer<Board, Change>) {
       expect resync.replaced == before
       expect resync.unsent.all(change => is_by(member.client.name, change))
       expect not titles_in(resync.unsent).any(title => @titles.has(title))
-      rejected = differ().apply(edit member.client.board, resync.unsent)
+      rejected = member.client.apply(resync.unsent)
       member.close_titles(resync.rejected_there + resync.unconfirmed + rejected)
       for change in resync.unconfirmed {
-        if change is :add(tally, _) and not @server.board.tallies.has(tally) {
+        if change is :add(tally, _) and not @server.value.tallies.has(tally) {
           _ = @owed.swap_remove(tally)
         }
       }
@@ -242,7 +242,7 @@ fn titles_in(changes: [Change]) -> List<Text> {
 }
 
 fn World.boards(self) -> List<Board> {
-  @members.map(member => member.client.board) + [@server.board]
+  @members.map(member => member.client.value) + [@server.value]
 }
 
 fn World.expect_nothing_twice(self) {
@@ -265,10 +265,10 @@ fn World.settle(edit self) {
   }
 
   @expect_nothing_twice()
-  expect @boards().all(board => board == @server.board)
-  expect @owed.all(tally => @server.board.tallies.has(tally))
+  expect @boards().all(board => board == @server.value)
+  expect @owed.all(tally => @server.value.tallies.has(tally))
   expect @members.all(member => member.open_titles.is_empty())
-  expect @members.all(member => member.client.peer.is_settled(member.client.board))
+  expect @members.all(member => member.client.peer.is_settled(member.client.value))
   expect not @members.any(member => member.client.needs_to_send())
   expect not @members.any(member => @server.needs_to_send(member.client.name))
 }
@@ -305,7 +305,7 @@ test "a bad network alone loses nothing, repeats nothing and causes no resync" (
 test "a relay that sorts keys causes no resync" (seed: u32) {
   var world = World(seed)
   world.has_relay = true
-  for name in ["hub tea", "hub jam"] { world.server.board.add(name, 1) }
+  for name in ["hub tea", "hub jam"] { world.server.value.add(name, 1) }
   world.run([])
   expect world.alarms == 0 and world.members.all(member => member.resyncs == 1)
 }

@@ -4,8 +4,8 @@ import bytes { Bytes }
 import codec
 import json { Json }
 import shadowsync { HubSave, PeerSave }
-import ./board { Board, Change }
-import ./ends { Client, Server }
+import ./board { Board, Change, differ }
+import ./ends { Server, new_client }
 import ./shop { InCents, Stock }
 import ./transport { Medium }
 import ./trips { board_with, trips }
@@ -19,11 +19,11 @@ fn from_base64(text: Str) -> List<u8> { codec.from_base64(text) else panic("it i
 
 test "old saves of types with no versions are restored with no resync" {
   hub_save = try bytes.try_decode<HubSave<Text, Board, Change>>(from_base64(board_at_hub))
-  var server = Server.restore(hub_save), ann = Client("ann")
+  var server = Server.from_save(differ(), hub_save), ann = new_client("ann")
   ann.restore(try bytes.try_decode<PeerSave<Board, Change>>(from_base64(board_at_peer)))
   expect trips(4, edit ann, edit server).is_seamless()
-  expect server.board == board_with(["tea", "bun", "jam", "milk", "oats", "rice", "salt"])
-  expect ann.board == server.board
+  expect server.value == board_with(["tea", "bun", "jam", "milk", "oats", "rice", "salt"])
+  expect ann.value == server.value
 }
 
 // Each has tea at 300 cents.

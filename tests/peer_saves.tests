@@ -2,30 +2,30 @@ import bytes
 import json
 import shadowsync { Differ, Peer, PeerSave, ToHub, ToPeer }
 import ./board { Board, Change, differ, patch }
-import ./ends { Client, Server }
+import ./ends { joined_client, new_client, new_server }
 import ./transport { damaged_request }
-import ./trips { Order, Story, board_with, plan, trips }
+import ./trips { Order, board_with, hands_back, plan, trips }
 
 type Save = PeerSave<Board, Change>
 
 test "offline edits survive two restores, with no resync" {
   var (server, ann) = plan()
-  ann.board.add("tea", 1)
+  ann.value.add("tea", 1)
   _ = ann.send()  // This is lost.
-  ann.board.add("jam", 1)
+  ann.value.add("jam", 1)
   ann.restore(json.decode<Save>(json.encode(ann.save())))
-  ann.board.add("milk", 1)
+  ann.value.add("milk", 1)
   ann.restore(try bytes.try_decode<Save>(bytes.encode(ann.save())))
-  server.board.add("bun", 1)
+  server.value.add("bun", 1)
   expect trips(4, edit ann, edit server).is_seamless()
-  expect server.board == board_with(["tea", "jam", "milk", "bun"]) and ann.board == server.board
+  expect server.value == board_with(["tea", "jam", "milk", "bun"]) and ann.value == server.value
 }
 
 test "a restored peer is told once of a rejection whose answer was lost" {
   var (server, ann) = plan()
-  server.board.title = "Theirs"
-  ann.board.title = "Mine"
-  ann.board.add("tea", 1)
+  server.value.title = "Theirs"
+  ann.value.title = "Mine"
+  ann.value.add("tea", 1)
   message = ann.send()
   save = ann.save()
   _ = server.receive("ann", message)
@@ -34,37 +34,29 @@ test "a restored peer is told once of a rejection whose answer was lost" {
   story = trips(6, edit ann, edit server, each(Order.all))
   expect story.is_seamless()
   expect story.at_peer.flat_map(report => report.rejected_there) == [:retitle("Plan", "Mine")]
-  expect server.board == board_with(["tea"], "Theirs") and ann.board == server.board
-}
-
-// Whether there was just one resync, and it handed back one more of each of these tallies.
-fn Story.hands_back(self, unconfirmed: [Str], unsent: [Str]) -> Bool {
-  @resyncs is [resync]
-    and resync.rejected_there.is_empty()
-    and resync.unconfirmed == unconfirmed.map(name => Change.add(name, 1))
-    and resync.unsent == unsent.map(name => Change.add(name, 1))
+  expect server.value == board_with(["tea"], "Theirs") and ann.value == server.value
 }
 
 test "an older save's changes are unconfirmed, and those made after restoring it are unsent" {
   var (server, ann) = plan()
-  ann.board.add("tea", 1)
+  ann.value.add("tea", 1)
   save = ann.save()
   _ = trips(each(1, 2), edit ann, edit server)
   ann.restore(save)
-  ann.board.add("jam", 1)
-  expect trips(4, edit ann, edit server, each(Order.all)).hands_back(["tea"], ["jam"])
-  expect server.board == board_with(["tea", "jam"]) and ann.board == server.board
+  ann.value.add("jam", 1)
+  expect hands_back(trips(4, edit ann, edit server, each(Order.all)), ["tea"], ["jam"])
+  expect server.value == board_with(["tea", "jam"]) and ann.value == server.value
 }
 
 test "a change made after restoring isn't taken for one that looks the same" {
   var (server, ann) = plan()
   save = ann.save()
-  ann.board.add("tea", 1)
+  ann.value.add("tea", 1)
   _ = ann.sync(edit server)
   ann.restore(save)
-  ann.board.add("tea", 1)
-  expect trips(4, edit ann, edit server, each(Order.all)).hands_back([], ["tea"])
-  expect server.board == board_with(["tea", "tea"]) and ann.board == server.board
+  ann.value.add("tea", 1)
+  expect hands_back(trips(4, edit ann, edit server, each(Order.all)), [], ["tea"])
+  expect server.value == board_with(["tea", "tea"]) and ann.value == server.value
 }
 
 test "a save from before the peer was removed and rejoined doesn't lock it out" {
@@ -72,29 +64,29 @@ test "a save from before the peer was removed and rejoined doesn't lock it out" 
   save = ann.save()
   server.hub.remove("ann")
   expect trips(2, edit ann, edit server).resyncs.size == 1
-  ann.board.add("tea", 1)
+  ann.value.add("tea", 1)
   _ = ann.sync(edit server)
   ann.restore(save)
-  ann.board.add("jam", 1)
-  expect trips(6, edit ann, edit server, each(Order.all)).hands_back([], ["jam"])
-  expect server.board == board_with(["tea", "jam"]) and ann.board == server.board
+  ann.value.add("jam", 1)
+  expect hands_back(trips(6, edit ann, edit server, each(Order.all)), [], ["jam"])
+  expect server.value == board_with(["tea", "jam"]) and ann.value == server.value
 }
 
 test "a save that's restored twice delivers its changes once" {
   var (server, ann) = plan()
-  ann.board.add("tea", 1)
+  ann.value.add("tea", 1)
   save = ann.save()
   ann.restore(save)
   expect trips(3, edit ann, edit server).is_seamless()
   ann.restore(save)
-  expect trips(3, edit ann, edit server).hands_back(["tea"], [])
-  expect server.board == board_with(["tea"]) and ann.board == server.board
+  expect hands_back(trips(3, edit ann, edit server), ["tea"], [])
+  expect server.value == board_with(["tea"]) and ann.value == server.value
 }
 
 test "a saved batch is unconfirmed once the hub has merged another" {
   var (server, ann) = plan()
-  server.board.title = "Theirs"
-  ann.board.title = "Mine"
+  server.value.title = "Theirs"
+  ann.value.title = "Mine"
   _ = ann.send()
   save = ann.save()
   _ = trips(2, edit ann, edit server)
@@ -106,41 +98,41 @@ test "a saved batch is unconfirmed once the hub has merged another" {
 
 test "changes made after restoring an older save are still unsent after a current one" {
   var (server, ann) = plan()
-  ann.board.add("tea", 1)
+  ann.value.add("tea", 1)
   save = ann.save()
   if each(true, false) { ann.restore(save) }
   _ = trips(3, edit ann, edit server)
   ann.restore(save)
   for name in ["jam", "milk"] {
-    ann.board.add(name, 1)
+    ann.value.add(name, 1)
     ann.restart()
   }
 
-  ann.board.add("bun", 1)
-  expect trips(3, edit ann, edit server).hands_back(["tea"], ["jam", "milk", "bun"])
-  expect server.board == board_with(["tea", "jam", "milk", "bun"]) and ann.board == server.board
+  ann.value.add("bun", 1)
+  expect hands_back(trips(3, edit ann, edit server), ["tea"], ["jam", "milk", "bun"])
+  expect server.value == board_with(["tea", "jam", "milk", "bun"]) and ann.value == server.value
 }
 
 type Sequel = nothing | restart | new_peer
 
 test "an offline run's changes are unconfirmed once that run or a later one has delivered them" {
   var (server, ann) = plan()
-  ann.board.add("tea", 1)
+  ann.value.add("tea", 1)
   ann.restart()
-  ann.board.add("jam", 1)
+  ann.value.add("jam", 1)
   save = ann.save()
   sequel = each(Sequel.all)
   if sequel == :restart { ann.restore(save) }
   _ = trips(3, edit ann, edit server)
   if sequel == :new_peer {
-    ann = Client.joined("ann", edit server)
-    ann.board.add("bun", 1)
+    ann = joined_client("ann", edit server)
+    ann.value.add("bun", 1)
     _ = ann.sync(edit server)
   }
 
   ann.restore(save)
-  ann.board.add("milk", 1)
-  expect trips(3, edit ann, edit server).hands_back(["tea", "jam"], ["milk"])
+  ann.value.add("milk", 1)
+  expect hands_back(trips(3, edit ann, edit server), ["tea", "jam"], ["milk"])
 }
 
 test "later changes are only in doubt if a backup has changes from three runs or more" {
@@ -148,23 +140,23 @@ test "later changes are only in doubt if a backup has changes from three runs or
   saved = ["tea", "jam", "milk", "oats"][..each(1..=4)]
   for name in saved {
     ann.restart()
-    ann.board.add(name, 1)
+    ann.value.add(name, 1)
   }
 
   backup = ann.save()
   _ = trips(3, edit ann, edit server)
   ann.restore(backup)
   for name in ["rice", "salt"] {
-    ann.board.add(name, 1)
+    ann.value.add(name, 1)
     ann.restart()
   }
 
-  ann.board.add("bun", 1)
+  ann.value.add("bun", 1)
   story = trips(3, edit ann, edit server)
   if saved.size < 3 {
-    expect story.hands_back(saved, ["rice", "salt", "bun"])
+    expect hands_back(story, saved, ["rice", "salt", "bun"])
   } else {
-    expect story.hands_back(saved + ["rice", "salt"], ["bun"])
+    expect hands_back(story, saved + ["rice", "salt"], ["bun"])
   }
 }
 
@@ -175,7 +167,7 @@ fn fussy_patch(edit board: Board, change: Change) -> Bool {
 test "a change that the app's patch refuses doesn't spoil later saves" {
   var (server, ann) = plan()
   for title in ["Rude", "A", "B", "C", "Polite"] {
-    ann.board.title = title
+    ann.value.title = title
     ann.peer = Peer.restore(Differ { ..differ(), patch: fussy_patch }, ann.save()).0
   }
 
@@ -189,41 +181,41 @@ type Gap = not_joined | removed | afresh
 test "all of a current save's changes are unconfirmed if the hub has no record of its session" {
   var (server, ann) = plan()
   gap = each(Gap.all)
-  if gap == :not_joined { ann = Client("ann") }
-  ann.board.add("tea", 1)
+  if gap == :not_joined { ann = new_client("ann") }
+  ann.value.add("tea", 1)
   _ = ann.send()
-  ann.board.add("jam", 1)
+  ann.value.add("jam", 1)
   ann.restart()
-  ann.board.add("milk", 1)
+  ann.value.add("milk", 1)
   ann.restart()
-  ann.board.add("bun", 1)
+  ann.value.add("bun", 1)
   if gap == :removed { server.hub.remove("ann") }
-  if gap == :afresh { server = Server(server.board) }
+  if gap == :afresh { server.start_afresh() }
   story = trips(4, edit ann, edit server, each(Order.all))
-  expect story.hands_back(["tea", "jam", "milk"], ["bun"])
+  expect hands_back(story, ["tea", "jam", "milk"], ["bun"])
 }
 
 test "a save that's made during a resync hands back its changes as unsent, but only once" {
   var (server, ann) = plan()
-  ann.board.add("tea", 1)
+  ann.value.add("tea", 1)
   _ = ann.send()
   ann.disagree_with(edit server)
-  ann.board.add("jam", 1)
+  ann.value.add("jam", 1)
   save = ann.save()
   request = ann.send()
   if each(true, false) { _ = server.receive("ann", request) }
   ann.restore(save)
-  expect trips(3, edit ann, edit server).hands_back([], ["tea", "jam"])
+  expect hands_back(trips(3, edit ann, edit server), [], ["tea", "jam"])
   expect server.receive("ann", request) == :ignored
 
   ann.restore(save)
-  expect trips(3, edit ann, edit server).hands_back(["tea", "jam"], [])
-  expect server.board == board_with(["tea", "jam"]) and ann.board == server.board
+  expect hands_back(trips(3, edit ann, edit server), ["tea", "jam"], [])
+  expect server.value == board_with(["tea", "jam"]) and ann.value == server.value
 }
 
 test "a peer that's restored during a resync ignores the answers that an earlier run got" {
   var (server, ann) = plan()
-  ann.board.add("tea", 1)
+  ann.value.add("tea", 1)
   ann.disagree_with(edit server)
   save = ann.save()
   ann.restore(save)
@@ -231,70 +223,70 @@ test "a peer that's restored during a resync ignores the answers that an earlier
   for _ in 0..3 {
     _ = server.receive("ann", ann.send())
     late.push(server.send("ann"))
-    if ann.receive(try late.last()) is :resynced(_) { ann.board.add("tea", 1) }
+    if ann.receive(try late.last()) is :resynced(_) { ann.value.add("tea", 1) }
   }
 
   ann.restore(save)
   for message in late { expect ann.receive(message) == :ignored }
-  expect trips(3, edit ann, edit server).hands_back(["tea"], [])
+  expect hands_back(trips(3, edit ann, edit server), ["tea"], [])
 }
 
 test "a session whose shadows disagree isn't resumed" {
   var (server, ann) = plan()
-  ann.board.add("tea", 1)
+  ann.value.add("tea", 1)
   damaged = damaged_request(ann.send())
   ann.restart()
   _ = ann.sync(edit server)
   expect server.receive("ann", damaged) == :out_of_step
-  expect trips(1, edit ann, edit server).hands_back([], ["tea"])
+  expect hands_back(trips(1, edit ann, edit server), [], ["tea"])
 }
 
 test "an offline run's changes are unconfirmed if the hub has since removed the peer" {
   var (server, ann) = plan()
   earlier = ann.save()
   ann.restart()
-  ann.board.add("tea", 1)
+  ann.value.add("tea", 1)
   save = ann.save()
   _ = trips(3, edit ann, edit server)
   server.hub.remove("ann")
 
   // This breaks the rule about later saves, to leave the hub with a run that never had the tea.
   ann.restore(earlier)
-  ann.board.add("jam", 1)
+  ann.value.add("jam", 1)
   _ = trips(2, edit ann, edit server)
   ann.restore(save)
-  expect trips(2, edit ann, edit server).hands_back(["tea"], [])
+  expect hands_back(trips(2, edit ann, edit server), ["tea"], [])
 }
 
 test "a restored peer's later resyncs take no longer, and leave nothing unconfirmed" {
   var (server, ann) = plan()
-  ann.board.add("jam", 1)
+  ann.value.add("jam", 1)
   ann.restart()
   _ = trips(3, edit ann, edit server)
   for _ in 0..2 {
-    ann.board.add("tea", 1)
+    ann.value.add("tea", 1)
     _ = ann.send()
     ann.disagree_with(edit server)
-    expect trips(1, edit ann, edit server).hands_back([], ["tea"])
+    expect hands_back(trips(1, edit ann, edit server), [], ["tea"])
     _ = trips(1, edit ann, edit server)
   }
 }
 
 test "a save's changes aren't handed back once they've been acknowledged" {
   var (server, ann) = plan()
-  ann.board.add("tea", 1)
+  ann.value.add("tea", 1)
   ann.restart()
   _ = trips(3, edit ann, edit server)
-  ann.board.add("jam", 1)
-  server = Server(server.board)
-  expect trips(2, edit ann, edit server).hands_back(["jam"], [])
+  ann.value.add("jam", 1)
+  server.start_afresh()
+  expect hands_back(trips(2, edit ann, edit server), ["jam"], [])
 }
 
 test "late messages from a peer's earlier runs cause no resync, and deliver nothing twice" {
-  var server = Server(Board { title: "Plan" }), ann = Client("ann")
+  var server = new_server(Board { title: "Plan" }), ann = new_client("ann")
   var late: List<ToHub<Change>> = [ann.send()]
   _ = ann.sync(edit server)
-  ann.board.add("tea", 1)
+  ann.value.add("tea", 1)
   save = ann.save()
   late.push(ann.send())
   for _ in 0..2 {
@@ -311,5 +303,5 @@ test "late messages from a peer's earlier runs cause no resync, and deliver noth
     expect trips(2, edit ann, edit server).is_seamless()
   }
 
-  expect server.board == board_with(["tea"]) and ann.board == server.board
+  expect server.value == board_with(["tea"]) and ann.value == server.value
 }

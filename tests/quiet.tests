@@ -1,8 +1,8 @@
 // Apps that ask before they send, and only send on a yes.
 
-import shadowsync { Differ, Hub, Peer, ToHub, ToPeer }
+import shadowsync { Differ, ToHub, ToPeer }
 import ./board { Board, Change, diff, patch }
-import ./ends { Client, Server }
+import ./ends { Client, Server, joined_client, new_client, new_server }
 import ./trips { Story, board_with }
 
 const ann = 0
@@ -14,8 +14,8 @@ type Room { server: Server, clients: List<Client>, story: Story = Story {} }
 // Returns a hub titled "Plan", which Ann and Bo have joined. Every end says no.
 fn Room.new() -> Room {
   var room = Room {
-    server: Server(Board { title: "Plan" }),
-    clients: [Client("ann"), Client("bo")],
+    server: new_server(Board { title: "Plan" }),
+    clients: [new_client("ann"), new_client("bo")],
   }
 
   _ = room.rounds(3)
@@ -53,7 +53,7 @@ fn Room.is_silent(self) -> Bool {
 
 // Whether every end has this board, and says no.
 fn Room.rests_at(self, board: Board) -> Bool {
-  @is_silent() and @server.board == board and @clients.all(client => client.board == board)
+  @is_silent() and @server.value == board and @clients.all(client => client.value == board)
 }
 
 test "a hundred rounds pass with no message" {
@@ -63,7 +63,7 @@ test "a hundred rounds pass with no message" {
 
 test "a new peer speaks first, and has joined within three rounds" {
   var room = Room()
-  room.clients.push(Client("cy"))
+  room.clients.push(new_client("cy"))
   expect room.clients[cy].needs_to_send() and not room.server.needs_to_send("cy")
   _ = room.rounds(3)
   expect room.rests_at(Board { title: "Plan" })
@@ -71,7 +71,7 @@ test "a new peer speaks first, and has joined within three rounds" {
 
 test "an edit reaches everyone in five messages" {
   var room = Room()
-  room.clients[ann].board.add("tea", 1)
+  room.clients[ann].value.add("tea", 1)
   expect room.clients[ann].needs_to_send() and not room.clients[bo].needs_to_send()
   expect not room.server.needs_to_send("ann") and not room.server.needs_to_send("bo")
   room.peer_speaks(ann)
@@ -85,8 +85,8 @@ test "an edit reaches everyone in five messages" {
 test "a change that's undone before it's sent doesn't count" {
   var room = Room()
   for title in ["Plan B", "Plan"] {
-    room.clients[ann].board.title = title
-    room.server.board.title = title
+    room.clients[ann].value.title = title
+    room.server.value.title = title
     expect room.clients[ann].needs_to_send() == (title != "Plan")
     expect room.server.needs_to_send("bo") == (title != "Plan")
   }
@@ -94,18 +94,18 @@ test "a change that's undone before it's sent doesn't count" {
 
 test "a change that's undone after it's sent still counts" {
   var room = Room()
-  room.clients[ann].board.title = "Plan B"
-  room.server.board.title = "Plan B"
+  room.clients[ann].value.title = "Plan B"
+  room.server.value.title = "Plan B"
   _ = (room.clients[ann].send(), room.server.send("bo"))  // These are lost.
-  room.clients[ann].board.title = "Plan"
-  room.server.board.title = "Plan"
+  room.clients[ann].value.title = "Plan"
+  room.server.value.title = "Plan"
   expect room.clients[ann].needs_to_send() and room.server.needs_to_send("bo")
 }
 
 test "a conflict is reported once, and then everyone falls silent" {
   var room = Room()
-  room.server.board.title = "Theirs"
-  room.clients[ann].board.title = "Mine"
+  room.server.value.title = "Theirs"
+  room.clients[ann].value.title = "Mine"
   _ = room.rounds(4)
   expect room.story.at_peer.flat_map(report => report.rejected_there) == [:retitle("Plan", "Mine")]
   expect room.story.at_peer[0].rejected_there.size == 1
@@ -114,8 +114,8 @@ test "a conflict is reported once, and then everyone falls silent" {
 
 test "asking changes nothing" {
   var room = Room()
-  room.clients[ann].board.add("tea", 1)
-  room.server.board.add("jam", 1)
+  room.clients[ann].value.add("tea", 1)
+  room.server.value.add("jam", 1)
   saves = (room.clients[ann].save(), room.server.save())
   for _ in 0..10 {
     expect room.clients[ann].needs_to_send() and room.server.needs_to_send("ann")
@@ -133,7 +133,7 @@ test "a message that's sent after a no is ignored, and needs no answer" {
 
 test "the hub's acknowledgment is sent again if it's lost" {
   var room = Room()
-  room.clients[ann].board.add("tea", 1)
+  room.clients[ann].value.add("tea", 1)
   room.peer_speaks(ann)
   _ = room.server.send("ann")  // This is lost.
   expect not room.server.needs_to_send("ann")
@@ -143,7 +143,7 @@ test "the hub's acknowledgment is sent again if it's lost" {
 
 test "a peer's acknowledgment is sent again if it's lost" {
   var room = Room()
-  room.server.board.add("tea", 1)
+  room.server.value.add("tea", 1)
   room.hub_speaks(ann)
   expect room.clients[ann].needs_to_send()
   _ = room.clients[ann].send()  // This is lost.
@@ -155,7 +155,7 @@ test "a peer's acknowledgment is sent again if it's lost" {
 test "the hub says no for a peer that it has removed, until one round trip gets through" {
   var room = Room()
   room.server.hub.remove("ann")
-  room.server.board.add("tea", 1)
+  room.server.value.add("tea", 1)
   expect not room.server.needs_to_send("ann")
   room.peer_speaks(ann)
   _ = room.rounds(3)
@@ -165,9 +165,9 @@ test "the hub says no for a peer that it has removed, until one round trip gets 
 test "a late update doesn't spoil that round trip" {
   var room = Room()
   late = room.clients[ann].send()
-  room.clients[ann] = Client("ann")
+  room.clients[ann] = new_client("ann")
   _ = room.rounds(3)
-  room.server = Server(board_with(["tea"]))
+  room.server = new_server(board_with(["tea"]))
   _ = room.clients.pop()
   room.peer_speaks(ann)
   expect room.server.receive("ann", late) == :unknown_session
@@ -179,7 +179,7 @@ test "a restored end speaks until its session is resumed, with no resync" {
   var room = Room()
   (is_peer_restored, is_hub_restored) = each((true, false), (false, true), (true, true))
   if is_peer_restored { room.clients[ann].restart() }
-  if is_hub_restored { room.server = Server.restore(room.server.save()) }
+  if is_hub_restored { room.server.restart() }
   expect room.clients[ann].needs_to_send() == is_peer_restored
   expect room.server.needs_to_send("ann") == is_hub_restored
   _ = room.rounds(3)
@@ -199,12 +199,12 @@ test "the answer that resumes a session is sent again if it's lost" {
 test "a hub that goes back to an older save wakes its peers, even if they have new sessions" {
   var room = Room()
   save = room.server.save()
-  room.clients[ann].board.add("tea", 1)
+  room.clients[ann].value.add("tea", 1)
   room.clients[ann].restart()
-  room.clients[bo] = Client("bo")
+  room.clients[bo] = new_client("bo")
   _ = room.rounds(4)
   expect room.rests_at(board_with(["tea"]))
-  room.server = Server.restore(save)
+  room.server.restore(save)
 
   // Ann is woken, told to leave, given a ticket and sent the snapshot, which she acknowledges.
   _ = room.rounds(5)
@@ -212,8 +212,8 @@ test "a hub that goes back to an older save wakes its peers, even if they have n
 }
 
 test "a peer whose session a late request has replaced is woken, whatever is lost" {
-  var room = Room(), earlier_run = Client("ann")
-  room.server.board.add("tea", 1)
+  var room = Room(), earlier_run = new_client("ann")
+  room.server.value.add("tea", 1)
   expect room.server.receive("ann", earlier_run.send()) == :joined
 
   // The tea is in the new session's snapshot, so the hub has no edits for Ann.
@@ -224,7 +224,7 @@ test "a peer whose session a late request has replaced is woken, whatever is los
 
 test "the acknowledgment of a snapshot is sent again if it's lost" {
   var room = Room()
-  room.clients.push(Client("cy"))
+  room.clients.push(new_client("cy"))
   _ = room.rounds(1)
   _ = room.clients[cy].send()  // This is lost.
   expect room.server.needs_to_send("cy") and not room.clients[cy].needs_to_send()
@@ -233,8 +233,8 @@ test "the acknowledgment of a snapshot is sent again if it's lost" {
 }
 
 test "a hub that answers every message doesn't keep a peer talking" {
-  var server = Server(), client = Client.joined("ann", edit server)
-  if each(false, true) { client.board.add("tea", 1) }
+  var server = new_server(), client = joined_client("ann", edit server)
+  if each(false, true) { client.value.add("tea", 1) }
   expect client.needs_to_send()
   _ = client.sync(edit server)
   expect not client.needs_to_send() and not server.needs_to_send("ann")
@@ -242,7 +242,7 @@ test "a hub that answers every message doesn't keep a peer talking" {
 
 test "once a session has had edits, no number of empty updates needs an answer" {
   var room = Room()
-  room.server.board.add("tea", 1)
+  room.server.value.add("tea", 1)
   _ = room.rounds(2)
   for _ in 0..3 {
     room.hub_speaks(ann)
@@ -252,15 +252,15 @@ test "once a session has had edits, no number of empty updates needs an answer" 
 }
 
 test "ends fall silent on a slow link too, where their messages cross and pile up" {
-  var server = Server(Board { title: "Plan" }), client = Client("ann")
+  var server = new_server(Board { title: "Plan" }), client = new_client("ann")
   var to_hub = List<ToHub<Change>?>.filled(each(1..6), none)
   var to_peer = List<ToPeer<Board, Change>?>.filled(each(1..6), none)
   for spell in 0..4 {
     if spell == 1 { client.restart() }
-    if spell == 2 { server = Server.restore(server.save()) }
+    if spell == 2 { server.restart() }
     if spell == 3 {
-      client.board.add("tea", 1)
-      server.board.add("jam", 1)
+      client.value.add("tea", 1)
+      server.value.add("jam", 1)
     }
 
     for _ in 0..60 {
@@ -273,15 +273,15 @@ test "ends fall silent on a slow link too, where their messages cross and pile u
     expect to_hub.all(message => message is none) and to_peer.all(message => message is none)
   }
 
-  expect server.board == board_with(["tea", "jam"]) and client.board == server.board
+  expect server.value == board_with(["tea", "jam"]) and client.value == server.value
 }
 
 test "a late message doesn't call off an acknowledgment" {
   var room = Room()
-  room.clients[ann].board.add("tea", 1)
+  room.clients[ann].value.add("tea", 1)
   _ = room.rounds(2)
   late = (room.clients[ann].send(), room.server.send("bo"))
-  room.clients[ann].board.add("jam", 1)
+  room.clients[ann].value.add("jam", 1)
   room.peer_speaks(ann)
   room.hub_speaks(bo)
   expect room.server.receive("ann", late.0) == :ignored
@@ -291,7 +291,7 @@ test "a late message doesn't call off an acknowledgment" {
 
 test "a restored hub that has heard from a peer still has to resume its session" {
   var room = Room()
-  room.server = Server.restore(room.server.save())
+  room.server.restart()
   room.peer_speaks(ann)
   expect room.server.needs_to_send("ann")
 }
@@ -303,10 +303,10 @@ fn checksum_of_untitled(board: Board) -> u32 {
 
 test "asking doesn't checksum the changes, as sending does" {
   differ = Differ { diff, patch, checksum: checksum_of_untitled }
-  var server = Server { hub: Hub.new(differ), board: Board {} }
-  var client = Client { name: "ann", peer: Peer.new(differ, Board {}) }
+  var server = Server(differ, Board {})
+  var client = Client("ann", differ, Board {})
   for _ in 0..2 { _ = client.sync(edit server) }
-  client.board.title = "Mine"
-  server.board.title = "Theirs"
+  client.value.title = "Mine"
+  server.value.title = "Theirs"
   expect client.needs_to_send() and server.needs_to_send("ann")
 }

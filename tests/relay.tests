@@ -2,7 +2,7 @@
 
 import shadowsync { Differ, Hub, Peer, PeerOutcome, Report }
 import ./board { Board, Change }
-import ./ends { Client, Server }
+import ./ends { Client, Server, new_client, new_server }
 import ./transport { relayed }
 
 fn relayed_sync(edit client: Client, edit server: Server) -> PeerOutcome<Board, Change> {
@@ -14,40 +14,40 @@ fn relayed_sync(edit client: Client, edit server: Server) -> PeerOutcome<Board, 
 fn tea_then_jam() -> Map<Text, Int> { Map.of_pairs([("tea", 2), ("jam", 1)]) }
 
 test "a peer joins through a relay that sorts keys" {
-  var server = Server(Board { tallies: tea_then_jam() }), ann = Client("ann")
+  var server = new_server(Board { tallies: tea_then_jam() }), ann = new_client("ann")
   expect relayed_sync(edit ann, edit server) is :resynced(_)
-  expect ann.board.tallies == tea_then_jam() and ann.board.tallies.keys() == ["jam", "tea"]
-  ann.board.add("milk", 1)
+  expect ann.value.tallies == tea_then_jam() and ann.value.tallies.keys() == ["jam", "tea"]
+  ann.value.add("milk", 1)
   expect relayed_sync(edit ann, edit server) == :merged(Report {})
-  expect server.board.tallies == Map.of_pairs([("tea", 2), ("jam", 1), ("milk", 1)])
+  expect server.value.tallies == Map.of_pairs([("tea", 2), ("jam", 1), ("milk", 1)])
   expect relayed_sync(edit ann, edit server) == :ignored
 }
 
 test "a peer joins a restarted hub through the relay" {
-  var server = Server(), ann = Client("ann")
+  var server = new_server(), ann = new_client("ann")
   expect relayed_sync(edit ann, edit server) is :resynced(_)
   for name, tally in tea_then_jam() {
-    ann.board.add(name, tally)
+    ann.value.add(name, tally)
     expect relayed_sync(edit ann, edit server) == :merged(Report {})
   }
 
-  server = Server(server.board)
+  server.start_afresh()
   expect relayed_sync(edit ann, edit server) == :out_of_step
   expect relayed_sync(edit ann, edit server) is :resynced(resync)
     and resync.unsent.is_empty()
     and resync.unconfirmed.is_empty()
     and resync.rejected_there.is_empty()
-  expect ann.board.tallies == tea_then_jam() and server.board.tallies == tea_then_jam()
+  expect ann.value.tallies == tea_then_jam() and server.value.tallies == tea_then_jam()
 }
 
 test "a board of 100,000 tallies syncs through the relay" {
   set_time_limit(120s)
-  var server = Server(), ann = Client("ann")
-  for n in 1..=100_000 { server.board.add("tally {n}", n) }
+  var server = new_server(), ann = new_client("ann")
+  for n in 1..=100_000 { server.value.add("tally {n}", n) }
   expect relayed_sync(edit ann, edit server) is :resynced(_)
-  ann.board.add("tea", 1)
+  ann.value.add("tea", 1)
   expect relayed_sync(edit ann, edit server) == :merged(Report {})
-  expect ann.board == server.board and server.board.tally("tea") == 1
+  expect ann.value == server.value and server.value.tally("tea") == 1
 }
 
 type Tallies = Map<Text, Int>

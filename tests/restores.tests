@@ -4,7 +4,7 @@
 // notice a restore.
 
 import random { Rng }
-import shadowsync { Differ, Hub, HubSave, Peer, PeerSave, Resync, ToHub, ToPeer }
+import shadowsync { Differ, HubSave, PeerSave, Resync, ToHub, ToPeer }
 import ./board { Board, Change, differ, no_checksum }
 import ./ends { Client, Server }
 import ./transport { damaged_request, relayed }
@@ -49,7 +49,6 @@ type Member {
 
 type World {
   rng: Rng,
-  differ: Differ<Board, Change>,
   server: Server,
   members: List<Member>,
   backups: List<HubSave<Text, Board, Change>> = [],
@@ -64,10 +63,9 @@ type World {
 
 fn World.new(seed: u32) -> World {
   own = if seed % 2 == 0 { differ() } else { Differ { ..differ(), checksum: no_checksum } }
-  members =
-    ["ann", "bo"].map(name => Member { client: Client { name, peer: Peer.new(own, Board {}) } })
-  server = Server { hub: Hub.new(own), board: Board {} }
-  World { rng: random.new(seed), differ: own, server, members }
+  members = ["ann", "bo"].map(name => Member { client: Client(name, own, Board {}) })
+  server = Server(own, Board {})
+  World { rng: random.new(seed), server, members }
 }
 
 // Returns a world whose peers have joined, and whose apps are careful.
@@ -94,20 +92,20 @@ fn World.act(edit self, action: Action, who: Size) {
   match action {
     :edit_peer => {
       edit member = @members[who]
-      member.client.board.add(name, 1)
+      member.client.value.add(name, 1)
       _ = member.open.add(name)
       _ = member.fresh.add(name)
     }
-    :edit_hub => @server.board.add(name, 1)
-    :retitle_peer => @members[who].client.board.title = name
-    :retitle_hub => @server.board.title = name
+    :edit_hub => @server.value.add(name, 1)
+    :retitle_peer => @members[who].client.value.title = name
+    :retitle_hub => @server.value.title = name
     :peer_sends => {
       message = @members[who].client.send()
       @members[who].to_hub.push(message)
     }
-    :hub_sends => if @server.hub.send(@members[who].client.name, @server.board) is some(message) {
+    :hub_sends => if @server.hub.send(@members[who].client.name, @server.value) is some(message) {
       if message is :snapshot(_) and not @is_repeat(who, message) { @snapshots += 1 }
-      @members[who].to_peer.push(Answer { message, tallies: tallies_on(@server.board) })
+      @members[who].to_peer.push(Answer { message, tallies: tallies_on(@server.value) })
     }
     :to_hub => if @pick(@members[who].to_hub.size) is some(at) { @deliver_to_hub(who, at) }
     :to_peer => if @pick(@members[who].to_peer.size) is some(at) { @deliver_to_peer(who, at) }
@@ -138,15 +136,13 @@ fn World.undergo(edit self, event: Event, who: Size) {
     :restore_peer => if @pick(@members[who].backups.size) is some(at) {
       edit member = @members[who]
       member.backups.truncate(at + 1)
-      (peer, board) = Peer.restore(@differ, relayed(member.backups[at].save))
-      member.client = Client { name, peer, board }
+      member.client.restore(relayed(member.backups[at].save))
       member.open = member.backups[at].open
       member.fresh.clear()
     }
     :restore_hub => if @pick(@backups.size) is some(at) {
       @backups.truncate(at + 1)
-      (hub, board) = Hub.restore(@differ, relayed(@backups[at]))
-      @server = Server { hub, board }
+      @server.restore(relayed(@backups[at]))
     }
     :damage => if edit @members[who].to_hub.last() is some(message) and message is :update(_, _) {
       // Both the damaged message and a sound one can arrive.
@@ -156,17 +152,17 @@ fn World.undergo(edit self, event: Event, who: Size) {
     }
     :remove_peer => @server.hub.remove(name)
     :new_peer => {
-      @members[who].client = Client { name, peer: Peer.new(@differ, Board {}) }
+      @members[who].client = Client(name, @server.differ, Board {})
       @members[who].open.clear()
     }
-    :new_hub => @server.hub = Hub.new(@differ)
+    :new_hub => @server.start_afresh()
   }
 }
 
 fn World.deliver_to_hub(edit self, who: Size, at: Size) {
-  before = tallies_on(@server.board)
+  before = tallies_on(@server.value)
   _ = @server.receive(@members[who].client.name, relayed(@members[who].to_hub[at]))
-  expect tallies_on(@server.board).has_all(before)
+  expect tallies_on(@server.value).has_all(before)
 }
 
 fn World.deliver_to_peer(edit self, who: Size, at: Size) {
@@ -179,12 +175,12 @@ fn World.deliver_to_peer(edit self, who: Size, at: Size) {
 
   edit member = @members[who]
   member.open.retain(tally => not answer.tallies.has(tally))
-  expect tallies_on(member.client.board).has_all(member.open)
+  expect tallies_on(member.client.value).has_all(member.open)
 }
 
 fn World.take_back(edit self, who: Size, resync: Resync<Board, Change>) {
   edit member = @members[who]
-  _ = @differ.apply(edit member.client.board, resync.unsent)
+  _ = member.client.apply(resync.unsent)
   for change in resync.unconfirmed {
     @unconfirmed += 1
     :add(tally, _) = change else continue
@@ -211,7 +207,7 @@ fn World.hub_speaks(edit self, who: Size) {
 }
 
 fn World.expect_nothing_twice(self) {
-  boards = @members.map(member => member.client.board) + [@server.board]
+  boards = @members.map(member => member.client.value) + [@server.value]
   expect boards.all(board => board.tallies.all((_, tally) => tally == 1))
 }
 
@@ -232,7 +228,7 @@ fn World.wander(edit self, steps: Int, events: [Event]) {
     @expect_nothing_twice()
     expect @members.all(
       member => @is_talking(member)
-        or member.client.board == @server.board
+        or member.client.value == @server.value
         or not @remembers(member)
     )
   }
@@ -278,8 +274,8 @@ fn World.run_quietly(edit self, events: [Event]) {
 fn World.expect_level(self) {
   @expect_nothing_twice()
   for member in @members {
-    expect member.client.board == @server.board
-    expect member.client.peer.is_settled(member.client.board)
+    expect member.client.value == @server.value
+    expect member.client.peer.is_settled(member.client.value)
     expect member.open.is_empty()
   }
 }

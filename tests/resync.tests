@@ -1,6 +1,6 @@
-import shadowsync { Differ, Hub, Resync, ToHub }
-import ./board { Board, Change, diff, differ, patch }
-import ./ends { Client, Server }
+import shadowsync { Differ, Resync, ToHub }
+import ./board { Board, Change, diff, patch }
+import ./ends { Client, Server, joined_client, new_client, new_server }
 import ./transport { damaged_request }
 
 // Makes the round trips in which the client learns that it's out of step, and then joins again.
@@ -13,23 +13,23 @@ fn resync(edit client: Client, edit server: Server) -> Resync<Board, Change> {
 
 fn rejoin(edit client: Client, edit server: Server) -> Resync<Board, Change> {
   :resynced(handed_back) = client.sync(edit server) else panic("no snapshot came")
-  expect client.board == server.board
+  expect client.value == server.value
   handed_back
 }
 
 test "when the hub finds that the shadows disagree, the peer gets back all that wasn't applied" {
-  var server = Server(), ann = Client.joined("ann", edit server)
-  server.board.title = "Lunch"
-  ann.board.add("tea", 1)
+  var server = new_server(), ann = joined_client("ann", edit server)
+  server.value.title = "Lunch"
+  ann.value.add("tea", 1)
   _ = ann.send()
-  ann.board.add("jam", 1)
+  ann.value.add("jam", 1)
   handed_back = resync(edit ann, edit server)
   expect handed_back.unsent == [:add("tea", 1), :add("jam", 1)]
   expect handed_back.unconfirmed.is_empty()
 
-  expect differ().apply(edit ann.board, handed_back.unsent).is_empty()
+  expect ann.apply(handed_back.unsent).is_empty()
   _ = ann.sync(edit server)
-  expect server.board == Board { title: "Lunch", tallies: Map.of_pairs([("tea", 1), ("jam", 1)]) }
+  expect server.value == Board { title: "Lunch", tallies: Map.of_pairs([("tea", 1), ("jam", 1)]) }
 }
 
 fn lowering_patch(edit board: Board, change: Change) -> Bool {
@@ -39,20 +39,20 @@ fn lowering_patch(edit board: Board, change: Change) -> Bool {
 }
 
 test "the checksum notices when the ends patch differently" {
-  var server = Server { hub: Hub.new(Differ.new(diff, lowering_patch)), board: Board {} }
-  var ann = Client.joined("ann", edit server)
-  ann.board.title = "Lunch"
+  var server = Server(Differ.new(diff, lowering_patch), Board {})
+  var ann = joined_client("ann", edit server)
+  ann.value.title = "Lunch"
   expect ann.sync(edit server) == :out_of_step
-  expect server.board == Board {}
+  expect server.value == Board {}
   expect rejoin(edit ann, edit server).unsent == [:retitle("", "Lunch")]
 }
 
 test "a late message from an earlier session doesn't call off a resync" {
-  var server = Server { hub: Hub.new(Differ.new(diff, lowering_patch)), board: Board {} }
-  var earlier_run = Client.joined("ann", edit server)
+  var server = Server(Differ.new(diff, lowering_patch), Board {})
+  var earlier_run = joined_client("ann", edit server)
   late = earlier_run.send()
-  var ann = Client.joined("ann", edit server)
-  ann.board.title = "Lunch"
+  var ann = joined_client("ann", edit server)
+  ann.value.title = "Lunch"
   expect server.receive("ann", ann.send()) == :out_of_step
   expect server.receive("ann", late) == :unknown_session
   expect ann.receive(server.send("ann")) == :out_of_step
@@ -60,20 +60,20 @@ test "a late message from an earlier session doesn't call off a resync" {
 }
 
 test "an edit that the hub applied isn't handed back, though its acknowledgment was lost" {
-  var server = Server(), ann = Client.joined("ann", edit server)
-  ann.board.add("tea", 1)
+  var server = new_server(), ann = joined_client("ann", edit server)
+  ann.value.add("tea", 1)
   _ = server.receive("ann", ann.send())
-  ann.board.add("jam", 1)
+  ann.value.add("jam", 1)
   ann.disagree_with(edit server)
   handed_back = rejoin(edit ann, edit server)
   expect handed_back.unsent == [:add("jam", 1)] and handed_back.unconfirmed.is_empty()
-  expect ann.board.tally("tea") == 1
+  expect ann.value.tally("tea") == 1
 }
 
 test "a rejection is reported by the resync if its acknowledgment was lost" {
-  var server = Server(), ann = Client.joined("ann", edit server)
-  server.board.title = "Supper"
-  ann.board.title = "Lunch"
+  var server = new_server(), ann = joined_client("ann", edit server)
+  server.value.title = "Supper"
+  ann.value.title = "Lunch"
   _ = server.receive("ann", ann.send())
   ann.disagree_with(edit server)
   handed_back = rejoin(edit ann, edit server)
@@ -81,54 +81,54 @@ test "a rejection is reported by the resync if its acknowledgment was lost" {
 }
 
 test "a resync reports only the part of a batch that was rejected" {
-  var server = Server(), ann = Client.joined("ann", edit server)
-  server.board.title = "Supper"
-  ann.board.title = "Lunch"
-  ann.board.add("tea", 1)
+  var server = new_server(), ann = joined_client("ann", edit server)
+  server.value.title = "Supper"
+  ann.value.title = "Lunch"
+  ann.value.add("tea", 1)
   _ = server.receive("ann", ann.send())
   ann.disagree_with(edit server)
   handed_back = rejoin(edit ann, edit server)
   expect handed_back.rejected_there == [:retitle("", "Lunch")]
   expect handed_back.unsent.is_empty() and handed_back.unconfirmed.is_empty()
-  expect ann.board.tally("tea") == 1
+  expect ann.value.tally("tea") == 1
 }
 
 test "a hub's edit that didn't fit arrives by the resync, and the peer's change is handed back" {
-  var server = Server(), ann = Client.joined("ann", edit server)
-  server.board.title = "Supper"
-  ann.board.title = "Lunch"
+  var server = new_server(), ann = joined_client("ann", edit server)
+  server.value.title = "Supper"
+  ann.value.title = "Lunch"
   expect ann.receive(server.send("ann")) is :merged(report)
     and report.rejected_here == [:retitle("", "Supper")]
   expect resync(edit ann, edit server).unsent == [:retitle("Supper", "Lunch")]
-  expect ann.board.title == "Supper"
+  expect ann.value.title == "Supper"
 }
 
 test "an edit that was handed back isn't applied if its message turns up later" {
-  var server = Server(), ann = Client.joined("ann", edit server)
-  ann.board.add("tea", 1)
+  var server = new_server(), ann = joined_client("ann", edit server)
+  ann.value.add("tea", 1)
   late = ann.send()
   ann.disagree_with(edit server)
   expect rejoin(edit ann, edit server).unsent == [:add("tea", 1)]
   expect server.receive("ann", late) == :unknown_session
-  expect server.board == Board {}
+  expect server.value == Board {}
   expect ann.receive(server.send("ann")) == :ignored
 }
 
 test "changes made while the peer waits for its snapshot are handed back too" {
-  var server = Server(), ann = Client.joined("ann", edit server)
+  var server = new_server(), ann = joined_client("ann", edit server)
   ann.disagree_with(edit server)
   _ = server.receive("ann", ann.send())
   _ = server.send("ann")  // This is lost.
-  ann.board.add("tea", 1)
+  ann.value.add("tea", 1)
   expect rejoin(edit ann, edit server).unsent == [:add("tea", 1)]
 }
 
 test "a hub that has lost the session can't confirm the edits in flight" {
-  var server = Server(), ann = Client.joined("ann", edit server)
-  ann.board.add("tea", 1)
+  var server = new_server(), ann = joined_client("ann", edit server)
+  ann.value.add("tea", 1)
   _ = server.receive("ann", ann.send())
-  ann.board.add("jam", 1)
-  if each(true, false) { server = Server(server.board) } else { server.hub.remove("ann") }
+  ann.value.add("jam", 1)
+  if each(true, false) { server.start_afresh() } else { server.hub.remove("ann") }
   expect server.receive("ann", ann.send()) == :unknown_session
   expect server.hub.peers() == ["ann"]
   expect ann.receive(server.send("ann")) == :out_of_step
@@ -136,50 +136,50 @@ test "a hub that has lost the session can't confirm the edits in flight" {
 
   handed_back = rejoin(edit ann, edit server)
   expect handed_back.unconfirmed == [:add("tea", 1)] and handed_back.unsent == [:add("jam", 1)]
-  expect ann.board.tally("tea") == 1
+  expect ann.value.tally("tea") == 1
 }
 
 test "replaying a whole session to a restarted hub applies nothing" {
-  var server = Server(), ann = Client("ann")
+  var server = new_server(), ann = new_client("ann")
   request = ann.send()
   _ = ann.sync(edit server)
-  ann.board.add("tea", 1)
+  ann.value.add("tea", 1)
   update = ann.send()
   _ = server.receive("ann", update)
 
   // With the tea gone, the checksums alone wouldn't stop the old update.
-  server = Server()
+  server = new_server()
   expect server.receive("ann", request) == :joined
   expect server.receive("ann", update) == :unknown_session
-  expect server.board == Board {}
+  expect server.value == Board {}
 }
 
 test "a restarted peer ignores the snapshot that its earlier run asked for" {
-  var server = Server(), ann = Client("ann")
+  var server = new_server(), ann = new_client("ann")
   _ = server.receive("ann", ann.send())
   snapshot = server.send("ann")
-  server.board.title = "Lunch"
-  ann = Client("ann")
+  server.value.title = "Lunch"
+  ann = new_client("ann")
   expect ann.receive(snapshot) == :ignored
   expect rejoin(edit ann, edit server).unsent.is_empty()
 }
 
 // Returns a request to join from one of ann's earlier runs.
 fn stale_request() -> ToHub<Change> {
-  var earlier_run = Client("ann")
+  var earlier_run = new_client("ann")
   earlier_run.send()
 }
 
 test "late requests from earlier runs don't hide what became of the edits in flight" {
-  var server = Server(), ann = Client.joined("ann", edit server)
+  var server = new_server(), ann = joined_client("ann", edit server)
   if each(true, false) {
-    ann.board.add("jam", 1)
+    ann.value.add("jam", 1)
     _ = ann.sync(edit server)
   }
 
-  server.board.title = "Supper"
-  ann.board.title = "Lunch"
-  ann.board.add("tea", 1)
+  server.value.title = "Supper"
+  ann.value.title = "Lunch"
+  ann.value.add("tea", 1)
   update = ann.send()
   has_arrived = each(true, false)
   if has_arrived { _ = server.receive("ann", update) }
@@ -196,10 +196,10 @@ test "late requests from earlier runs don't hide what became of the edits in fli
 }
 
 test "a session that the hub forgot stays unconfirmed, whatever sessions came after it" {
-  var server = Server(), ann = Client.joined("ann", edit server)
-  ann.board.add("tea", 1)
+  var server = new_server(), ann = joined_client("ann", edit server)
+  ann.value.add("tea", 1)
   _ = server.receive("ann", ann.send())
-  if each(true, false) { server = Server(server.board) } else { server.hub.remove("ann") }
+  if each(true, false) { server.start_afresh() } else { server.hub.remove("ann") }
   _ = server.receive("ann", stale_request())
   expect ann.sync(edit server) == :out_of_step
   handed_back = rejoin(edit ann, edit server)
@@ -207,11 +207,11 @@ test "a session that the hub forgot stays unconfirmed, whatever sessions came af
 }
 
 test "a hub that forgot the peer once can confirm its later sessions" {
-  var server = Server(), ann = Client.joined("ann", edit server)
-  if each(true, false) { server = Server(server.board) } else { server.hub.remove("ann") }
+  var server = new_server(), ann = joined_client("ann", edit server)
+  if each(true, false) { server.start_afresh() } else { server.hub.remove("ann") }
   expect ann.sync(edit server) == :out_of_step
   _ = rejoin(edit ann, edit server)
-  ann.board.add("tea", 1)
+  ann.value.add("tea", 1)
   handed_back = resync(edit ann, edit server)
   expect handed_back.unsent == [:add("tea", 1)] and handed_back.unconfirmed.is_empty()
 }
@@ -227,26 +227,26 @@ fn join_older_hub(edit client: Client, edit server: Server) -> Resync<Board, Cha
 }
 
 test "an applied edit isn't called unsent by an older hub that has restarted" {
-  var server = Server(), ann = Client("ann")
+  var server = new_server(), ann = new_client("ann")
   _ = join_older_hub(edit ann, edit server)
-  ann.board.add("tea", 1)
+  ann.value.add("tea", 1)
   _ = server.receive("ann", ann.send())
-  server = Server(server.board)
+  server.start_afresh()
   expect ann.sync(edit server) == :out_of_step
   handed_back = join_older_hub(edit ann, edit server)
   expect handed_back.unconfirmed == [:add("tea", 1)] and handed_back.unsent.is_empty()
 }
 
 test "an applied edit isn't called unsent, even if an app mixes up its peers' names" {
-  var server = Server(), bo = Client.joined("bo", edit server)
-  var ann = Client.joined("ann", edit server)
-  ann.board.add("tea", 1)
+  var server = new_server(), bo = joined_client("bo", edit server)
+  var ann = joined_client("ann", edit server)
+  ann.value.add("tea", 1)
   _ = server.receive("ann", ann.send())
   if each(true, false) {
     ann.name = "bo"
   } else {
-    bo = Client.joined("ann", edit server)
-    bo.board.add("jam", 1)
+    bo = joined_client("ann", edit server)
+    bo.value.add("jam", 1)
     _ = bo.sync(edit server)
   }
 
@@ -256,7 +256,7 @@ test "an applied edit isn't called unsent, even if an app mixes up its peers' na
 }
 
 test "a request from before the last resync doesn't cause another" {
-  var server = Server(), ann = Client("ann")
+  var server = new_server(), ann = new_client("ann")
   request = ann.send()
   _ = ann.sync(edit server)
   _ = resync(edit ann, edit server)
@@ -265,7 +265,7 @@ test "a request from before the last resync doesn't cause another" {
 }
 
 fn server_owing_resync() -> Server {
-  var server = Server(), ann = Client.joined("ann", edit server)
+  var server = new_server(), ann = joined_client("ann", edit server)
   expect server.receive("ann", damaged_request(ann.send())) == :out_of_step
   server
 }
@@ -275,7 +275,7 @@ test "a peer that has a session and is owed a resync is listed once" {
 }
 
 test "a peer that has joined again isn't asked to resync" {
-  var server = server_owing_resync(), ann = Client("ann")
+  var server = server_owing_resync(), ann = new_client("ann")
   expect server.receive("ann", ann.send()) == :joined
   expect server.send("ann") is :snapshot(_)
 }
@@ -283,5 +283,5 @@ test "a peer that has joined again isn't asked to resync" {
 test "a peer that has been removed isn't asked to resync" {
   var server = server_owing_resync()
   server.hub.remove("ann")
-  expect server.hub.peers().is_empty() and server.hub.send("ann", server.board) is none
+  expect server.hub.peers().is_empty() and server.hub.send("ann", server.value) is none
 }

@@ -1,6 +1,6 @@
 // A restarted end is told from its earlier run only by a random number, which needs all 53 bits.
 
-import ./ends { Client, Server }
+import ./ends { new_client, new_server }
 
 fn expect_spread_out(runs: [Int]) {
   expect Set.of(runs).size == runs.size
@@ -9,13 +9,13 @@ fn expect_spread_out(runs: [Int]) {
 }
 
 fn new_peers_run() -> Int {
-  var ann = Client("ann")
+  var ann = new_client("ann")
   :join(request) = ann.send() else panic("a new peer asks to join")
   request.run
 }
 
 fn new_hubs_run() -> Int {
-  var server = Server(), ann = Client("ann")
+  var server = new_server(), ann = new_client("ann")
   _ = server.receive("ann", ann.send())
   :snapshot(snapshot) = server.send("ann") else panic("a peer that has joined is sent a snapshot")
   snapshot.session.run

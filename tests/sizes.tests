@@ -3,12 +3,12 @@
 import json
 import random
 import ./board { Board }
-import ./ends { Client, Server }
+import ./ends { Client, Server, new_client, new_server }
 import ./trips { plan, trips }
 
 // Returns a peer that has joined, and gone offline once both ends said no.
 fn visitor(n: Int, edit server: Server) -> Client {
-  var client = Client("peer {n}")
+  var client = new_client("peer {n}")
   while client.needs_to_send() or server.needs_to_send(client.name) {
     _ = trips(1, edit client, edit server, pace: :on_a_yes)
   }
@@ -18,22 +18,22 @@ fn visitor(n: Int, edit server: Server) -> Client {
 
 fn expect_small_save(take server: Server, take clients: List<Client>, limit: Size) {
   expect json.encode(server.save()).size < limit
-  server = Server.restore(server.save())
+  server.restart()
   expect json.encode(server.save()).size < limit
   for edit client in clients {
-    expect trips(3, edit client, edit server).is_seamless() and client.board == server.board
+    expect trips(3, edit client, edit server).is_seamless() and client.value == server.value
   }
 }
 
 test "two changes to 10,000 tallies aren't saved for each of 200 peers" {
   set_time_limit(240s)
-  var server = Server(), clients = List<Client>()
-  for n in 0..10_000 { server.board.add("tally {n}", 1) }
+  var server = new_server(), clients = List<Client>()
+  for n in 0..10_000 { server.value.add("tally {n}", 1) }
   for n in 1..=200 {
     clients.push(visitor(n, edit server))
-    server.board.add("tally {n}", 1)
+    server.value.add("tally {n}", 1)
     if n % 100 == 0 {
-      for at in 0..10_000 { server.board.add("tally {at}", 5) }
+      for at in 0..10_000 { server.value.add("tally {at}", 5) }
     }
   }
 
@@ -42,12 +42,12 @@ test "two changes to 10,000 tallies aren't saved for each of 200 peers" {
 
 test "nor is one edit to a long title" {
   set_time_limit(120s)
-  var server = Server(Board { title: "a".repeat(100_000) }), clients = List<Client>()
+  var server = new_server(Board { title: "a".repeat(100_000) }), clients = List<Client>()
   for n in 1..=200 {
-    server.board.tallies.clear()
-    for at in 0..n % 5 { server.board.add("tally {at} of {n}", 1) }
+    server.value.tallies.clear()
+    for at in 0..n % 5 { server.value.add("tally {at} of {n}", 1) }
     clients.push(visitor(n, edit server))
-    if n == 100 { server.board.title = "b".repeat(100_000) }
+    if n == 100 { server.value.title = "b".repeat(100_000) }
   }
 
   expect_small_save(server, clients, 1_000_000)
@@ -57,7 +57,7 @@ test "nor is one edit to a long title" {
 fn word(step: Int) -> Text { "<{step}>" }
 
 test "no change is saved more than a few times, whoever comes and goes" (seed: u32) {
-  var rng = random.new(seed), server = Server()
+  var rng = random.new(seed), server = new_server()
   var clients = List.filled_by(24, n => visitor(n, edit server))
 
   // The hub's last message to each peer, until its batch is no longer in flight.
@@ -65,13 +65,13 @@ test "no change is saved more than a few times, whoever comes and goes" (seed: u
   for step in 0..300 {
     who = rng.below(clients.size)
     edit client = clients[who]
-    if rng.chance(0.03) { server.board.title = word(step) }
-    if rng.chance(0.02) { server = Server.restore(server.save()) }
-    if rng.chance(0.1) { client.board.add(word(step + 1000), 1) }
+    if rng.chance(0.03) { server.value.title = word(step) }
+    if rng.chance(0.02) { server.restart() }
+    if rng.chance(0.1) { client.value.add(word(step + 1000), 1) }
 
     // Changes that come and go, so that the number of edits says nothing of a shadow's age.
     name = "tally {rng.below(6)}"
-    server.board.add(name, 1 - 2 * server.board.tally(name))
+    server.value.add(name, 1 - 2 * server.value.tally(name))
 
     for _ in 0..rng.below(6) {
       if rng.chance(0.5) {
@@ -96,31 +96,31 @@ test "no change is saved more than a few times, whoever comes and goes" (seed: u
 }
 
 test "a peer's own change isn't saved more often than the hub's, once that peer is level" {
-  var server = Server()
+  var server = new_server()
   _ = visitor(0, edit server)
-  server.board.add("tea", 1)
+  server.value.add("tea", 1)
   var ann = visitor(1, edit server)
-  server.board.add("jam", 1)
+  server.value.add("jam", 1)
   _ = visitor(2, edit server)
-  server.board.add("jam", -1)
-  ann.board.title = word(0)
+  server.value.add("jam", -1)
+  ann.value.title = word(0)
   _ = trips(2, edit ann, edit server)
-  server.board.add("bun", 1)
+  server.value.add("bun", 1)
   _ = visitor(3, edit server)
   expect json.encode(server.save()).count(word(0)) <= 3
 }
 
 test "a peer's save doesn't grow as she adds a letter in each of 200 launches" {
   set_time_limit(120s)
-  var server = Server(Board { title: "a".repeat(100_000) }), ann = visitor(0, edit server)
+  var server = new_server(Board { title: "a".repeat(100_000) }), ann = visitor(0, edit server)
   for _ in 0..200 {
     ann.restart()
-    ann.board.title.add("b")
+    ann.value.title.add("b")
     expect json.encode(ann.save()).size < 1_000_000
   }
 
   expect trips(4, edit ann, edit server).is_seamless()
-  expect server.board.title == "a".repeat(100_000) + "b".repeat(200) and ann.board == server.board
+  expect server.value.title == "a".repeat(100_000) + "b".repeat(200) and ann.value == server.value
 }
 
 type Deed = retitle | add | take_away | send
@@ -132,9 +132,9 @@ test "whatever a peer does offline, its save is no larger for being launched mor
   for n in 0..20 * launches.size {
     for deed in launches[n % launches.size] {
       match deed {
-        :retitle => ann.board.title = word(n)
-        :add => ann.board.add("tea", 1)
-        :take_away => ann.board.add("tea", -1)
+        :retitle => ann.value.title = word(n)
+        :add => ann.value.add("tea", 1)
+        :take_away => ann.value.add("tea", -1)
         :send => _ = ann.send()
       }
     }

@@ -1,8 +1,8 @@
 // Round trips in which nothing is lost, and the app applies `unsent` again.
 
 import shadowsync { Report, Resync }
-import ./board { Board, Change, differ }
-import ./ends { Client, Server }
+import ./board { Board, Change }
+import ./ends { Client, Server, joined_client, new_server }
 
 // Which end speaks first in each round trip.
 pub type Order = peer_first | hub_first
@@ -11,21 +11,21 @@ pub type Order = peer_first | hub_first
 pub type Pace = always | on_a_yes
 
 // What the two apps were told, and how many messages held the whole value.
-pub data Story {
-  at_peer: List<Report<Change>> = [],
-  at_hub: List<Report<Change>> = [],
-  resyncs: List<Resync<Board, Change>> = [],
+pub data Story<T: Owned + Copy = Board, Edit: Owned + Copy = Change> {
+  at_peer: List<Report<Edit>> = [],
+  at_hub: List<Report<Edit>> = [],
+  resyncs: List<Resync<T, Edit>> = [],
   snapshots: Int = 0,
 }
 
-pub fn trips(
+pub fn trips<T: Owned + Copy, Edit: Owned + Copy>(
   count: Int,
-  edit client: Client,
-  edit server: Server,
+  edit client: Client<T, Edit>,
+  edit server: Server<T, Edit>,
   order: Order = :peer_first,
   pace: Pace = :always,
-) -> Story {
-  var story = Story {}
+) -> Story<T, Edit> {
+  var story = Story<T, Edit> {}
   for _ in 0..count {
     for is_peers_turn in [order == :peer_first, order == :hub_first] {
       if is_peers_turn {
@@ -39,19 +39,19 @@ pub fn trips(
   story
 }
 
-pub fn Story.peer_speaks(edit self, edit client: Client, edit server: Server) {
+pub fn Story.peer_speaks(edit self, edit client: Client<T, Edit>, edit server: Server<T, Edit>) {
   message = client.send()
   if server.receive(client.name, message) is :merged(report) { @at_hub.push(report) }
 }
 
-pub fn Story.hub_speaks(edit self, edit client: Client, edit server: Server) {
-  message = server.hub.send(client.name, server.board) else return
+pub fn Story.hub_speaks(edit self, edit client: Client<T, Edit>, edit server: Server<T, Edit>) {
+  message = server.hub.send(client.name, server.value) else return
   if message is :snapshot(_) { @snapshots += 1 }
   match client.receive(message) {
     :ignored | :out_of_step => {}
     :merged(report) => @at_peer.push(report)
     :resynced(resync) => {
-      _ = differ().apply(edit client.board, resync.unsent)
+      _ = client.apply(resync.unsent)
       @resyncs.push(resync)
     }
   }
@@ -59,10 +59,18 @@ pub fn Story.hub_speaks(edit self, edit client: Client, edit server: Server) {
 
 pub fn Story.is_seamless(self) -> Bool { @resyncs.is_empty() and @snapshots == 0 }
 
+// Whether there was just one resync, and it handed back one more of each of these tallies.
+pub fn hands_back(story: Story, unconfirmed: [Str], unsent: [Str]) -> Bool {
+  story.resyncs is [resync]
+    and resync.rejected_there.is_empty()
+    and resync.unconfirmed == unconfirmed.map(name => Change.add(name, 1))
+    and resync.unsent == unsent.map(name => Change.add(name, 1))
+}
+
 // Returns a hub titled "Plan", and Ann, who has joined it.
 pub fn plan() -> (Server, Client) {
-  var server = Server(Board { title: "Plan" })
-  ann = Client.joined("ann", edit server)
+  var server = new_server(Board { title: "Plan" })
+  ann = joined_client("ann", edit server)
   (server, ann)
 }
 

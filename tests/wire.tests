@@ -3,7 +3,7 @@ import json
 import shadowsync { HubSave, PeerSave, ToHub, ToPeer }
 import ./board { Board, Change, differ }
 import ./checksum { checksum }
-import ./ends { Client, Server }
+import ./ends { Server, new_client }
 import ./trips { board_with, trips }
 
 test "a message for the hub reads back as it was written" (message: ToHub<Change>) {
@@ -34,7 +34,7 @@ test "the default checksum stays the same" {
 
 test "an id survives a relay that reads numbers as floats" {
   for _ in 0..20 {
-    var ann = Client("ann")
+    var ann = new_client("ann")
     expect ann.send() is :join(request) and F64(request.run).to_int() == request.run
   }
 }
@@ -77,8 +77,8 @@ test "saves' JSON stays the same, and their session can be resumed" {
   expect json.encode(json.decode_strict<HubSave<Text, Board, Change>>(hub_json)) == hub_json
   peer_save = json.decode_strict<PeerSave<Board, Change>>(each(sample_peer_save, peer_json))
   hub_save = json.decode_strict<HubSave<Text, Board, Change>>(each(sample_hub_save, hub_json))
-  var server = Server.restore(hub_save), ann = Client("ann")
+  var server = Server.from_save(differ(), hub_save), ann = new_client("ann")
   ann.restore(peer_save)
   expect trips(4, edit ann, edit server).is_seamless()
-  expect server.board == board_with(["tea", "jam", "milk", "bun"]) and ann.board == server.board
+  expect server.value == board_with(["tea", "jam", "milk", "bun"]) and ann.value == server.value
 }
