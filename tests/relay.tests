@@ -1,11 +1,15 @@
 // Many servers and databases sort the keys of the JSON that passes through them.
 
-import shadowsync { Differ, Hub, Peer, PeerOutcome, Report }
-import ./board { Board, Change }
+import json { Json }
+import shadowsync { Differ, PeerOutcome, Report }
+import ./board { Board }
 import ./ends { Client, Server, new_client, new_server }
 import ./transport { relayed }
 
-fn relayed_sync(edit client: Client, edit server: Server) -> PeerOutcome<Board, Change> {
+fn relayed_sync<T: Owned + Copy + Json, Edit: Owned + Copy + Json>(
+  edit client: Client<T, Edit>,
+  edit server: Server<T, Edit>,
+) -> PeerOutcome<T, Edit> {
   message = relayed(client.send())
   _ = server.receive(client.name, message)
   client.receive(relayed(server.send(client.name)))
@@ -63,27 +67,23 @@ fn whole_patch(edit tallies: Tallies, whole: Tallies) -> Bool {
 
 test "an edit that carries a whole Map is merged through the relay" {
   differ = Differ.new(whole_diff, whole_patch)
-  var theirs = Tallies(), hub = Hub<Text, Tallies, Tallies>.new(differ)
-  var mine = Tallies(), peer = Peer.new(differ, mine)
-  _ = hub.receive("ann", edit theirs, relayed(peer.send(mine)))
-  expect peer.receive(edit mine, relayed(try hub.send("ann", theirs))) is :resynced(_)
+  var server = Server(differ, Tallies()), ann = Client("ann", differ, Tallies())
+  expect relayed_sync(edit ann, edit server) is :resynced(_)
 
-  mine = tea_then_jam()
-  expect hub.receive("ann", edit theirs, relayed(peer.send(mine)))
-    == :merged(Report { applied: [tea_then_jam()] })
-  expect peer.receive(edit mine, relayed(try hub.send("ann", theirs))) == :merged(Report {})
-  expect theirs == tea_then_jam()
+  ann.value = tea_then_jam()
+  expect server.receive("ann", relayed(ann.send())) == :merged(Report { applied: [tea_then_jam()] })
+  expect ann.receive(relayed(server.send("ann"))) == :merged(Report {})
+  expect server.value == tea_then_jam()
 }
 
 fn first_tally(tallies: Tallies) -> u32 { u32.wrap(tallies.values().first() else 0) }
 
 test "an app's own checksum is used as it is" {
   differ = Differ { diff: whole_diff, patch: whole_patch, checksum: first_tally }
-  var theirs = tea_then_jam(), hub = Hub<Text, Tallies, Tallies>.new(differ)
-  var mine = Tallies(), peer = Peer.new(differ, mine)
-  _ = hub.receive("ann", edit theirs, peer.send(mine))
-  answer = try hub.send("ann", theirs)
+  var server = Server(differ, tea_then_jam()), ann = Client("ann", differ, Tallies())
+  _ = server.receive("ann", ann.send())
+  answer = server.send("ann")
   expect answer is :snapshot(snapshot) and snapshot.checksum == 2
-  expect peer.receive(edit mine, relayed(answer)) == :out_of_step
-  expect peer.receive(edit mine, answer) is :resynced(_)
+  expect ann.receive(relayed(answer)) == :out_of_step
+  expect ann.receive(answer) is :resynced(_)
 }

@@ -3,88 +3,86 @@
 
 import bytes { Anywhere, Bytes }
 import json { Json }
-import shadowsync { Differ, Hub, HubSave, Peer, PeerSave, ToHub, ToPeer }
+import shadowsync { Differ, HubSave, PeerSave, ToHub, ToPeer }
+import ./ends { Client, Server }
 import ./transport { Medium }
 
+// The ends that run one release. An upgrade changes an end's types, so it moves to another Release.
 pub data Release<T: Owned + Copy + Json + Bytes<Anywhere>, Edit: Owned + Copy + Json + Bytes<Anywhere>> {
   differ: Differ<T, Edit>,
   medium: Medium,
-  // The ends that run this release.
-  server: (Hub<Text, T, Edit>, T)? = none,
-  phones: Map<Text, (Peer<T, Edit>, T)> = Map(),
-  // Each end's latest save, if this release wrote it.
+  server: Server<T, Edit>? = none,
+  clients: Map<Text, Client<T, Edit>> = Map(),
+  // Each of those ends' latest save.
   files: Map<Text, List<u8>> = Map(),
   // The edits that were reported as rejected or `unconfirmed`.
   troubles: List<Edit> = [],
 }
 
-pub fn Release.value_at(self, name: Str) -> read T {
-  if @phones.get(name) is some(phone) { return phone.1 }
-  (@server else panic("{name} doesn't run this release")).1
+pub fn Release.has(self, name: Str) -> Bool {
+  if name == "hub" { @server is not none } else { @clients.has(name) }
 }
 
-pub fn Release.runs(self, name: Str) -> Bool {
-  if name == "hub" { @server is not none } else { @phones.has(name) }
+pub fn Release.value_at(self, name: Str) -> edit T {
+  if name != "hub" { return @clients[name].value }
+  (@server else panic("the hub has another release")).value
 }
 
 pub fn Release.edit_at(edit self, name: Str, change: Edit) {
-  if edit @phones.get(name) is some(phone) { _ = @differ.patch(edit phone.1, change) }
-  if name == "hub" and edit @server is some(server) { _ = @differ.patch(edit server.1, change) }
+  _ = @differ.patch(edit @value_at(name), change)
   @save(name)
 }
 
-pub fn Release.save(edit self, name: Str) {
-  if @phones.get(name) is some((peer, value)) { @files[name] = @medium.write(peer.save(value)) }
-  if name == "hub" and @server is some((hub, value)) {
-    @files[name] = @medium.write(hub.save(value))
-  }
+fn Release.save(edit self, name: Str) {
+  if @clients.get(name) is some(client) { @files[name] = @medium.write(client.save()) }
+  if name == "hub" and @server is some(server) { @files[name] = @medium.write(server.save()) }
 }
 
 fn Release.open(edit self, name: Str, file: [u8]) {
   if name == "hub" {
     save = @medium.read<HubSave<Text, T, Edit>>(file) else panic("the hub's save can't be read")
-    @server = Hub.restore(@differ, save)
+    @server = Server.from_save(@differ, save)
   } else {
     save = @medium.read<PeerSave<T, Edit>>(file) else panic("{name}'s save can't be read")
-    @phones[name] = Peer.restore(@differ, save)
+    @clients[name] = Client.from_save(name, @differ, save)
   }
 
   @files[name] = copy file
 }
 
 fn Release.close(edit self, name: Str) -> List<u8>? {
-  if name == "hub" { @server = none } else { _ = @phones.swap_remove(name) }
+  if name == "hub" { @server = none } else { _ = @clients.swap_remove(name) }
   @files.swap_remove(name)
 }
 
 fn Release.request(edit self, name: Str) -> Text? {
-  edit phone = try @phones.get(name)
-  message = json.encode(phone.0.send(phone.1))
+  edit client = try @clients.get(name)
+  message = json.encode(client.send())
   @save(name)
   message
 }
 
 fn Release.take_request(edit self, name: Str, text: Str) {
   edit server = @server else return
-  if server.0.receive(name, edit server.1, json.decode<ToHub<Edit>>(text)) is :merged(report) {
+  if server.receive(name, json.decode<ToHub<Edit>>(text)) is :merged(report) {
     @troubles.extend(report.rejected_here + report.rejected_there)
   }
 }
 
 fn Release.answer(edit self, name: Str) -> Text? {
   edit server = try @server
-  message = json.encode(try server.0.send(name, server.1))
+  message = json.encode(try server.hub.send(name, server.value))
   @save("hub")
   message
 }
 
 fn Release.take_answer(edit self, name: Str, text: Str) {
-  edit phone = @phones.get(name) else return
-  match phone.0.receive(edit phone.1, json.decode<ToPeer<T, Edit>>(text)) {
+  edit client = @clients.get(name) else return
+  match client.receive(json.decode<ToPeer<T, Edit>>(text)) {
     :ignored | :out_of_step => {}
     :merged(report) => @troubles.extend(report.rejected_here + report.rejected_there)
     :resynced(resync) => {
-      rejected = @differ.apply(edit phone.1, resync.unsent)
+      rejected = client.apply(resync.unsent)
       @troubles.extend(resync.rejected_there + resync.unconfirmed + rejected)
       @save(name)
     }
@@ -106,13 +104,11 @@ pub fn World.new(
   medium: Medium,
 ) -> World<Old, OldEdit, New, NewEdit> {
   var world = World {
-    earlier: Release { differ: earlier, medium, server: (Hub.new(earlier), value) },
+    earlier: Release { differ: earlier, medium, server: Server(earlier, value) },
     later: Release { differ: later, medium },
   }
 
-  for name in peers {
-    world.earlier.phones[name] = (Peer.new(earlier, value), value)
-  }
+  for name in peers { world.earlier.clients[name] = Client(name, earlier, value) }
 
   world.rounds(2)
   world

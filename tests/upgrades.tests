@@ -107,7 +107,7 @@ test "jam that was added at 2 dollars arrives once, at 200 cents" {
 
 // Adds an item that costs as many dollars as its name says.
 fn add_item(edit world: Shops, name: Str, price: u32) {
-  if world.earlier.runs(name) {
+  if world.earlier.has(name) {
     world.earlier.edit_at(name, :add(InDollars { name: "{price}", price }))
   } else {
     world.later.edit_at(name, :add(InCents { name: "{price}", price: Int(price) * 100 }))
@@ -151,7 +151,7 @@ test "whenever each end upgrades, every item arrives once, at its right price" (
   }
 
   for end in ends {
-    if world.earlier.runs(end) { world.upgrade(end) }
+    if world.earlier.has(end) { world.upgrade(end) }
   }
 
   world.rounds(8)
