@@ -3,23 +3,13 @@
 // that's applied twice shows. Half the worlds have no checksum, which leaves it to the protocol to
 // notice a restore.
 
-import random { Rng }
 import shadowsync { Differ, HubSave, PeerSave, Resync, ToHub, ToPeer }
 import ./board { Board, Change, differ, no_checksum }
 import ./ends { Client, Server }
+import ./random_network { Apps, Deed, Network, expect_nothing_twice }
 import ./transport { damaged_request, relayed }
 
-type Action =
-  | edit_peer
-  | edit_hub
-  | retitle_peer
-  | retitle_hub
-  | peer_sends
-  | hub_sends
-  | to_hub
-  | to_peer
-
-type Event =
+type Incident =
   | save_peer
   | save_hub
   | restore_peer
@@ -32,150 +22,149 @@ type Event =
 type Tallies = Set<Text>
 
 // A message from the hub, and the tallies that it had by then, which the message acknowledges.
-data Answer { message: ToPeer<Board, Change>, tallies: Tallies }
+data HubMessage { message: ToPeer<Board, Change>, tallies: Tallies }
 
 data Backup { save: PeerSave<Board, Change>, open: Tallies }
 
 type Member {
   client: Client,
-  to_hub: List<ToHub<Change>> = [],
-  to_peer: List<Answer> = [],
   backups: List<Backup> = [],
+  // The different snapshots that it has been sent. A late request can draw one again, with or
+  // without a restore.
+  snapshots: List<ToPeer<Board, Change>> = [],
   // This peer's own tallies, that it hasn't been told are acknowledged or unconfirmed.
   open: Tallies = Set(),
   // Those that were added since it was last restored.
   fresh: Tallies = Set(),
 }
 
+// Careful apps join before anything else happens, save when the README says to, and only restore
+// their latest save.
+type Habit = careless | careful
+
 type World {
-  rng: Rng,
+  habit: Habit,
   server: Server,
   members: List<Member>,
   backups: List<HubSave<Text, Board, Change>> = [],
-  // Whether the apps save when the README says to, and only restore their latest save.
-  is_careful: Bool = false,
   edit_count: Int = 0,
+  // How many different snapshots have been sent since careful apps joined.
   snapshots: Int = 0,
   unconfirmed: Int = 0,
   // How many of those were fresh.
   fresh_unconfirmed: Int = 0,
 }
 
-fn World.new(seed: u32) -> World {
-  own = if seed % 2 == 0 { differ() } else { Differ { ..differ(), checksum: no_checksum } }
-  members = ["ann", "bo"].map(name => Member { client: Client(name, own, Board {}) })
-  server = Server(own, Board {})
-  World { rng: random.new(seed), server, members }
-}
+World is Apps {
+  Request = ToHub<Change>
+  Answer = HubMessage
+  Event = Incident
 
-// Returns a world whose peers have joined, and whose apps are careful.
-fn World.careful(seed: u32) -> World {
-  var world = World(seed)
-  world.is_careful = true
-  for who in 0..world.members.size {
-    for _ in 0..2 { world.round_trip(who) }
+  fn perform(edit self, deed: Deed, who: Size) {
+    @edit_count += 1
+    name = "edit {@edit_count}"
+    match deed {
+      :edit_peer => {
+        edit member = @members[who]
+        member.client.value.add(name, 1)
+        _ = member.open.add(name)
+        _ = member.fresh.add(name)
+      }
+      :edit_hub => @server.value.add(name, 1)
+      :retitle_peer => @members[who].client.value.title = name
+      :retitle_hub => @server.value.title = name
+    }
+
+    if @habit == :careless { return }
+    if deed is :edit_peer | :retitle_peer { @save_peer(who) } else { @save_hub() }
   }
 
-  world.snapshots = 0
-  world
-}
-
-// Mostly picks a recent message or save, so that the ends make progress.
-fn World.pick(edit self, count: Size) -> Size? {
-  if count == 0 { return none }
-  count - 1 - @rng.below(if @rng.chance(0.8) { 1 } else { count })
-}
-
-fn World.act(edit self, action: Action, who: Size) {
-  @edit_count += 1
-  name = "edit {@edit_count}"
-  match action {
-    :edit_peer => {
-      edit member = @members[who]
-      member.client.value.add(name, 1)
-      _ = member.open.add(name)
-      _ = member.fresh.add(name)
+  fn undergo(edit self, incident: Incident, who: Size, edit network: Network<World>) {
+    name = copy @members[who].client.name
+    match incident {
+      :save_peer => @save_peer(who)
+      :save_hub => @save_hub()
+      :restore_peer => if network.pick(@members[who].backups.size) is some(at) {
+        edit member = @members[who]
+        member.backups.truncate(at + 1)
+        member.client.restore(relayed(member.backups[at].save))
+        member.open = member.backups[at].open
+        member.fresh.clear()
+      }
+      :restore_hub => if network.pick(@backups.size) is some(at) {
+        @backups.truncate(at + 1)
+        @server.restore(relayed(@backups[at]))
+      }
+      :damage => if edit network.to_hub[who].last() is some(request) and request is :update(_, _) {
+        // Both the damaged message and a sound one can arrive.
+        request = damaged_request(request)
+        @hub_receives(who, request)
+        _ = network.post_request(edit self, who)
+      }
+      :remove_peer => @server.hub.remove(name)
+      :new_peer => {
+        @members[who].client = Client(name, @server.differ, Board {})
+        @members[who].open.clear()
+      }
+      :new_hub => @server.start_afresh()
     }
-    :edit_hub => @server.value.add(name, 1)
-    :retitle_peer => @members[who].client.value.title = name
-    :retitle_hub => @server.value.title = name
-    :peer_sends => {
-      message = @members[who].client.send()
-      @members[who].to_hub.push(message)
-    }
-    :hub_sends => if @server.hub.send(@members[who].client.name, @server.value) is some(message) {
-      if message is :snapshot(_) and not @is_repeat(who, message) { @snapshots += 1 }
-      @members[who].to_peer.push(Answer { message, tallies: tallies_on(@server.value) })
-    }
-    :to_hub => if @pick(@members[who].to_hub.size) is some(at) { @deliver_to_hub(who, at) }
-    :to_peer => if @pick(@members[who].to_peer.size) is some(at) { @deliver_to_peer(who, at) }
   }
 
-  if not @is_careful { return }
-  if action is :edit_peer | :retitle_peer | :peer_sends { @undergo(:save_peer, who) }
-  if action is :edit_hub | :retitle_hub | :hub_sends { @undergo(:save_hub, who) }
-}
+  fn peer_sends(edit self, who: Size) -> ToHub<Change>? {
+    request = @members[who].client.send()
+    if @habit == :careful { @save_peer(who) }
+    request
+  }
 
-// A late request can draw a snapshot again, with or without a restore.
-fn World.is_repeat(self, who: Size, message: ToPeer<Board, Change>) -> Bool {
-  @members[who].to_peer.any(answer => answer.message == message)
-}
+  fn hub_sends(edit self, who: Size) -> HubMessage? {
+    answer = @server.hub.send(@members[who].client.name, @server.value)
+    if @habit == :careful { @save_hub() }
+    message = try answer
+    if message is :snapshot(_) and not @members[who].snapshots.has(message) {
+      @members[who].snapshots.push(message)
+      @snapshots += 1
+    }
 
-fn World.undergo(edit self, event: Event, who: Size) {
-  name = copy @members[who].client.name
-  match event {
-    :save_peer => {
-      edit member = @members[who]
-      if @is_careful { member.backups.clear() }
-      member.backups.push(Backup { save: member.client.save(), open: member.open })
+    HubMessage { message, tallies: tallies_on(@server.value) }
+  }
+
+  fn hub_receives(edit self, who: Size, request: ToHub<Change>) {
+    before = tallies_on(@server.value)
+    _ = @server.receive(@members[who].client.name, relayed(request))
+    expect tallies_on(@server.value).has_all(before)
+  }
+
+  fn peer_receives(edit self, who: Size, answer: HubMessage) {
+    match @members[who].client.receive(relayed(answer.message)) {
+      :ignored | :out_of_step => return
+      :merged(_) => {}
+      :resynced(resync) => @take_back(who, resync)
     }
-    :save_hub => {
-      if @is_careful { @backups.clear() }
-      @backups.push(@server.save())
-    }
-    :restore_peer => if @pick(@members[who].backups.size) is some(at) {
-      edit member = @members[who]
-      member.backups.truncate(at + 1)
-      member.client.restore(relayed(member.backups[at].save))
-      member.open = member.backups[at].open
-      member.fresh.clear()
-    }
-    :restore_hub => if @pick(@backups.size) is some(at) {
-      @backups.truncate(at + 1)
-      @server.restore(relayed(@backups[at]))
-    }
-    :damage => if edit @members[who].to_hub.last() is some(message) and message is :update(_, _) {
-      // Both the damaged message and a sound one can arrive.
-      message = damaged_request(message)
-      @deliver_to_hub(who, @members[who].to_hub.size - 1)
-      @act(:peer_sends, who)
-    }
-    :remove_peer => @server.hub.remove(name)
-    :new_peer => {
-      @members[who].client = Client(name, @server.differ, Board {})
-      @members[who].open.clear()
-    }
-    :new_hub => @server.start_afresh()
+
+    edit member = @members[who]
+    member.open.retain(tally => not answer.tallies.has(tally))
+    expect tallies_on(member.client.value).has_all(member.open)
+  }
+
+  fn expect_sound(self) {
+    expect_nothing_twice(@members.map(member => member.client.value) + [@server.value])
+    expect @members.all(
+      member => @is_talking(member)
+        or member.client.value == @server.value
+        or not @remembers(member)
+    )
   }
 }
 
-fn World.deliver_to_hub(edit self, who: Size, at: Size) {
-  before = tallies_on(@server.value)
-  _ = @server.receive(@members[who].client.name, relayed(@members[who].to_hub[at]))
-  expect tallies_on(@server.value).has_all(before)
-}
-
-fn World.deliver_to_peer(edit self, who: Size, at: Size) {
-  answer = copy @members[who].to_peer[at]
-  match @members[who].client.receive(relayed(answer.message)) {
-    :ignored | :out_of_step => return
-    :merged(_) => {}
-    :resynced(resync) => @take_back(who, resync)
-  }
-
+fn World.save_peer(edit self, who: Size) {
   edit member = @members[who]
-  member.open.retain(tally => not answer.tallies.has(tally))
-  expect tallies_on(member.client.value).has_all(member.open)
+  if @habit == :careful { member.backups.clear() }
+  member.backups.push(Backup { save: member.client.save(), open: member.open })
+}
+
+fn World.save_hub(edit self) {
+  if @habit == :careful { @backups.clear() }
+  @backups.push(@server.save())
 }
 
 fn World.take_back(edit self, who: Size, resync: Resync<Board, Change>) {
@@ -191,88 +180,14 @@ fn World.take_back(edit self, who: Size, resync: Resync<Board, Change>) {
 
 fn tallies_on(board: Board) -> Tallies { Set.of(board.tallies.keys()) }
 
-fn World.round_trip(edit self, who: Size) {
-  @peer_speaks(who)
-  @hub_speaks(who)
-}
-
-fn World.peer_speaks(edit self, who: Size) {
-  @act(:peer_sends, who)
-  @deliver_to_hub(who, @members[who].to_hub.size - 1)
-}
-
-fn World.hub_speaks(edit self, who: Size) {
-  @act(:hub_sends, who)
-  @deliver_to_peer(who, @members[who].to_peer.size - 1)
-}
-
-fn World.expect_nothing_twice(self) {
-  boards = @members.map(member => member.client.value) + [@server.value]
-  expect boards.all(board => board.tallies.all((_, tally) => tally == 1))
-}
-
-fn World.wander(edit self, steps: Int, events: [Event]) {
-  traffic: List<Action> = [:peer_sends, :hub_sends, :to_hub, :to_peer]
-  actions = Action.all + traffic + traffic
-  rate = [0.05, 0.15, 0.4][@rng.below(3)]
-  for _ in 0..steps {
-    who = @rng.below(@members.size)
-    if @rng.chance(rate) {
-      @undergo(events[@rng.below(events.size)], who)
-    } else if @rng.chance(0.25) {
-      @round_trip(who)
-    } else {
-      @act(actions[@rng.below(actions.size)], who)
-    }
-
-    @expect_nothing_twice()
-    expect @members.all(
-      member => @is_talking(member)
-        or member.client.value == @server.value
-        or not @remembers(member)
-    )
-  }
-}
-
 fn World.remembers(self, member: Member) -> Bool { @server.hub.peers().has(member.client.name) }
 
 fn World.is_talking(self, member: Member) -> Bool {
   member.client.needs_to_send() or @server.needs_to_send(member.client.name)
 }
 
-// Takes random steps, and then lets a few round trips through for everyone, which has to be enough.
-fn World.run(edit self, events: [Event]) {
-  @wander(300, events)
-  for _ in 0..7 {
-    for who in 0..@members.size { @round_trip(who) }
-  }
-
-  @expect_level()
-}
-
-// Takes a few random steps at a time, since more edits would wake ends that were wrongly silent.
-// After each spell, the ends only send on a yes, except for the README's one round trip.
-fn World.run_quietly(edit self, events: [Event]) {
-  for _ in 0..25 {
-    @wander(@rng.below(16), events)
-    for who in 0..@members.size {
-      if not @remembers(@members[who]) { @round_trip(who) }
-    }
-
-    for _ in 0..9 {
-      for who in 0..@members.size {
-        if @members[who].client.needs_to_send() { @peer_speaks(who) }
-        if @server.needs_to_send(@members[who].client.name) { @hub_speaks(who) }
-      }
-    }
-
-    expect not @members.any(member => @is_talking(member))
-    @expect_level()
-  }
-}
-
 fn World.expect_level(self) {
-  @expect_nothing_twice()
+  @expect_sound()
   for member in @members {
     expect member.client.value == @server.value
     expect member.client.peer.is_settled(member.client.value)
@@ -280,41 +195,88 @@ fn World.expect_level(self) {
   }
 }
 
+fn start(seed: u32, habit: Habit) -> (World, Network<World>) {
+  own = if seed % 2 == 0 { differ() } else { Differ { ..differ(), checksum: no_checksum } }
+  members = ["ann", "bo"].map(name => Member { client: Client(name, own, Board {}) })
+  var network = Network<World>.new(seed, members.size)
+  var world = World { habit, server: Server(own, Board {}), members }
+  if habit == :careful {
+    network.rounds(edit world, 2)
+    world.snapshots = 0
+  }
+
+  (world, network)
+}
+
+fn wander(edit world: World, edit network: Network<World>, steps: Int, incidents: [Incident]) {
+  event_rate = [0.05, 0.15, 0.4][network.rng.below(3)]
+  network.wander(edit world, steps, incidents, event_rate, trip_rate: 0.25)
+}
+
+// Takes random steps, and then lets a few round trips through for everyone, which has to be enough.
+fn play(seed: u32, habit: Habit, incidents: [Incident]) -> World {
+  var (world, network) = start(seed, habit)
+  wander(edit world, edit network, 300, incidents)
+  network.rounds(edit world, 7)
+  world.expect_level()
+  world
+}
+
+// Takes a few random steps at a time, since more edits would wake ends that were wrongly silent.
+// After each spell, the ends only send on a yes, except for the README's one round trip.
+fn play_quietly(seed: u32, habit: Habit, incidents: [Incident]) -> World {
+  var (world, network) = start(seed, habit)
+  for _ in 0..25 {
+    steps = network.rng.below(16)
+    wander(edit world, edit network, steps, incidents)
+    for who in 0..world.members.size {
+      if not world.remembers(world.members[who]) { network.round_trip(edit world, who) }
+    }
+
+    for _ in 0..9 {
+      for who in 0..world.members.size {
+        name = copy world.members[who].client.name
+        if world.members[who].client.needs_to_send() { network.peer_speaks(edit world, who) }
+        if world.server.needs_to_send(name) { network.hub_speaks(edit world, who) }
+      }
+    }
+
+    expect not world.members.any(member => world.is_talking(member))
+    world.expect_level()
+  }
+
+  world
+}
+
 test "any saves, restored in any way, repeat nothing and lose nothing silently" (seed: u32) {
-  var world = World(seed)
-  world.run(Event.all + [:save_peer, :save_hub, :restore_peer, :restore_hub])
+  _ = play(seed, :careless, Incident.all + [:save_peer, :save_hub, :restore_peer, :restore_hub])
 }
 
 test "nor do they if the hub never forgets a peer" (seed: u32) {
-  var world = World(seed)
-  world.run([:save_peer, :save_hub, :restore_peer, :restore_hub])
+  _ = play(seed, :careless, [:save_peer, :save_hub, :restore_peer, :restore_hub])
 }
 
 test "a change made after restoring is never unconfirmed while the hub stays up" (seed: u32) {
-  var world = World(seed)
-  world.run([:save_peer, :save_peer, :restore_peer, :restore_peer, :damage])
+  world = play(seed, :careless, [:save_peer, :save_peer, :restore_peer, :restore_peer, :damage])
   expect world.fresh_unconfirmed == 0
 }
 
 test "apps that save as the README says can crash at any time with no resync" (seed: u32) {
-  var world = World.careful(seed)
-  world.run([:restore_peer, :restore_hub])
-  expect world.snapshots == 0
+  expect play(seed, :careful, [:restore_peer, :restore_hub]).snapshots == 0
 }
 
 test "they have nothing unconfirmed, even if they crash during resyncs" (seed: u32) {
-  var world = World.careful(seed)
-  world.run([:restore_peer, :restore_hub, :damage])
-  expect world.unconfirmed == 0
+  expect play(seed, :careful, [:restore_peer, :restore_hub, :damage]).unconfirmed == 0
 }
 
 test "ends that only send on a yes come level and fall silent, whatever went before" (seed: u32) {
-  var world = World(seed)
-  world.run_quietly(Event.all + [:save_peer, :save_hub, :restore_peer, :restore_hub])
+  _ = play_quietly(
+    seed,
+    :careless,
+    Incident.all + [:save_peer, :save_hub, :restore_peer, :restore_hub],
+  )
 }
 
 test "they can skip the saves that go with sending, and still crash with no resync" (seed: u32) {
-  var world = World.careful(seed)
-  world.run_quietly([:restore_peer, :restore_hub])
-  expect world.snapshots == 0
+  expect play_quietly(seed, :careful, [:restore_peer, :restore_hub]).snapshots == 0
 }
