@@ -64,7 +64,8 @@ fn Release.request(edit self, name: Str) -> Text? {
 
 fn Release.take_request(edit self, name: Str, text: Str) {
   edit server = @server else return
-  if server.receive(name, json.decode<ToHub<Edit>>(text)) is :merged(report) {
+  message = json.try_decode<ToHub<Edit>>(text) else panic("the hub can't read {text}")
+  if server.receive(name, message) is :merged(report) {
     @troubles.extend(report.rejected_here + report.rejected_there)
   }
 }
@@ -78,7 +79,8 @@ fn Release.answer(edit self, name: Str) -> Text? {
 
 fn Release.take_answer(edit self, name: Str, text: Str) {
   edit client = @clients.get(name) else return
-  match client.receive(json.decode<ToPeer<T, Edit>>(text)) {
+  message = json.try_decode<ToPeer<T, Edit>>(text) else panic("{name} can't read {text}")
+  match client.receive(message) {
     :ignored | :out_of_step => {}
     :merged(report) => @troubles.extend(report.rejected_here + report.rejected_there)
     :resynced(resync) => {
@@ -89,7 +91,8 @@ fn Release.take_answer(edit self, name: Str, text: Str) {
   }
 }
 
-pub data World<Old: Owned + Copy + Json + Bytes<Anywhere>, OldEdit: Owned + Copy + Json + Bytes<Anywhere>, New: Owned + Copy + Json + Bytes<Anywhere>, NewEdit: Owned + Copy + Json + Bytes<Anywhere>> {
+// An app whose ends move from one release to the next, each in its own time.
+pub data Rollout<Old: Owned + Copy + Json + Bytes<Anywhere>, OldEdit: Owned + Copy + Json + Bytes<Anywhere>, New: Owned + Copy + Json + Bytes<Anywhere>, NewEdit: Owned + Copy + Json + Bytes<Anywhere>> {
   earlier: Release<Old, OldEdit>,
   later: Release<New, NewEdit>,
 }
@@ -97,52 +100,52 @@ pub data World<Old: Owned + Copy + Json + Bytes<Anywhere>, OldEdit: Owned + Copy
 pub const peers: List<Text> = ["ann", "bo"]
 
 // Returns a hub with this value, and peers that have joined it. All run the earlier release.
-pub fn World.new(
+pub fn Rollout.new(
   earlier: Differ<Old, OldEdit>,
   later: Differ<New, NewEdit>,
   value: Old,
   medium: Medium,
-) -> World<Old, OldEdit, New, NewEdit> {
-  var world = World {
+) -> Rollout<Old, OldEdit, New, NewEdit> {
+  var rollout = Rollout {
     earlier: Release { differ: earlier, medium, server: Server(earlier, value) },
     later: Release { differ: later, medium },
   }
 
-  for name in peers { world.earlier.clients[name] = Client(name, earlier, value) }
+  for name in peers { rollout.earlier.clients[name] = Client(name, earlier, value) }
 
-  world.rounds(2)
-  world
+  rollout.rounds(2)
+  rollout
 }
 
 // Restores an end from its latest save, in the later release.
-pub fn World.upgrade(edit self, name: Str) {
+pub fn Rollout.upgrade(edit self, name: Str) {
   @later.open(name, @earlier.close(name) else @later.close(name) else panic("{name} has no save"))
 }
 
 // Restores an end from its latest save, in the release that it runs.
-pub fn World.restart(edit self, name: Str) {
+pub fn Rollout.restart(edit self, name: Str) {
   if @earlier.close(name) is some(file) { @earlier.open(name, file) } else { @upgrade(name) }
 }
 
-pub fn World.request(edit self, name: Str) -> Text {
+pub fn Rollout.request(edit self, name: Str) -> Text {
   @earlier.request(name) else @later.request(name) else panic("{name} isn't running")
 }
 
-pub fn World.take_request(edit self, name: Str, text: Str) {
+pub fn Rollout.take_request(edit self, name: Str, text: Str) {
   @earlier.take_request(name, text)
   @later.take_request(name, text)
 }
 
-pub fn World.answer(edit self, name: Str) -> Text? {
+pub fn Rollout.answer(edit self, name: Str) -> Text? {
   @earlier.answer(name) else @later.answer(name)
 }
 
-pub fn World.take_answer(edit self, name: Str, text: Str) {
+pub fn Rollout.take_answer(edit self, name: Str, text: Str) {
   @earlier.take_answer(name, text)
   @later.take_answer(name, text)
 }
 
-pub fn World.rounds(edit self, count: Int) {
+pub fn Rollout.rounds(edit self, count: Int) {
   for _ in 0..count {
     for name in peers {
       @take_request(name, @request(name))
@@ -152,7 +155,7 @@ pub fn World.rounds(edit self, count: Int) {
 }
 
 // Expects every end to pass a test, with nothing rejected or `unconfirmed` on the way.
-pub fn World.expect_everywhere(self, is_right: fn(New) -> Bool) {
+pub fn Rollout.expect_everywhere(self, is_right: fn(New) -> Bool) {
   for name in peers + ["hub"] { expect is_right(@later.value_at(name)) }
   expect @earlier.troubles.is_empty() and @later.troubles.is_empty()
 }
