@@ -29,6 +29,12 @@ pub fn Server.restore(edit self, save: HubSave<Text, T, Edit>) {
 // Saves and restores, with nothing in between.
 pub fn Server.restart(edit self) { @restore(@save()) }
 
+// Restarts with the next revision.
+pub fn Server.upgrade(edit self) {
+  @differ.revision += 1
+  @restart()
+}
+
 // Keeps the working copy, and forgets every peer.
 pub fn Server.start_afresh(edit self) { @hub = Hub.new(@differ) }
 
@@ -71,6 +77,12 @@ pub fn Client.restore(edit self, save: PeerSave<T, Edit>) {
 
 // Saves and restores, with nothing in between.
 pub fn Client.restart(edit self) { @restore(@save()) }
+
+// Restarts with the next revision.
+pub fn Client.upgrade(edit self) {
+  @differ.revision += 1
+  @restart()
+}
 
 pub fn Client.needs_to_send(self) -> Bool { @peer.needs_to_send(@value) }
 

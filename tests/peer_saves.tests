@@ -4,7 +4,7 @@ import shadowsync { Differ, Peer, PeerSave, ToHub, ToPeer }
 import ./board { Board, Change, differ, patch }
 import ./ends { joined_client, new_client, new_server }
 import ./transport { damaged_request }
-import ./trips { Order, board_with, hands_back, plan, trips }
+import ./trips { Order, board_with, hands_back, plan, quiet_plan, quiet_trips, rests_at, trips }
 
 type Save = PeerSave<Board, Change>
 
@@ -158,6 +158,24 @@ test "later changes are only in doubt if a backup has changes from three runs or
   } else {
     expect hands_back(story, saved + ["rice", "salt"], ["bun"])
   }
+}
+
+test "changes that cancel out among a backup's joined runs aren't reported" {
+  var (server, ann) = quiet_plan()
+  for name in ["jam", "milk", "tea"] {
+    ann.restart()
+    ann.value.add(name, 1)
+  }
+
+  backup = ann.save()
+  _ = quiet_trips(6, edit ann, edit server)
+  ann.restore(backup)
+  ann.value.add("tea", -1)
+  ann.restart()
+  story = quiet_trips(6, edit ann, edit server)
+  expect hands_back(story, ["jam", "milk"], [])
+  expect story.resyncs[0].replaced == board_with(["jam", "milk"])
+  expect rests_at(board_with(["jam", "milk", "tea"]), ann, server)
 }
 
 fn fussy_patch(edit board: Board, change: Change) -> Bool {

@@ -2,6 +2,7 @@ import shadowsync { Differ, Resync, ToHub }
 import ./board { Board, Change, diff, patch }
 import ./ends { Client, Server, joined_client, new_client, new_server }
 import ./transport { damaged_request }
+import ./trips { board_with, quiet_plan, quiet_trips, rests_at }
 
 // Makes the round trips in which the client learns that it's out of step, and then joins again.
 fn resync(edit client: Client, edit server: Server) -> Resync<Board, Change> {
@@ -137,6 +138,18 @@ test "a hub that has lost the session can't confirm the edits in flight" {
   handed_back = rejoin(edit ann, edit server)
   expect handed_back.unconfirmed == [:add("tea", 1)] and handed_back.unsent == [:add("jam", 1)]
   expect ann.value.tally("tea") == 1
+}
+
+test "`unsent` can undo an unconfirmed edit that never arrived" {
+  var (server, ann) = quiet_plan(List.filled(5, "tea"))
+  ann.value.add("tea", 1)
+  _ = ann.send()  // This is lost.
+  ann.value.add("tea", -1)
+  server.start_afresh()
+  expect quiet_trips(6, edit ann, edit server).resyncs is [resync]
+    and resync.unconfirmed == [:add("tea", 1)]
+    and resync.unsent == [:add("tea", -1)]
+  expect rests_at(board_with(List.filled(4, "tea")), ann, server)
 }
 
 test "replaying a whole session to a restarted hub applies nothing" {

@@ -2,7 +2,7 @@
 
 import shadowsync { Report, Resync }
 import ./board { Board, Change }
-import ./ends { Client, Server, joined_client, new_server }
+import ./ends { Client, Server, joined_client, new_client, new_server }
 
 // Which end speaks first in each round trip.
 pub type Order = peer_first | hub_first
@@ -39,6 +39,11 @@ pub fn trips<T: Owned + Copy, Edit: Owned + Copy>(
   story
 }
 
+// Round trips in which each end only sends on a yes.
+pub fn quiet_trips(count: Int, edit client: Client, edit server: Server) -> Story {
+  trips(count, edit client, edit server, pace: :on_a_yes)
+}
+
 pub fn Story.peer_speaks(edit self, edit client: Client<T, Edit>, edit server: Server<T, Edit>) {
   message = client.send()
   if server.receive(client.name, message) is :merged(report) { @at_hub.push(report) }
@@ -72,6 +77,22 @@ pub fn plan() -> (Server, Client) {
   var server = new_server(Board { title: "Plan" })
   ann = joined_client("ann", edit server)
   (server, ann)
+}
+
+// The same, with these tallies, once both ends have said no.
+pub fn quiet_plan(names: [Str] = []) -> (Server, Client) {
+  var server = new_server(board_with(names)), ann = new_client("ann")
+  _ = quiet_trips(2, edit ann, edit server)
+  expect rests_at(board_with(names), ann, server)
+  (server, ann)
+}
+
+// Whether both ends have this board, and say no.
+pub fn rests_at(board: Board, client: Client, server: Server) -> Bool {
+  client.value == board
+    and server.value == board
+    and not client.needs_to_send()
+    and not server.needs_to_send(client.name)
 }
 
 // Returns a board with one more of a tally for each time that it's named.
