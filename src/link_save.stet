@@ -1,0 +1,120 @@
+// Saves a Link as plain data, and restores it.
+
+part of link
+
+// A link without its shadows. Its owner keeps the first, and the batch in flight makes the second.
+pub data SavedLink<Edit: Owned + Copy> {
+  version: Version,
+  checksum: u32,
+  is_last_batch_own: Bool,
+  rejected: Positions,
+  in_flight: SavedBatch<Edit>?,
+}
+
+pub data SavedBatch<Edit: Owned + Copy> { edits: List<Edit>, checksum: u32 }
+
+// Why a save can't be restored. A wrong checksum means that the save is damaged, or was made with
+// another Differ, whose revision wasn't an earlier one.
+pub type BadSave = contradiction | wrong_checksum
+
+BadSave is Shown {
+  fn text(self) -> Text {
+    match self {
+      :contradiction => "the save contradicts itself"
+      :wrong_checksum => "the save's shadows don't match the Differ's checksum"
+    }
+  }
+}
+
+pub fn Link.save(self) -> SavedLink<Edit> {
+  SavedLink {
+    version: @version,
+    checksum: @agreed.checksum,
+    is_last_batch_own: @is_last_batch_own,
+    rejected: @rejected,
+    in_flight: @in_flight.map(batch => SavedBatch {
+      edits: batch.edits,
+      checksum: batch.shadow.checksum,
+    }),
+  }
+}
+
+// `value` is the shadow at the saved version.
+pub fn Link.restore(
+  side: Side,
+  differ: Differ<T, Edit>,
+  take value: T,
+  saved: SavedLink<Edit>,
+) -> Link<T, Edit> fails BadSave {
+  claim succeeds == (saved.is_possible() and saved.fits(differ, old value))
+  claim if succeeds {
+    identical(result.save(), saved)
+      and identical(result.agreed.value, old value)
+      and result.side == side
+  }
+
+  claim if succeeds {
+    identical(result.latest_shadow().value, differ.after(old value, result.edits_in_flight()))
+  }
+
+  if not saved.is_possible() { fail :contradiction }
+  if differ.checksum(value) != saved.checksum { fail :wrong_checksum }
+
+  var in_flight: Batch<T, Edit>? = none
+  if saved.in_flight is some(batch) {
+    shadow = patched(differ, value, batch.edits) else fail :contradiction
+    if shadow.checksum != batch.checksum { fail :wrong_checksum }
+    in_flight = Batch { edits: batch.edits, shadow }
+  }
+
+  Link {
+    side,
+    version: saved.version,
+    agreed: Shadow { value, checksum: saved.checksum },
+    is_last_batch_own: saved.is_last_batch_own,
+    rejected: saved.rejected,
+    in_flight,
+  }
+}
+
+// Returns this with the checksums that its shadows have now, after an upgrade has changed them.
+pub fn SavedLink.with_new_checksums<Edit: Owned + Copy, T: Owned + Copy>(
+  self,
+  differ: Differ<T, Edit>,
+  value: T,
+) -> SavedLink<Edit> fails BadSave {
+  var saved = SavedLink { ..self, checksum: differ.checksum(value) }
+  if edit saved.in_flight is some(batch) {
+    batch.checksum = (patched(differ, value, batch.edits) else fail :contradiction).checksum
+  }
+
+  saved
+}
+
+// Whether the batch applies to this shadow, and both checksums are right.
+pub spec fn SavedLink.fits<Edit: Owned + Copy, T: Owned + Copy>(
+  self,
+  differ: Differ<T, Edit>,
+  value: T,
+) -> Bool {
+  @checksum == differ.checksum(value)
+    and if @in_flight is some(batch) {
+      differ.all_fit(value, batch.edits)
+        and batch.checksum == differ.checksum(differ.after(value, batch.edits))
+    }
+}
+
+pub spec fn SavedLink.edits_in_flight(self) -> [Edit] {
+  if @in_flight is some(batch) { batch.edits } else { [] }
+}
+
+pub fn SavedLink.is_possible(self) -> Bool {
+  has_merged = @version > 0 and not @is_last_batch_own
+  is_count(@version)
+    and (@version > 0 or not @is_last_batch_own)
+    and (has_merged or @rejected.is_empty())
+    and not (@in_flight is some(batch) and batch.edits.is_empty())
+}
+
+// Whether counting up from 0 could have led to this number. A larger one might go on to overflow.
+pub fn is_count(number: Int) -> Bool { Size.of(number) is not none }
