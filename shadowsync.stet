@@ -3,14 +3,14 @@
 
 pub module
 
-part src/messages, src/peer, src/peer_save, src/hub, src/hub_save
+part src/messages, src/peer, src/peer_save, src/inheritance, src/resync, src/hub, src/hub_save
 
 import bytes { Bytes }
 import clock
 import format { Coded }
 import json { Json }
 import ./src/differ as differs { with_revision }
-import ./src/link as links { Leftovers, Link, SavedLink, Side, is_count }
+import ./src/link as links { Link, SavedLink, Side, is_count }
 import ./src/packing { Packed, Packing }
 import ./src/versions { working_name }
 

@@ -1,5 +1,6 @@
 // Proves that the two ends of a session keep a pair of counters right, whatever the network does.
 
+import ../shadowsync { sort_out_by_receipt }
 import ../src/differ { Differ }
 import ../src/link { Link, Side, Update }
 
@@ -65,7 +66,7 @@ pub fn run(turns: [Turn]) -> Ending? {
 
   at_peer = peer.working
   at_hub = hub.working
-  handed_back = peer.link.leftovers(differ(), peer.working, hub.link.receipt()).unsent
+  handed_back = sort_out_by_receipt(peer.link, differ(), peer.working, hub.link.receipt()).unsent
   if not (round_trip(edit peer, edit hub) and round_trip(edit peer, edit hub)) { return none }
   Ending { at_peer, at_hub, handed_back, settled: (peer.working, hub.working) }
 }

@@ -49,13 +49,6 @@ pub data Report<Edit: Owned + Copy> {
 
 pub type Outcome<Edit: Owned + Copy> = ignored | merged(Report<Edit>) | out_of_step
 
-// The local changes that the other end isn't known to have when a session is over.
-pub data Leftovers<Edit: Owned + Copy> {
-  rejected: List<Edit> = [],
-  unconfirmed: List<Edit> = [],
-  unsent: List<Edit>,
-}
-
 // The caller's patch refused an edit that the caller's diff had just made for that very value.
 pub data BadDiff {}
 
@@ -136,51 +129,6 @@ pub fn Link.is_settled(self, differ: Differ<T, Edit>, working: T) -> Bool {
 // Whether this end has a change that the other hasn't acknowledged.
 pub spec fn Link.has_changes(self, differ: Differ<T, Edit>, working: T) -> Bool {
   @in_flight is not none or differ.diff(@agreed.value, working).size > 0
-}
-
-// Sorts out the peer's changes, given the hub's last receipt for the session, if there is one.
-pub fn Link.leftovers(
-  self,
-  differ: Differ<T, Edit>,
-  working: T,
-  last_receipt: Receipt?,
-) -> Leftovers<Edit> {
-  claim @is_sorted_out(result, differ, working, last_receipt)
-
-  batch = @in_flight else return Leftovers { unsent: @unsent(differ, working) }
-  match last_receipt {
-    none => Leftovers { unconfirmed: batch.edits, unsent: @unsent(differ, working) }
-    some(receipt) if receipt.version > @version => Leftovers {
-      rejected: edits_at(batch.edits, receipt.rejected),
-      unsent: @unsent(differ, working),
-    }
-    // The batch never arrived, so its changes count as unsent too.
-    some(_) => Leftovers { unsent: differ.diff(@agreed.value, working) }
-  }
-}
-
-// Whether the batch in flight is handed back according to its fate. If the hub merged it, only the
-// edits that didn't fit are. If it didn't, they're all unsent. Without a receipt, nobody knows.
-pub spec fn Link.is_sorted_out(
-  self,
-  leftovers: Leftovers<Edit>,
-  differ: Differ<T, Edit>,
-  working: T,
-  last_receipt: Receipt?,
-) -> Bool {
-  receipt = last_receipt
-    else return leftovers.rejected.is_empty()
-      and identical(leftovers.unconfirmed, @edits_in_flight())
-      and identical(leftovers.unsent, differ.diff(@latest_shadow().value, working))
-
-  leftovers.unconfirmed.is_empty()
-    and if receipt.version > @version {
-      identical(leftovers.rejected, picked(@edits_in_flight(), receipt.rejected))
-        and identical(leftovers.unsent, differ.diff(@latest_shadow().value, working))
-    } else {
-      leftovers.rejected.is_empty()
-        and identical(leftovers.unsent, differ.diff(@agreed.value, working))
-    }
 }
 
 // Returns the next update. If no batch is in flight, it first makes one of the unsent changes.
@@ -414,7 +362,7 @@ pub fn patched<T: Owned + Copy, Edit: Owned + Copy>(
   Shadow { value, checksum }
 }
 
-fn edits_at<Edit: Owned + Copy>(edits: [Edit], positions: Positions) -> List<Edit> {
+pub fn edits_at<Edit: Owned + Copy>(edits: [Edit], positions: Positions) -> List<Edit> {
   claim identical(result, picked(edits, positions))
 
   var found = List<Edit>()

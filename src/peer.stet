@@ -11,24 +11,6 @@ pub type PeerOutcome<T: Owned + Copy, Edit: Owned + Copy> =
   // The working copy has been replaced with the hub's value.
   | resynced(Resync<T, Edit>)
 
-// What a full resync took out of the working copy.
-pub data Resync<T: Owned + Copy, Edit: Owned + Copy> {
-  // Edits that no longer fit the hub's working copy, and hadn't been reported yet.
-  rejected_there: List<Edit>,
-  // Edits that were sent to a hub which has since forgotten this peer, or that were in a save and
-  // may have been sent since. They may or may not be in the hub's value, so applying them again
-  // could apply them twice. They came before `unsent`.
-  unconfirmed: List<Edit>,
-  // Local changes that the hub hasn't applied, and never will. It's safe to apply them again.
-  unsent: List<Edit>,
-  // The working copy as it was.
-  replaced: T,
-}
-
-spec fn Resync.leftovers(self) -> Leftovers<Edit> {
-  Leftovers { rejected: @rejected_there, unconfirmed: @unconfirmed, unsent: @unsent }
-}
-
 internal type State =
   // It waits for a snapshot, which it asks for by its ticket if it has one.
   | joining(ticket: Id?)
@@ -146,7 +128,7 @@ pub fn Peer.receive(edit self, edit working: T, message: ToPeer<T, Edit>) -> Pee
   claim if result is :resynced(resync) and message is :snapshot(snapshot) {
     receipt = snapshot.receipt_for(old @joined)
     if old @inherited is none or (receipt is some(last) and (old @link).accounts_for(last)) {
-      (old @link).is_sorted_out(resync.leftovers(), @differ, old working, receipt)
+      resync.leftovers().is_sorted_out(old @link, @differ, old working, receipt)
     }
   }
 
@@ -277,16 +259,6 @@ fn Peer.start_session(edit self, edit working: T, snapshot: Snapshot<T>) -> Peer
     unsent,
     replaced: replace(edit working, snapshot.value),
   })
-}
-
-fn Peer.leftovers(self, working: T, snapshot: Snapshot<T>) -> Leftovers<Edit> {
-  receipt = snapshot.receipt_for(@joined)
-  is_accounted_for = receipt is some(last) and @link.accounts_for(last)
-  if @inherited is some(inherited) and not is_accounted_for {
-    inherited.leftovers(@differ, @link, working, run => snapshot.may_have_merged(run, @joined))
-  } else {
-    @link.leftovers(@differ, working, receipt)
-  }
 }
 
 internal spec fn Peer.latest_request(self) -> Id { @request }
