@@ -3,7 +3,14 @@
 
 pub module
 
-part src/messages, src/peer, src/peer_save, src/inheritance, src/resync, src/hub, src/hub_save
+part src/messages
+part src/peer
+part src/peer_save
+part src/inheritance
+part src/resync
+part src/hub
+part src/session
+part src/hub_save
 
 import bytes { Bytes }
 import clock

@@ -68,7 +68,7 @@ spec fn World.is_hub_sound(self) -> Bool {
   @sessions.get(open.id) is some(noted)
     and identical(noted, open)
     and @at_hub.peer <= open.link.latest_shadow().value.peer
-    and (if open.link.version > 0 or open.is_confirmed { @peer_session() == open.id })
+    and (if open.link.version > 0 or open.phase == :live { @peer_session() == open.id })
     and (if @hub.resyncs_owed.get(:ours) == open.id { @peer_session() == open.id })
     and every id, session in @sessions {
       tells_truth(open, session)
@@ -104,8 +104,8 @@ spec fn World.is_session_sound(self, session: Session<Presses, Gain>) -> Bool {
 spec fn is_never_resumed(session: Session<Presses, Gain>) -> Bool {
   session.id == session.started_as
     and session.ticket is none
-    and session.stale_ticket is none
-    and not session.is_suspended
+    and session.owed.offer_for is none
+    and session.phase != :suspended
 }
 
 // Whether a session's snapshot would give the right receipt for an earlier session, if it gave any.
@@ -180,11 +180,11 @@ spec fn World.is_hubs_latest(self, message: ToPeer<Presses, Gain>) -> Bool {
 // How things stand when the hub has just received the peer's latest message.
 spec fn World.is_answer_due(self) -> Bool {
   :live(id) = @peer.state
-    else return @hub.sessions.get(:ours) is some(open) and @is_on_offer(open) and open.owes_snapshot
+    else return @hub.sessions.get(:ours) is some(open) and @is_on_offer(open) and open.owed.snapshot
 
   if not @is_open(id) { return @hub.resyncs_owed.get(:ours) == id }
   open = @hub.sessions[:ours]
-  not open.owes_snapshot
+  not open.owed.snapshot
     and open.link.version == @peer.link.version + if @peer.link.in_flight is none { 0 } else { 1 }
 }
 

@@ -14,40 +14,6 @@ pub type HubOutcome<Edit: Owned + Copy> =
   // full resync, which the peer ignores if the message was only a late one.
   | unknown_session
 
-internal type Session<T: Owned + Copy, Edit: Owned + Copy> {
-  // It gets a new id each time that it's resumed.
-  internal readonly id: Id,
-  internal readonly started_as: Id,
-  // The peer's request that started it, and its ticket if it had asked to resume.
-  internal readonly request: Id,
-  internal readonly ticket: Id?,
-  // The peer's run that started it, or last resumed it.
-  internal readonly run: Run,
-  internal readonly link: Link<T, Edit>,
-  internal readonly taken: Taken,
-  // These two are as in a Snapshot.
-  internal readonly previous: Ending?,
-  internal readonly first_session: Id,
-  // Each request gets one snapshot, so a peer that has gone away isn't sent one after another.
-  internal readonly owes_snapshot: Bool = true,
-  // Whether the peer is waiting for an update, even one with no edits.
-  internal readonly owes_update: Bool = false,
-  // Whether the peer has been heard from in this session. A late request may have started it, and
-  // then the peer is in another, with no reason to speak.
-  internal readonly is_confirmed: Bool = false,
-  // A ticket that the peer has sent, and that its next message will offer to replace.
-  internal readonly stale_ticket: Id? = none,
-  // A restored session neither merges nor sends edits until it's resumed, since the peer may have
-  // gone further with the hub's earlier run.
-  internal readonly is_suspended: Bool = false,
-}
-
-// When a link's shadows were taken from the working copy, by the hub's `clock`. Only the peer's own
-// edits have changed them since. A save goes by this to put like shadows together.
-internal data Taken { agreed: Int, in_flight: Int }
-
-fn Taken.at(time: Int) -> Taken { Taken { agreed: time, in_flight: time } }
-
 // A Name is the caller's name for one Peer, such as the id of a device or a browser tab. A Hub
 // can't be copied, since an earlier copy would merge edits again if it were put back.
 pub unique type Hub<Name: Key + Owned + Copy, T: Owned + Copy, Edit: Owned + Copy> {
@@ -62,12 +28,12 @@ pub unique type Hub<Name: Key + Owned + Copy, T: Owned + Copy, Edit: Owned + Cop
   // So no id is given out twice. A restored hub has a new run, and goes on with the saved count.
   claim every _, session in @sessions {
     session.id.count < @next_session.count
-      and (session.is_suspended or session.id.run == @next_session.run)
+      and (session.phase == :suspended or session.id.run == @next_session.run)
   }
 
   // So a snapshot is always the first shadow of its session.
   claim every _, session in @sessions {
-    if session.owes_snapshot { session.link.version == 0 }
+    if session.owed.snapshot { session.link.version == 0 }
   }
 
 pub fn Hub.new(take differ: Differ<T, Edit>) -> Hub<Name, T, Edit> uses Random {
@@ -89,9 +55,9 @@ pub fn Hub.receive(
   claim if message is :update(id, update) {
     if (old @sessions).get(name) is some(session) and session.id == id {
       (result is :merged(_))
-          == (not session.is_suspended and session.link.can_merge(@differ, update))
+          == (session.phase != :suspended and session.link.can_merge(@differ, update))
         and (result is :out_of_step)
-          == (not session.is_suspended and session.link.disagrees_with(@differ, update))
+          == (session.phase != :suspended and session.link.disagrees_with(@differ, update))
         and result is not :joined | :unknown_session
         and if result is :merged(report) {
           session.link.is_true_report(report, @differ, old working, update)
@@ -145,9 +111,9 @@ pub fn Hub.receive(
         and if is_newer and before.ticket != resume.ticket {
           before.can_resume(resume.from)
             and session.id == resume.ticket
-            and not session.is_suspended
+            and session.phase != :suspended
         } else {
-          session.id == before.id and session.is_suspended == before.is_suspended
+          session.id == before.id and session.phase == before.phase
         }
     }
   }
@@ -159,13 +125,13 @@ pub fn Hub.receive(
   claim if result is :joined {
     not @resyncs_owed.has(name)
       and @sessions.get(name) is some(session)
-      and session.owes_snapshot
+      and session.owed.snapshot
       and identical(session.link.agreed.value, working)
   }
 
   // A peer that's heard from in its session has the snapshot already.
   claim if message is :update(id, _) and @sessions.get(name) is some(session) and session.id == id {
-    not session.owes_snapshot
+    not session.owed.snapshot
   }
 
   // Edits are answered, even if they're a repeat.
@@ -199,12 +165,7 @@ pub fn Hub.needs_to_send(self, name: Name, working: T) -> Bool {
 
   if @resyncs_owed.has(name) { return true }
   session = @sessions.get(name) else return false
-  session.owes_snapshot
-    or session.owes_update
-    or session.stale_ticket is not none
-    or session.is_suspended
-    or not session.is_confirmed
-    or not session.link.is_settled(@differ, working)
+  session.phase != :live or session.owed != Owed {} or not session.link.is_settled(@differ, working)
 }
 
 // Returns the next message for a peer, or none if it isn't one of `peers()`. Call it to
@@ -217,7 +178,7 @@ pub fn Hub.send(edit self, name: Name, working: T) -> ToPeer<T, Edit>? fails Bad
   claim if succeeds and result is :update(id, update) {
     @sessions.get(name) is some(session)
       and session.id == id
-      and not session.is_suspended
+      and session.phase != :suspended
       and session.link.is_described_by(update)
   }
 
@@ -228,15 +189,15 @@ pub fn Hub.send(edit self, name: Name, working: T) -> ToPeer<T, Edit>? fails Bad
 
   // An owed snapshot is sent once, after any request for a resync and any answer to a stale ticket.
   claim if not (old @resyncs_owed).has(name) and (old @sessions).get(name) is some(session) {
-    if session.stale_ticket is some(stale) {
+    if session.owed.offer_for is some(stale) {
       succeeds
         and result is :offer(to, _)
         and to == stale
-        and @sessions[name].stale_ticket is none
-        and @sessions[name].owes_snapshot == session.owes_snapshot
+        and @sessions[name].owed.offer_for is none
+        and @sessions[name].owed.snapshot == session.owed.snapshot
     } else {
-      (succeeds and result is :snapshot(_)) == session.owes_snapshot
-        and not @sessions[name].owes_snapshot
+      (succeeds and result is :snapshot(_)) == session.owed.snapshot
+        and not @sessions[name].owed.snapshot
     }
   }
 
@@ -252,7 +213,7 @@ pub fn Hub.send(edit self, name: Name, working: T) -> ToPeer<T, Edit>? fails Bad
   }
 
   // One update is enough for a peer that has been heard from, unless it has edits to acknowledge.
-  claim if succeeds and result is :update(_, _) and @sessions[name].is_confirmed {
+  claim if succeeds and result is :update(_, _) and @sessions[name].phase == :live {
     @needs_to_send(name, working) == (@sessions[name].link.in_flight is not none)
   }
 
@@ -260,13 +221,13 @@ pub fn Hub.send(edit self, name: Name, working: T) -> ToPeer<T, Edit>? fails Bad
 
   if @resyncs_owed.swap_remove(name) is some(id) { return :resync(id) }
   edit session = try @sessions.get(name)
-  if session.stale_ticket.take() is some(stale) { return :offer(stale, @new_id()) }
-  if session.owes_snapshot {
-    session.owes_snapshot = false
+  if session.owed.offer_for.take() is some(stale) { return :offer(stale, @new_id()) }
+  if session.owed.snapshot {
+    session.owed.snapshot = false
     return :snapshot(session.snapshot(@differ.revision))
   }
 
-  if session.is_suspended { return :offer(session.id, @new_id()) }
+  if session.phase == :suspended { return :offer(session.id, @new_id()) }
   is_repeat = session.link.in_flight is not none
   update = session.link.send(@differ, working)
   if not is_repeat {
@@ -275,7 +236,7 @@ pub fn Hub.send(edit self, name: Name, working: T) -> ToPeer<T, Edit>? fails Bad
     if update.edits.is_empty() { session.taken.agreed = @clock }
   }
 
-  session.owes_update = false
+  session.owed.update = false
   :update(session.id, update)
 }
 
@@ -315,7 +276,7 @@ fn Hub.resume(edit self, name: Name, working: T, resume: Resume) -> HubOutcome<E
   if resume.ticket == session.id {
     // Only the session's own peer knows its id. It has missed the answer, or has left since.
     if resume.from is not none {
-      session.owes_update = true
+      session.owed.update = true
       return :ignored
     }
   } else if session.ticket == resume.ticket {
@@ -324,16 +285,13 @@ fn Hub.resume(edit self, name: Name, working: T, resume: Resume) -> HubOutcome<E
   } else if not (session.id.count < resume.ticket.count
       and resume.ticket.is_before(@next_session)) {
     // The request may be a late one from a run that has stopped, so it mustn't disturb the session.
-    session.stale_ticket = resume.ticket
+    session.owed.offer_for = resume.ticket
     return :ignored
   } else if session.can_resume(resume.from) and @resyncs_owed.get(name) != session.id {
     session.id = resume.ticket
     session.run = resume.run
-    session.owes_snapshot = false
-    session.owes_update = true
-    session.is_confirmed = true
-    session.stale_ticket = none
-    session.is_suspended = false
+    session.phase = :live
+    session.owed = Owed { update: true }
     return :ignored
   }
 
@@ -363,6 +321,8 @@ fn Hub.start_session(
     taken: Taken.at(@clock),
     previous,
     first_session,
+    phase: :starting,
+    owed: Owed { snapshot: true },
   }
 
   _ = @resyncs_owed.swap_remove(name)
@@ -374,7 +334,7 @@ fn Hub.start_session(
 fn Hub.replace_session(edit self, name: Name, working: T) {
   Session { request, ticket, run, .. } = @sessions[name]
   _ = @start_session(name, working, request, ticket, run)
-  @sessions[name].owes_snapshot = false
+  @sessions[name].owed.snapshot = false
 }
 
 fn Hub.new_id(edit self) -> Id { replace(edit @next_session, @next_session.next()) }
@@ -396,12 +356,12 @@ fn Hub.receive_update(
   edit session = @sessions[name]
 
   // Only a peer that has the snapshot knows the session's id.
-  session.owes_snapshot = false
-  session.is_confirmed = true
-  if session.is_suspended { return :ignored }
+  session.owed.snapshot = false
+  if session.phase == :suspended { return :ignored }
+  session.phase = :live
 
   // Edits are acknowledged each time that they arrive, since the last answer may have been lost.
-  if not update.edits.is_empty() { session.owes_update = true }
+  if not update.edits.is_empty() { session.owed.update = true }
   is_acknowledgment = update.version > session.link.version
   match session.link.receive(@differ, edit working, update) {
     :ignored => :ignored
@@ -416,42 +376,10 @@ fn Hub.receive_update(
   }
 }
 
-// The snapshot may have been lost, unless the session has moved on from it.
-fn Session.repeat_snapshot(edit self) { @owes_snapshot = @is_at_start() }
-
-fn Session.is_at_start(self) -> Bool { @link.version == 0 and @id == @started_as }
-
-fn Session.can_resume(self, from: Bookmark?) -> Bool {
-  from is some(bookmark)
-    and bookmark.session == @started_as
-    and bookmark.position.is_in_step_with(@link.position())
-}
-
-fn Session.snapshot(self, revision: u32) -> Snapshot<T> {
-  Snapshot {
-    request: @ticket else @request,
-    session: @id,
-    value: @link.agreed.value,
-    checksum: with_revision(@link.agreed.checksum, revision),
-    previous: @previous,
-    first_session: @first_session,
-  }
-}
-
-// A session in which nothing was merged may be one that the peer never heard of, so it mustn't push
-// out the receipt that the peer is waiting for.
-fn Session.last_used(self) -> Ending? {
-  if @link.version == 0 {
-    @previous
-  } else {
-    Ending { session: @started_as, receipt: @link.receipt(), run: @run }
-  }
-}
-
 spec fn Hub.knows(self, name: Name) -> Bool { @sessions.has(name) or @resyncs_owed.has(name) }
 
 spec fn Hub.is_suspended(self, name: Name) -> Bool {
-  @sessions.get(name) is some(session) and session.is_suspended
+  @sessions.get(name) is some(session) and session.phase == :suspended
 }
 
 // Whether the peer's next message will ask it to leave the session that the hub still has for it.

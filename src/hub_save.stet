@@ -129,7 +129,7 @@ spec fn HubSave.came_before(self, session: Session<T, Edit>) -> Bool {
 }
 
 spec fn Hub.is_restored_from(self, save: HubSave<Name, T, Edit>) -> Bool {
-  (every _, session in @sessions { session.is_suspended }) and every saved in save.sessions {
+  (every _, session in @sessions { session.phase == :suspended }) and every saved in save.sessions {
     @sessions.get(saved.name) is some(session)
       and session.id == saved.id
       and identical(session.link.save(), saved.link)
@@ -149,10 +149,10 @@ fn Hub.from_save(take differ: Differ<T, Edit>, save: HubSave<Name, T, Edit>) -> 
   var sessions = Map<Name, Session<T, Edit>>()
   for done, saved in save.sessions {
     invariant every _, session in sessions {
-      session.is_suspended
+      session.phase == :suspended
         and session.id.count < save.next_count
         and is_count(session.taken.in_flight)
-        and if session.owes_snapshot { session.link.version == 0 }
+        and if session.owed.snapshot { session.link.version == 0 }
     }
 
     invariant every earlier in save.sessions[..done] {
@@ -202,7 +202,7 @@ fn SavedSession.new<Name: Key + Owned + Copy, T: Owned + Copy, Edit: Owned + Cop
     taken: session.taken,
     previous: session.previous,
     first_session: session.first_session,
-    owes_snapshot: session.owes_snapshot,
+    owes_snapshot: session.owed.snapshot,
   }
 }
 
@@ -221,8 +221,8 @@ fn Session.restore<Name: Key + Owned + Copy, T: Owned + Copy, Edit: Owned + Copy
     taken: saved.taken else Taken.at(saved.shadow),
     previous: saved.previous,
     first_session: saved.first_session,
-    owes_snapshot: saved.owes_snapshot,
-    is_suspended: true,
+    phase: :suspended,
+    owed: Owed { snapshot: saved.owes_snapshot },
   }
 
   if not session.is_possible() { fail :contradiction }
@@ -235,7 +235,7 @@ fn Session.is_possible(self) -> Bool {
     and is_up_to(@started_as, @id)
     and is_count(@taken.in_flight)
     and @taken.agreed <= @taken.in_flight
-    and (@is_at_start() or not @owes_snapshot)
+    and (@is_at_start() or not @owed.snapshot)
     and (@previous is not some(ending)
       or (is_up_to(@first_session, ending.session) and ending.session.count < @started_as.count))
 }

@@ -1,0 +1,80 @@
+// What the hub keeps for one peer.
+
+part of shadowsync
+
+internal type Session<T: Owned + Copy, Edit: Owned + Copy> {
+  // It gets a new id each time that it's resumed.
+  internal readonly id: Id,
+  internal readonly started_as: Id,
+  // The peer's request that started it, and its ticket if it had asked to resume.
+  internal readonly request: Id,
+  internal readonly ticket: Id?,
+  // The peer's run that started it, or last resumed it.
+  internal readonly run: Run,
+  internal readonly link: Link<T, Edit>,
+  internal readonly taken: Taken,
+  // These two are as in a Snapshot.
+  internal readonly previous: Ending?,
+  internal readonly first_session: Id,
+  internal readonly phase: Phase,
+  internal readonly owed: Owed,
+}
+
+internal type Phase =
+  // The peer hasn't been heard from in this session. A late request may have started it, and then
+  // the peer is in another, with no reason to speak.
+  | starting
+  // The peer has sent an update in this session, or has resumed it.
+  | live
+  // The hub has been restored. The session neither merges nor sends edits until it's resumed, since
+  // the peer may have gone further with the hub's earlier run.
+  | suspended
+
+// The answers that the peer's messages have called for, in the order that they're sent. Each is to
+// a different message, which may be a late one, so any of them can be owed together, in any phase.
+internal data Owed {
+  // An offer of a new ticket, in place of this stale one.
+  offer_for: Id? = none,
+  // Each request gets one snapshot, so a peer that has gone away isn't sent one after another.
+  snapshot: Bool = false,
+  // An update, even one with no edits.
+  update: Bool = false,
+}
+
+// When a link's shadows were taken from the working copy, by the hub's `clock`. Only the peer's own
+// edits have changed them since. A save goes by this to put like shadows together.
+internal data Taken { agreed: Int, in_flight: Int }
+
+fn Taken.at(time: Int) -> Taken { Taken { agreed: time, in_flight: time } }
+
+// The snapshot may have been lost, unless the session has moved on from it.
+fn Session.repeat_snapshot(edit self) { @owed.snapshot = @is_at_start() }
+
+fn Session.is_at_start(self) -> Bool { @link.version == 0 and @id == @started_as }
+
+fn Session.can_resume(self, from: Bookmark?) -> Bool {
+  from is some(bookmark)
+    and bookmark.session == @started_as
+    and bookmark.position.is_in_step_with(@link.position())
+}
+
+fn Session.snapshot(self, revision: u32) -> Snapshot<T> {
+  Snapshot {
+    request: @ticket else @request,
+    session: @id,
+    value: @link.agreed.value,
+    checksum: with_revision(@link.agreed.checksum, revision),
+    previous: @previous,
+    first_session: @first_session,
+  }
+}
+
+// A session in which nothing was merged may be one that the peer never heard of, so it mustn't push
+// out the receipt that the peer is waiting for.
+fn Session.last_used(self) -> Ending? {
+  if @link.version == 0 {
+    @previous
+  } else {
+    Ending { session: @started_as, receipt: @link.receipt(), run: @run }
+  }
+}
