@@ -273,29 +273,16 @@ fn Hub.join(edit self, name: Name, working: T, request: Id) -> HubOutcome<Edit> 
 fn Hub.resume(edit self, name: Name, working: T, resume: Resume) -> HubOutcome<Edit> {
   edit session = @sessions.get(name)
     else return @start_session(name, working, resume.request, resume.ticket, resume.run)
-  if resume.ticket == session.id {
-    // Only the session's own peer knows its id. It has missed the answer, or has left since.
-    if resume.from is not none {
-      session.owed.update = true
-      return :ignored
-    }
-  } else if session.ticket == resume.ticket {
-    session.repeat_snapshot()
-    return :ignored
-  } else if not (session.id.count < resume.ticket.count
-      and resume.ticket.is_before(@next_session)) {
-    // The request may be a late one from a run that has stopped, so it mustn't disturb the session.
-    session.owed.offer_for = resume.ticket
-    return :ignored
-  } else if session.can_resume(resume.from) and @resyncs_owed.get(name) != session.id {
-    session.id = resume.ticket
-    session.run = resume.run
-    session.phase = :live
-    session.owed = Owed { update: true }
-    return :ignored
+  is_out_of_step = @resyncs_owed.get(name) == session.id
+  match session.judge(resume, @next_session, is_out_of_step) {
+    :granted => session.carry_on(resume)
+    :granted_already => session.owed.update = true
+    :refused => return @start_session(name, working, resume.request, resume.ticket, resume.run)
+    :refused_already => session.repeat_snapshot()
+    :stale => session.owed.offer_for = resume.ticket
   }
 
-  @start_session(name, working, resume.request, resume.ticket, resume.run)
+  :ignored
 }
 
 fn Hub.start_session(

@@ -47,16 +47,54 @@ internal data Taken { agreed: Int, in_flight: Int }
 
 fn Taken.at(time: Int) -> Taken { Taken { agreed: time, in_flight: time } }
 
-// The snapshot may have been lost, unless the session has moved on from it.
-fn Session.repeat_snapshot(edit self) { @owed.snapshot = @is_at_start() }
+// What the hub makes of a request to resume.
+type Verdict =
+  // The session goes on, with the ticket as its id.
+  | granted
+  // It's a repeat, from a peer that has missed the update which said so.
+  | granted_already
+  // The peer gets a new session, and its snapshot.
+  | refused
+  // It's a repeat of the request that led to this session, from a peer that may lack the snapshot.
+  | refused_already
+  // It may be a late one from a run that has stopped, so it mustn't disturb the session. The peer
+  // is only offered a new ticket.
+  | stale
 
-fn Session.is_at_start(self) -> Bool { @link.version == 0 and @id == @started_as }
+// `next_id` is the first id that the hub hasn't given out.
+fn Session.judge(self, resume: Resume, next_id: Id, is_out_of_step: Bool) -> Verdict {
+  if resume.ticket == @id {
+    // Only the session's own peer knows its id. It has missed the answer, or has left since.
+    if resume.from is none { :refused } else { :granted_already }
+  } else if @ticket == resume.ticket {
+    :refused_already
+  } else if resume.ticket.count <= @id.count or not resume.ticket.is_before(next_id) {
+    :stale
+  } else if @can_resume(resume.from) and not is_out_of_step {
+    :granted
+  } else {
+    :refused
+  }
+}
 
 fn Session.can_resume(self, from: Bookmark?) -> Bool {
   from is some(bookmark)
     and bookmark.session == @started_as
     and bookmark.position.is_in_step_with(@link.position())
 }
+
+// An update that bears the ticket tells the peer that the session has been resumed.
+fn Session.carry_on(edit self, resume: Resume) {
+  @id = resume.ticket
+  @run = resume.run
+  @phase = :live
+  @owed = Owed { update: true }
+}
+
+// The snapshot may have been lost, unless the session has moved on from it.
+fn Session.repeat_snapshot(edit self) { @owed.snapshot = @is_at_start() }
+
+fn Session.is_at_start(self) -> Bool { @link.version == 0 and @id == @started_as }
 
 fn Session.snapshot(self, revision: u32) -> Snapshot<T> {
   Snapshot {
