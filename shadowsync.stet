@@ -10,6 +10,7 @@ part src/inheritance
 part src/resync
 part src/hub
 part src/session
+part src/taken
 part src/hub_save
 
 import bytes { Bytes }

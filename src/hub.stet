@@ -228,15 +228,7 @@ pub fn Hub.send(edit self, name: Name, working: T) -> ToPeer<T, Edit>? fails Bad
   }
 
   if session.phase == :suspended { return :offer(session.id, @new_id()) }
-  is_repeat = session.link.in_flight is not none
-  update = session.link.send(@differ, working)
-  if not is_repeat {
-    @clock += 1
-    session.taken.in_flight = @clock
-    if update.edits.is_empty() { session.taken.agreed = @clock }
-  }
-
-  session.owed.update = false
+  update = session.send(@differ, working, edit @clock)
   :update(session.id, update)
 }
 
@@ -297,7 +289,7 @@ fn Hub.start_session(
   previous = if @sessions.get(name) is some(session) { session.last_used() } else { none }
   first_session = @sessions.get(name)?.first_session else id
   link = Link.new(:hub, @differ, working)
-  @clock += 1
+  taken = Taken.now(edit @clock)
   @sessions[name] = Session {
     id,
     started_as: id,
@@ -305,7 +297,7 @@ fn Hub.start_session(
     ticket,
     run,
     link,
-    taken: Taken.at(@clock),
+    taken,
     previous,
     first_session,
     phase: :starting,
@@ -340,22 +332,9 @@ fn Hub.receive_update(
     return :unknown_session
   }
 
-  edit session = @sessions[name]
-
-  // Only a peer that has the snapshot knows the session's id.
-  session.owed.snapshot = false
-  if session.phase == :suspended { return :ignored }
-  session.phase = :live
-
-  // Edits are acknowledged each time that they arrive, since the last answer may have been lost.
-  if not update.edits.is_empty() { session.owed.update = true }
-  is_acknowledgment = update.version > session.link.version
-  match session.link.receive(@differ, edit working, update) {
+  match @sessions[name].receive(@differ, edit working, update) {
     :ignored => :ignored
-    :merged(report) => {
-      if is_acknowledgment { session.taken.agreed = session.taken.in_flight }
-      :merged(report)
-    }
+    :merged(report) => :merged(report)
     :out_of_step => {
       @resyncs_owed[name] = id
       :out_of_step

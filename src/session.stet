@@ -41,11 +41,34 @@ internal data Owed {
   update: Bool = false,
 }
 
-// When a link's shadows were taken from the working copy, by the hub's `clock`. Only the peer's own
-// edits have changed them since. A save goes by this to put like shadows together.
-internal data Taken { agreed: Int, in_flight: Int }
+// Returns the next update. The session mustn't be suspended.
+fn Session.send(edit self, differ: Differ<T, Edit>, working: T, edit clock: Int) -> Update<Edit> {
+  is_repeat = @link.in_flight is not none
+  update = @link.send(differ, working)
+  if not is_repeat { @taken.note_diff(edit clock, update.edits.is_empty()) }
+  @owed.update = false
+  update
+}
 
-fn Taken.at(time: Int) -> Taken { Taken { agreed: time, in_flight: time } }
+// Takes an update that bears this session's id.
+fn Session.receive(
+  edit self,
+  differ: Differ<T, Edit>,
+  edit working: T,
+  update: Update<Edit>,
+) -> links.Outcome<Edit> {
+  // Only a peer that has the snapshot knows that id.
+  @owed.snapshot = false
+  if @phase == :suspended { return :ignored }
+  @phase = :live
+
+  // Edits are acknowledged each time that they arrive, since the last answer may have been lost.
+  if not update.edits.is_empty() { @owed.update = true }
+  is_acknowledgment = update.version > @link.version
+  outcome = @link.receive(differ, edit working, update)
+  if outcome is :merged(_) and is_acknowledgment { @taken.note_acknowledgment() }
+  outcome
+}
 
 // What the hub makes of a request to resume.
 type Verdict =
