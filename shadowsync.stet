@@ -18,7 +18,7 @@ import clock
 import format { Coded }
 import json { Json }
 import ./src/differ as differs { with_revision }
-import ./src/link as links { Link, SavedLink, Side, is_count }
+import ./src/link as links { Link, SavedLink, Side, is_count, max_count }
 import ./src/packing { Packed, Packing }
 import ./src/versions { working_name }
 

@@ -286,7 +286,12 @@ fn Hub.start_session(
   run: Run,
 ) -> HubOutcome<Edit> {
   id = @new_id()
-  previous = if @sessions.get(name) is some(session) { session.last_used() } else { none }
+  previous = if @sessions.get(name) is some(session) {
+    last_used(session.ending(), session.previous)
+  } else {
+    none
+  }
+
   first_session = @sessions.get(name)?.first_session else id
   link = Link.new(:hub, @differ, working)
   taken = Taken.now(edit @clock)
@@ -306,14 +311,6 @@ fn Hub.start_session(
 
   _ = @resyncs_owed.swap_remove(name)
   :joined
-}
-
-// Gives a peer a new session, just as a late request to join would, but with no snapshot until it
-// asks. The hub keeps its receipt for the old one.
-fn Hub.replace_session(edit self, name: Name, working: T) {
-  Session { request, ticket, run, .. } = @sessions[name]
-  _ = @start_session(name, working, request, ticket, run)
-  @sessions[name].owed.snapshot = false
 }
 
 fn Hub.new_id(edit self) -> Id { replace(edit @next_session, @next_session.next()) }

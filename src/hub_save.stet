@@ -104,19 +104,11 @@ pub fn Hub.restore(
   }
 
   if save.revision > differ.revision { fail :wrong_checksum }
-  if save.revision == differ.revision { return (Hub.from_save(differ, save), save.working) }
-
-  // Nothing can check that an upgrade left the shadows as it leaves the peers', so each peer
-  // resyncs.
-  var hub = Hub.from_save(differ, save.without_shadows(differ))
-  names = hub.sessions.keys()
-  for done, name in names {
-    invariant hub.differ.revision > save.revision
-    invariant hub.next_session.count == save.next_count + done and hub.clock <= (1 << 56) + done
-    invariant every other: Name { hub.sessions.has(other) == names.has(other) }
-    invariant every earlier in names[..done] { save.came_before(hub.sessions[earlier]) }
-
-    hub.replace_session(name, save.working)
+  if not is_count(save.next_count) { fail :contradiction }
+  hub = if save.revision == differ.revision {
+    Hub.with_saved_sessions(differ, save)
+  } else {
+    Hub.with_new_sessions(differ, save)
   }
 
   (hub, save.working)
@@ -137,13 +129,15 @@ spec fn Hub.is_restored_from(self, save: HubSave<Name, T, Edit>) -> Bool {
   }
 }
 
-fn Hub.from_save(take differ: Differ<T, Edit>, save: HubSave<Name, T, Edit>) -> Hub<Name, T, Edit>
-    fails BadSave {
+// Restores a save of the same revision, whose sessions can be resumed.
+fn Hub.with_saved_sessions(
+  take differ: Differ<T, Edit>,
+  save: HubSave<Name, T, Edit>,
+) -> Hub<Name, T, Edit> fails BadSave {
   claim if succeeds {
     identical(result.differ, old differ) and result.is_restored_from(save)
   }
 
-  if not is_count(save.next_count) { fail :contradiction }
   shadows = packing.unpack(differ, save.working, save.shadows)
 
   var sessions = Map<Name, Session<T, Edit>>()
@@ -167,23 +161,58 @@ fn Hub.from_save(take differ: Differ<T, Edit>, save: HubSave<Name, T, Edit>) -> 
     sessions[saved.name] = Session.restore(differ, shadow, saved)
   }
 
-  // The earlier run may have given out more ids after the save.
-  next_session = Id { ..Id.first(), count: save.next_count }
+  next_session = save.next_session()
   clock = sessions.map((_, session) => session.taken.in_flight).max() else 0
   Hub { differ, next_session, sessions, resyncs_owed: save.resyncs_owed, clock }
 }
 
-// Returns this with the working copy in place of every shadow, and no batch in flight.
-fn HubSave.without_shadows(self, differ: Differ<T, Edit>) -> HubSave<Name, T, Edit> {
-  checksum = differ.checksum(@working)
-  sessions = @sessions.map(saved => SavedSession {
-    ..saved,
-    shadow: 0,
-    link: SavedLink { ..saved.link, checksum, in_flight: none },
-  })
+// Restores a save of an earlier revision. Nothing can check that the upgrade left its shadows as it
+// leaves the peers', so they and their batches go unread, and each peer resyncs.
+fn Hub.with_new_sessions(
+  take differ: Differ<T, Edit>,
+  save: HubSave<Name, T, Edit>,
+) -> Hub<Name, T, Edit> fails BadSave {
+  claim if succeeds {
+    identical(result.differ, old differ)
+      and every _, session in result.sessions { save.came_before(session) }
+  }
 
-  HubSave { ..self, shadows: [:edits([])], sessions }
+  if not save.can_be_upgraded() { fail :contradiction }
+  link = Link.new(:hub, differ, save.working)
+  var hub = Hub<Name, T, Edit> {
+    differ,
+    next_session: save.next_session(),
+    resyncs_owed: save.resyncs_owed,
+    clock: save.sessions.map(saved => saved.taken?.in_flight else 0).max() else 0,
+  }
+
+  for done, saved in save.sessions {
+    // Both counts start at `max_count` or below, and rise once for each session, so they can't
+    // overflow.
+    invariant hub.next_session.count == save.next_count + done and hub.clock <= max_count + done
+    invariant every _, session in hub.sessions { save.came_before(session) }
+
+    id = hub.new_id()
+    taken = Taken.now(edit hub.clock)
+    hub.sessions[saved.name] = saved.successor(id, link, taken)
+    _ = hub.resyncs_owed.swap_remove(saved.name)
+  }
+
+  hub
 }
+
+// Whether the parts that an upgrade reads are free of contradictions.
+fn HubSave.can_be_upgraded(self) -> Bool {
+  Set.of(@sessions.map(saved => saved.name)).size == @sessions.size
+    and @sessions.all(
+      saved => saved.id.count < @next_count
+        and saved.is_possible()
+        and saved.link.has_possible_receipt()
+    )
+}
+
+// The ids have a new run, since the earlier one may have given out more after the save.
+fn HubSave.next_session(self) -> Id { Id { ..Id.first(), count: @next_count } }
 
 fn SavedSession.new<Name: Key + Owned + Copy, T: Owned + Copy, Edit: Owned + Copy>(
   name: Name,
@@ -211,31 +240,56 @@ fn Session.restore<Name: Key + Owned + Copy, T: Owned + Copy, Edit: Owned + Copy
   shadow: T,
   saved: SavedSession<Name, Edit>,
 ) -> Session<T, Edit> fails BadSave {
-  session = Session {
+  link = Link.restore(:hub, differ, shadow, saved.link)
+  if not saved.is_possible() { fail :contradiction }
+  Session {
     id: saved.id,
     started_as: saved.started_as,
     request: saved.request,
     ticket: saved.ticket,
     run: saved.run,
-    link: Link.restore(:hub, differ, shadow, saved.link),
+    link,
+    // Times only decide the order of the next save's chain. So where an old save has none, its own
+    // order stands in for them, and the next save keeps it.
     taken: saved.taken else Taken.at(saved.shadow),
     previous: saved.previous,
     first_session: saved.first_session,
     phase: :suspended,
     owed: Owed { snapshot: saved.owes_snapshot },
   }
+}
 
-  if not session.is_possible() { fail :contradiction }
-  session
+// Returns the session that takes this one's place after an upgrade. It's what a late request to
+// join would start, with the receipt for this one, but it owes no snapshot until the peer asks.
+fn SavedSession.successor<Name: Key + Owned + Copy, Edit: Owned + Copy, T: Owned + Copy>(
+  self,
+  id: Id,
+  link: Link<T, Edit>,
+  taken: Taken,
+) -> Session<T, Edit> {
+  ending = Ending { session: @started_as, receipt: @link.receipt(), run: @run }
+  Session {
+    id,
+    started_as: id,
+    request: @request,
+    ticket: @ticket,
+    run: @run,
+    link,
+    taken,
+    previous: last_used(ending, @previous),
+    first_session: @first_session,
+    phase: :starting,
+    owed: Owed {},
+  }
 }
 
 // This leaves out what a peer chose, since no peer should be able to spoil the hub's saves.
-fn Session.is_possible(self) -> Bool {
+fn SavedSession.is_possible(self) -> Bool {
   is_up_to(@first_session, @started_as)
     and is_up_to(@started_as, @id)
-    and is_count(@taken.in_flight)
-    and @taken.agreed <= @taken.in_flight
-    and (@is_at_start() or not @owed.snapshot)
+    and (@taken is not some(taken)
+      or (is_count(taken.in_flight) and taken.agreed <= taken.in_flight))
+    and (not @owes_snapshot or (@link.version == 0 and @id == @started_as))
     and (@previous is not some(ending)
       or (is_up_to(@first_session, ending.session) and ending.session.count < @started_as.count))
 }

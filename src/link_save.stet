@@ -109,12 +109,20 @@ pub spec fn SavedLink.edits_in_flight(self) -> [Edit] {
 }
 
 pub fn SavedLink.is_possible(self) -> Bool {
+  @has_possible_receipt() and not (@in_flight is some(batch) and batch.edits.is_empty())
+}
+
+pub fn SavedLink.has_possible_receipt(self) -> Bool {
   has_merged = @version > 0 and not @is_last_batch_own
   is_count(@version)
     and (@version > 0 or not @is_last_batch_own)
     and (has_merged or @rejected.is_empty())
-    and not (@in_flight is some(batch) and batch.edits.is_empty())
 }
 
-// Whether counting up from 0 could have led to this number. A larger one might go on to overflow.
-pub fn is_count(number: Int) -> Bool { Size.of(number) is not none }
+pub fn SavedLink.receipt(self) -> Receipt { Receipt { version: @version, rejected: @rejected } }
+
+// No end lives long enough to count past this, and it leaves room to go on counting without
+// overflow. So a save with a larger count is refused.
+pub const max_count = 1 << 56
+
+pub fn is_count(number: Int) -> Bool { 0 <= number <= max_count }
