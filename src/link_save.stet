@@ -59,36 +59,43 @@ pub fn Link.restore(
 
   if not saved.is_possible() { fail :contradiction }
   if differ.checksum(value) != saved.checksum { fail :wrong_checksum }
+  link = saved.rebuild(side, differ, Shadow { value, checksum: saved.checksum })
+  if link.in_flight?.shadow.checksum != saved.in_flight?.checksum { fail :wrong_checksum }
+  link
+}
 
+// The same for a save of an earlier revision, whose checksums are out of date.
+pub fn Link.restore_upgraded(
+  side: Side,
+  differ: Differ<T, Edit>,
+  take value: T,
+  saved: SavedLink<Edit>,
+) -> Link<T, Edit> fails BadSave {
+  if not saved.is_possible() { fail :contradiction }
+  checksum = differ.checksum(value)
+  saved.rebuild(side, differ, Shadow { value, checksum })
+}
+
+fn SavedLink.rebuild<Edit: Owned + Copy, T: Owned + Copy>(
+  self,
+  side: Side,
+  differ: Differ<T, Edit>,
+  take agreed: Shadow<T>,
+) -> Link<T, Edit> fails BadSave {
   var in_flight: Batch<T, Edit>? = none
-  if saved.in_flight is some(batch) {
-    shadow = patched(differ, value, batch.edits) else fail :contradiction
-    if shadow.checksum != batch.checksum { fail :wrong_checksum }
+  if @in_flight is some(batch) {
+    shadow = patched(differ, agreed.value, batch.edits) else fail :contradiction
     in_flight = Batch { edits: batch.edits, shadow }
   }
 
   Link {
     side,
-    version: saved.version,
-    agreed: Shadow { value, checksum: saved.checksum },
-    is_last_batch_own: saved.is_last_batch_own,
-    rejected: saved.rejected,
+    version: @version,
+    agreed,
+    is_last_batch_own: @is_last_batch_own,
+    rejected: @rejected,
     in_flight,
   }
-}
-
-// Returns this with the checksums that its shadows have now, after an upgrade has changed them.
-pub fn SavedLink.with_new_checksums<Edit: Owned + Copy, T: Owned + Copy>(
-  self,
-  differ: Differ<T, Edit>,
-  value: T,
-) -> SavedLink<Edit> fails BadSave {
-  var saved = SavedLink { ..self, checksum: differ.checksum(value) }
-  if edit saved.in_flight is some(batch) {
-    batch.checksum = (patched(differ, value, batch.edits) else fail :contradiction).checksum
-  }
-
-  saved
 }
 
 // Whether the batch applies to this shadow, and both checksums are right.

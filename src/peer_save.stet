@@ -93,33 +93,16 @@ pub fn Peer.restore(take differ: Differ<T, Edit>, save: PeerSave<T, Edit>) -> (P
   }
 
   if not save.is_possible() { fail :contradiction }
-  if save.revision > differ.revision { fail :wrong_checksum }
-
-  // After an upgrade, the link only serves to tell which changes the hub lacks.
-  is_upgraded = save.revision < differ.revision
-  saved_link = if is_upgraded {
-    save.link.with_new_checksums(differ, save.shadow)
-  } else {
-    save.link
-  }
-
-  link = Link.restore(:peer, differ, save.shadow, saved_link)
-  var changes: List<RunChanges<Edit>> = save.inherited?.changes else []
-  edits = match save.inherited {
-    some(earlier) => differ.diff(earlier.working, save.working)
-    none => link.unsent(differ, save.working)
-  }
-
-  if not edits.is_empty() { changes.push(RunChanges { run: save.run, edits }) }
-  var inherited = Inheritance { changes, working: save.working }
-  inherited.join_later_runs(differ, link)
+  link = save.restored_link(differ)
+  inherited = save.inheritance(differ, link)
 
   // The hub won't accept this ticket, but the one that it offers instead can only be for this run.
   ticket = Id.first()
+  state: State = if save.can_resume(differ) { :resuming(ticket, none) } else { :joining(ticket) }
   peer = Peer {
     differ,
     request: save.request,
-    state: if save.is_joining or is_upgraded { :joining(ticket) } else { :resuming(ticket, none) },
+    state,
     joined: save.joined,
     link,
     run: Run { ..save.run, restores: save.run.restores + 1, own: ticket.run },
@@ -127,6 +110,38 @@ pub fn Peer.restore(take differ: Differ<T, Edit>, save: PeerSave<T, Edit>) -> (P
   }
 
   (peer, save.working)
+}
+
+fn PeerSave.restored_link(self, differ: Differ<T, Edit>) -> Link<T, Edit> fails BadSave {
+  if @revision > differ.revision { fail :wrong_checksum }
+  if @revision == differ.revision {
+    Link.restore(:peer, differ, @shadow, @link)
+  } else {
+    Link.restore_upgraded(:peer, differ, @shadow, @link)
+  }
+}
+
+// No session outlasts an upgrade. The link then only serves to tell which changes the hub lacks.
+fn PeerSave.can_resume(self, differ: Differ<T, Edit>) -> Bool {
+  not @is_joining and @revision == differ.revision
+}
+
+// Adds the changes of the run that made this save to any that it had inherited itself.
+fn PeerSave.inheritance(
+  self,
+  differ: Differ<T, Edit>,
+  link: Link<T, Edit>,
+) -> Inheritance<T, Edit> {
+  var changes: List<RunChanges<Edit>> = @inherited?.changes else []
+  edits = match @inherited {
+    some(earlier) => differ.diff(earlier.working, @working)
+    none => link.unsent(differ, @working)
+  }
+
+  if not edits.is_empty() { changes.push(RunChanges { run: @run, edits }) }
+  var inherited = Inheritance { changes, working: @working }
+  inherited.join_later_runs(differ, link)
+  inherited
 }
 
 // Whether the batch in flight applies to the shadow, and the checksums are right or out of date.
