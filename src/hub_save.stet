@@ -26,7 +26,8 @@ pub HubSave<Name: Bytes<For>, T: Bytes<For>, Edit: Bytes<For>> is Bytes {
   fn upgrade(take old: HubSaveV1<Name, T, Edit>) -> HubSave<Name, T, Edit> { old.upgraded() }
 }
 
-// A HubSave that was written without versions.
+// A HubSave that was written without versions. It has a `revision` for the reason that PeerSaveV1
+// does.
 data HubSaveV1<Name: Key + Owned + Copy, T: Owned + Copy, Edit: Owned + Copy> {
   working: T,
   next_count: Int,

@@ -29,7 +29,9 @@ pub PeerSave<T: Bytes<For>, Edit: Bytes<For>> is Bytes {
   fn upgrade(take old: PeerSaveV1<T, Edit>) -> PeerSave<T, Edit> { old.upgraded() }
 }
 
-// A PeerSave that was written without versions.
+// A PeerSave that was written without versions. Earlier releases wrote those, with no `revision`.
+// But today's saves are written that way too inside a record that doesn't say `is_saved`, and they
+// have to keep their revision if the app marks that record later.
 data PeerSaveV1<T: Owned + Copy, Edit: Owned + Copy> {
   working: T,
   request: Id,

@@ -3,6 +3,8 @@
 import bytes { Anywhere, Bytes }
 import json { Json }
 import shadowsync { Differ, Hub, HubSave, PeerSave }
+import ./board { Board }
+import ./ends { new_client, new_server }
 import ./shop { Change, InCents, InDollars, Stock, cents, dollars, tea_for_3 }
 import ./transport { Medium }
 
@@ -84,4 +86,15 @@ test "no price in a hub's save is upgraded twice" (save: AtHub<InCents>, medium:
 
 test "no price in a peer's save is upgraded twice" (save: AtPeer<InCents>, medium: Medium) {
   expect_unchanged(save, medium)
+}
+
+test "a save that was written without versions keeps its revision" {
+  medium = each(Medium.all)
+  var server = new_server(), ann = new_client("ann")
+  server.upgrade()
+  ann.upgrade()
+  at_hub = medium.write(Unmarked { held: server.save() })
+  at_peer = medium.write(Unmarked { held: ann.save() })
+  expect medium.read<Marked<HubSave<Text, Board, board.Change>>>(at_hub)?.held == server.save()
+  expect medium.read<Marked<PeerSave<Board, board.Change>>>(at_peer)?.held == ann.save()
 }
