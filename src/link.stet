@@ -185,11 +185,6 @@ pub fn Link.receive(
 
   claim if result is :merged(_) { identical(working, differ.after(old working, update.edits)) }
   claim if result is :merged(report) {
-    report.applied.size + report.rejected_here.size == update.edits.size
-      and @agreed.checksum == update.checksum
-  }
-
-  claim if result is :merged(report) {
     (old self).is_true_report(report, differ, old working, update)
   }
 
