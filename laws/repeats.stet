@@ -2,7 +2,7 @@
 // returns whether it did.
 
 import ../shadowsync { Hub, Id, Peer, ToHub, ToPeer, Update }
-import ./two_ends { Gain, Presses }
+import ./counters { Gain, Presses }
 
 pub type HubEvent =
   | receive(name: Text, message: ToHub<Gain>)

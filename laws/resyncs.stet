@@ -5,7 +5,7 @@ part resyncs_invariant
 
 import ../shadowsync { Differ, Hub, Id, Peer, Session, Snapshot, ToHub, ToPeer, Update }
 import ../src/link { Link }
-import ./two_ends { Difference, Presses }
+import ./counters { Difference, Presses, checksum, is_size }
 
 // An edit adds to the counts, so one that's applied twice or echoed makes a count too high. The
 // peer's presses conflict with any of the hub's that it hadn't seen.
@@ -132,8 +132,6 @@ fn patch(edit presses: Presses, gain: Gain) -> Bool {
   presses = Presses { peer, hub }
   true
 }
-
-fn checksum(presses: Presses) -> u32 { u32.wrap(presses.peer ^ presses.hub) }
 
 fn differ() -> Differ<Presses, Gain> { Differ { diff, patch, checksum } }
 

@@ -293,8 +293,6 @@ proof fn effect_of(presses: Presses, edits: [Gain]) {
   }
 }
 
-spec fn is_size(n: Int) -> Bool { 0 <= n <= 1 << 56 }
-
 // An end that merges an update catches up with the sender's latest shadow, or with its backup if
 // the update only acknowledges.
 spec fn is_merge(

@@ -2,7 +2,7 @@
 // return whether the save was accepted.
 
 import ../shadowsync { Differ, Hub, HubSave, Peer, PeerSave }
-import ./two_ends { Gain, Presses, differ }
+import ./counters { Gain, Presses, differ }
 
 pub fn restores_peer(save: PeerSave<Presses, Gain>, revision: u32) -> Bool {
   claim never panics

@@ -1,15 +1,8 @@
 // Proves that the two ends of a session keep a pair of counters right, whatever the network does.
 
 import ../shadowsync { sort_out_by_receipt }
-import ../src/differ { Differ }
 import ../src/link { Link, Side, Update }
-
-// How many times each end's user has pressed a button.
-pub data Presses { peer: Size = 0, hub: Size = 0 }
-
-// An edit adds to those counts, so one that's applied twice or echoed makes a count too high.
-pub data Gain { peer: Difference, hub: Difference }
-pub type Difference = Int where -(1 << 56) <= it <= 1 << 56
+import ./counters { Gain, Presses, checksum, differ, effect_of }
 
 // An end may receive any update that the other has ever sent, in any order and any number of times.
 pub type Step = press | send | receive(which: Size)
@@ -74,22 +67,6 @@ pub fn run(turns: [Turn]) -> Ending? {
 pub spec fn presses_in(turns: [Turn], side: Side) -> Int {
   turns.count(turn => turn.side == side and turn.step == :press)
 }
-
-fn diff(before: Presses, after: Presses) -> List<Gain> {
-  if before == after { return [] }
-  [Gain { peer: after.peer - before.peer, hub: after.hub - before.hub }]
-}
-
-fn patch(edit presses: Presses, gain: Gain) -> Bool {
-  peer = Size.of(presses.peer + gain.peer) else return false
-  hub = Size.of(presses.hub + gain.hub) else return false
-  presses = Presses { peer, hub }
-  true
-}
-
-fn checksum(presses: Presses) -> u32 { u32.wrap(presses.peer ^ presses.hub) }
-
-pub fn differ() -> Differ<Presses, Gain> { Differ { diff, patch, checksum } }
 
 type End { link: Link<Presses, Gain>, working: Presses = Presses {}, sent: List<Update<Gain>> = [] }
 
@@ -169,21 +146,6 @@ fn End.receive(edit self, other: End, update: Update<Gain>) -> Bool {
   proof effect_of(other.link.agreed.value, update.edits)
   @link.receive(differ(), edit @working, update) is not :out_of_step
 }
-
-proof fn effect_of(presses: Presses, edits: [Gain]) {
-  spec after = differ().after(presses, edits)
-
-  claim if edits.size == 0 { after == presses }
-  claim if edits is [gain]
-      and is_size(presses.peer + gain.peer)
-      and is_size(presses.hub + gain.hub) {
-    differ().all_fit(presses, edits)
-      and after.peer == presses.peer + gain.peer
-      and after.hub == presses.hub + gain.hub
-  }
-}
-
-spec fn is_size(n: Int) -> Bool { 0 <= n <= 1 << 56 }
 
 // The rest is the protocol's invariant.
 
