@@ -44,7 +44,7 @@ pub fn peer_merges_twice(
   update: Update<Gain>,
   between: [PeerEvent],
 ) -> Bool {
-  spec request = (old peer).latest_request()
+  spec request = (old peer).request
 
   // The peer relies on the hub not to answer another request with the same session.
   spec is_session_unique = every event in between {

@@ -44,7 +44,7 @@ pub data Told { rejected: Int = 0, unconfirmed: Int = 0, echoed: Int = 0 }
 pub data View { at_peer: Presses, at_hub: Presses, told: Told, resyncs: Int }
 
 // How things stand after the steps, and again after four round trips in which nothing goes wrong.
-pub data Ending {
+pub data FinalViews {
   now: View,
   settled: View,
   // Whether neither end needed to send after the steps, and whether the hub then listed the peer.
@@ -53,7 +53,7 @@ pub data Ending {
 }
 
 // Takes the steps in order. Returns none if an end fails.
-pub fn run(steps: [Step]) -> Ending? {
+pub fn play(steps: [Step]) -> FinalViews? {
   spec by_peer = steps.count(step => step is :peer_presses)
   spec by_hub = steps.count(step => step is :hub_presses)
   spec forgettings = steps.count(step => step is :fault(:remove_peer | :restart_hub))
@@ -62,16 +62,16 @@ pub fn run(steps: [Step]) -> Ending? {
   claim result is not none
 
   // No press is applied twice or echoed, and the hub has none that was reported as rejected.
-  claim if result is some(ending) {
-    ending.now.at_hub.peer + ending.now.told.rejected <= by_peer
-      and ending.now.at_hub.hub == by_hub
-      and ending.now.at_peer.peer <= by_peer
-      and ending.now.at_peer.hub <= by_hub
-      and ending.now.told.echoed == 0
+  claim if result is some(views) {
+    views.now.at_hub.peer + views.now.told.rejected <= by_peer
+      and views.now.at_hub.hub == by_hub
+      and views.now.at_peer.peer <= by_peer
+      and views.now.at_peer.hub <= by_hub
+      and views.now.told.echoed == 0
   }
 
   // The ends can always catch up. Then they have each press that wasn't reported, exactly once.
-  claim if result is some(Ending { settled, .. }) {
+  claim if result is some(FinalViews { settled, .. }) {
     kept = by_peer - settled.told.rejected
     settled.at_peer == settled.at_hub
       and settled.at_hub.hub == by_hub
@@ -80,16 +80,16 @@ pub fn run(steps: [Step]) -> Ending? {
   }
 
   // Only a hub that has forgotten the peer leaves it in doubt.
-  claim if result is some(ending) and forgettings == 0 {
-    ending.now.told.unconfirmed == 0 and ending.settled.told.unconfirmed == 0
+  claim if result is some(views) and forgettings == 0 {
+    views.now.told.unconfirmed == 0 and views.settled.told.unconfirmed == 0
   }
 
   // A bad network alone never causes a resync.
-  claim if result is some(ending) and faults == 0 { ending.settled.resyncs == 1 }
+  claim if result is some(views) and faults == 0 { views.settled.resyncs == 1 }
 
   // The ends are never silent with different copies, unless the hub has no record of the peer.
-  claim if result is some(ending) and ending.is_silent and (ending.is_listed or forgettings == 0) {
-    ending.now.at_peer == ending.now.at_hub
+  claim if result is some(views) and views.is_silent and (views.is_listed or forgettings == 0) {
+    views.now.at_peer == views.now.at_hub
   }
 
   var world = World.new()
@@ -117,7 +117,7 @@ pub fn run(steps: [Step]) -> Ending? {
     if not world.round_trip() { return none }
   }
 
-  Ending { now, settled: world.view(), is_silent, is_listed }
+  FinalViews { now, settled: world.view(), is_silent, is_listed }
 }
 
 fn diff(before: Presses, after: Presses) -> List<Gain> {

@@ -8,7 +8,7 @@ fn exchange(earlier: Size) -> List<Step> {
 test "a press that conflicts is reported and undone" {
   steps = exchange(0) + [:hub_presses, :peer_presses] + exchange(1)
   level = Presses { hub: 1 }
-  expect run(steps)?.now
+  expect play(steps)?.now
     == View { at_peer: level, at_hub: level, told: Told { rejected: 1 }, resyncs: 1 }
 }
 
@@ -21,7 +21,7 @@ test "a press whose message was damaged is handed back, and then arrives" {
     :to_peer(1),
   ]
   level = Presses { peer: 1 }
-  expect run(exchange(0) + damaged + exchange(2) + exchange(3))?.now
+  expect play(exchange(0) + damaged + exchange(2) + exchange(3))?.now
     == View { at_peer: level, at_hub: level, told: Told {}, resyncs: 2 }
 }
 
@@ -29,18 +29,18 @@ test "a press in flight is unconfirmed only if the hub forgets the session" {
   stray = Fault.stray(:join(Id { run: -1, count: 0 }))
   fault = each(stray, :remove_peer, :restart_hub)
   steps = exchange(0) + [:peer_presses, :fault(fault)] + exchange(1) + exchange(2)
-  expect run(steps)?.now.told.unconfirmed == if fault == stray { 0 } else { 1 }
+  expect play(steps)?.now.told.unconfirmed == if fault == stray { 0 } else { 1 }
 }
 
 test "four round trips bring the ends level after a resync" {
   steps = exchange(0) + [:peer_presses, :peer_sends, :peer_presses, :fault(:restart_hub)]
   level = Presses { peer: 1 }
-  expect run(steps)?.settled
+  expect play(steps)?.settled
     == View { at_peer: level, at_hub: level, told: Told { unconfirmed: 1 }, resyncs: 2 }
 }
 
 test "the ends fall silent once they've told each other everything" {
   steps = exchange(0) + [:peer_presses]
-  expect run(steps)?.is_silent == false
-  expect run(steps + exchange(1)) is some(ending) and ending.is_silent and ending.is_listed
+  expect play(steps)?.is_silent == false
+  expect play(steps + exchange(1)) is some(views) and views.is_silent and views.is_listed
 }

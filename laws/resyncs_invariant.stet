@@ -72,7 +72,7 @@ spec fn World.is_hub_sound(self) -> Bool {
     and (if @hub.resyncs_owed.get(:ours) == open.id { @peer_session() == open.id })
     and every id, session in @sessions {
       tells_truth(open, session)
-        and if session.first_session == open.first_session { is_up_to(id, open.id) }
+        and if session.first_session == open.first_session { is_same_or_before(id, open.id) }
     }
 }
 
@@ -85,8 +85,8 @@ spec fn World.is_session_sound(self, session: Session<Presses, Gain>) -> Bool {
     and is_well_formed(session.link)
     and latest.peer <= agreed.peer
     and agreed.hub <= latest.hub <= @at_hub.hub
-    and not is_up_to(@hub.next_session, session.id)
-    and is_up_to(session.first_session, session.id)
+    and not is_same_or_before(@hub.next_session, session.id)
+    and is_same_or_before(session.first_session, session.id)
     and (if session.previous is some(ending) { ending.session.is_before(session.id) })
     and not @peer.request.is_before(session.request)
     and if @is_on_offer(session) {
@@ -130,7 +130,7 @@ spec fn World.is_all_remembered(self) -> Bool {
     @hub.sessions.get(:ours) is some(open)
       and session.first_session == open.first_session
       and (if session.previous is some(ending) {
-        @peer_session() is some(own) and is_up_to(ending.session, own)
+        @peer_session() is some(own) and is_same_or_before(ending.session, own)
       })
       and if @is_on_offer(session) and @peer_session() is some(own) { own.is_before(id) }
   }
@@ -195,7 +195,10 @@ spec fn World.is_hub_idle(self) -> Bool {
     and open.link.agreed.value == @at_peer
 }
 
-spec fn is_up_to(id: Id, last: Id) -> Bool { id.run == last.run and id.count <= last.count }
+// Like `Id.is_before`, this only orders the ids of one run.
+spec fn is_same_or_before(id: Id, last: Id) -> Bool {
+  id.run == last.run and id.count <= last.count
+}
 
 spec fn World.may_reach_hub(self, message: ToHub<Gain>) -> Bool {
   match message {

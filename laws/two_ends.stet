@@ -8,7 +8,7 @@ import ./counters { Gain, Presses, checksum, differ, effect_of }
 pub type Step = press | send | receive(which: Size)
 pub data Turn { side: Side, step: Step }
 
-pub data Ending {
+pub data FinalCounts {
   at_peer: Presses,
   at_hub: Presses,
   // What the peer would be handed as unsent, if the hub ended the session now.
@@ -18,31 +18,31 @@ pub data Ending {
 }
 
 // Takes the turns in order. Returns none if an end fails, or finds that the shadows disagree.
-pub fn run(turns: [Turn]) -> Ending? {
+pub fn play(turns: [Turn]) -> FinalCounts? {
   spec by_peer = presses_in(turns, :peer)
   spec by_hub = presses_in(turns, :hub)
 
   claim result is not none
 
-  claim if result is some(ending) {
+  claim if result is some(counts) {
     // Nobody's own edit comes back, and nobody else's is applied twice.
-    ending.at_peer.peer == by_peer
-      and ending.at_hub.hub == by_hub
-      and ending.at_hub.peer <= by_peer
-      and ending.at_peer.hub <= by_hub
+    counts.at_peer.peer == by_peer
+      and counts.at_hub.hub == by_hub
+      and counts.at_hub.peer <= by_peer
+      and counts.at_peer.hub <= by_hub
   }
 
   // Nothing is lost, and the ends can always catch up.
-  claim if result is some(ending) {
-    ending.settled.0 == ending.settled.1
-      and ending.settled.0.peer == by_peer
-      and ending.settled.0.hub == by_hub
+  claim if result is some(counts) {
+    counts.settled.0 == counts.settled.1
+      and counts.settled.0.peer == by_peer
+      and counts.settled.0.hub == by_hub
   }
 
   // A resync hands back exactly what the hub lacks.
-  claim if result is some(ending) {
-    ending.at_hub.peer + ending.handed_back.sum(gain => gain.peer) == by_peer
-      and ending.handed_back.all(gain => gain.hub == 0)
+  claim if result is some(counts) {
+    counts.at_hub.peer + counts.handed_back.sum(gain => gain.peer) == by_peer
+      and counts.handed_back.all(gain => gain.hub == 0)
   }
 
   var peer = End(:peer), hub = End(:hub)
@@ -61,7 +61,7 @@ pub fn run(turns: [Turn]) -> Ending? {
   at_hub = hub.working
   handed_back = sort_out_by_receipt(peer.link, differ(), peer.working, hub.link.receipt()).unsent
   if not (round_trip(edit peer, edit hub) and round_trip(edit peer, edit hub)) { return none }
-  Ending { at_peer, at_hub, handed_back, settled: (peer.working, hub.working) }
+  FinalCounts { at_peer, at_hub, handed_back, settled: (peer.working, hub.working) }
 }
 
 pub spec fn presses_in(turns: [Turn], side: Side) -> Int {

@@ -286,14 +286,16 @@ fn SavedSession.successor<Name: Key + Owned + Copy, Edit: Owned + Copy, T: Owned
 
 // This leaves out what a peer chose, since no peer should be able to spoil the hub's saves.
 fn SavedSession.is_possible(self) -> Bool {
-  is_up_to(@first_session, @started_as)
-    and is_up_to(@started_as, @id)
+  was_given_no_later(@first_session, @started_as)
+    and was_given_no_later(@started_as, @id)
     and (@taken is not some(taken)
       or (is_count(taken.in_flight) and taken.agreed <= taken.in_flight))
     and (not @owes_snapshot or (@link.version == 0 and @id == @started_as))
     and (@previous is not some(ending)
-      or (is_up_to(@first_session, ending.session) and ending.session.count < @started_as.count))
+      or (was_given_no_later(@first_session, ending.session)
+        and ending.session.count < @started_as.count))
 }
 
-// A hub's count goes on rising through restores, so that orders its ids.
-fn is_up_to(id: Id, later: Id) -> Bool { id == later or id.count < later.count }
+// A hub's count goes on rising through restores, so that orders its ids, even those of different
+// runs.
+fn was_given_no_later(id: Id, later: Id) -> Bool { id == later or id.count < later.count }

@@ -12,7 +12,7 @@ internal data Inheritance<T: Owned + Copy, Edit: Owned + Copy> {
   working: T,
 }
 
-// The changes of any more runs than this are joined, so that a save doesn't grow with each launch.
+// The changes of any more runs than this are joined, so that a save doesn't grow with each run.
 const runs_kept_apart = 2
 
 // Joined changes go by the first of their runs, so they're in doubt if any of them is.

@@ -2,11 +2,15 @@
 
 part of shadowsync
 
-// Names a request or a session. A Peer or a Hub draws its run at random when it's made, and counts
-// from there, so a late message from before a restart can't be taken for a new one.
-pub data Id { run: Int, count: Int }
+// A run is the life of one Peer or Hub, from when it's made or restored until it stops. Each run
+// draws a random number to go by. That's below 2^53, so that it survives a relay that parses JSON
+// numbers as floats.
+type RunNumber = Int
 
-// The run is below 2^53, so that it survives a relay that parses JSON numbers as floats.
+// Names a request or a session. Each run counts its own, so a late message from before a restart
+// can't be taken for a new one.
+pub data Id { run: RunNumber, count: Int }
+
 fn Id.first() -> Id { Id { run: clock.random_id(1 << 53), count: 0 } }
 
 fn Id.next(self) -> Id { Id { run: @run, count: @count + 1 } }
@@ -14,8 +18,14 @@ fn Id.next(self) -> Id { Id { run: @run, count: @count + 1 } }
 // Ids of different runs have no order.
 internal fn Id.is_before(self, other: Id) -> Bool { @run == other.run and @count < other.count }
 
-// One run of a Peer: the run that made it, how many restores have led from there, and its own.
-pub data Run { first: Int, restores: Int, own: Int }
+// One run of a Peer, and where it came from.
+pub data Run {
+  // The number of the run that made the Peer, and how many restores have led from there to this
+  // one.
+  first: RunNumber,
+  restores: Int,
+  own: RunNumber,
+}
 
 // The run of a Peer that has never been restored, and that made this request.
 fn Run.of(request: Id) -> Run { Run { first: request.run, restores: 0, own: request.run } }

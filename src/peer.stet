@@ -261,8 +261,6 @@ fn Peer.start_session(edit self, edit working: T, snapshot: Snapshot<T>) -> Peer
   })
 }
 
-internal spec fn Peer.latest_request(self) -> Id { @request }
-
 // Whether the peer has never been restored, and holds no ticket.
 internal spec fn Peer.joins_by_request(self) -> Bool {
   @run.restores == 0 and @state is :joining(none) | :live(_)

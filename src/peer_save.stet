@@ -89,7 +89,7 @@ pub fn Peer.restore(take differ: Differ<T, Edit>, save: PeerSave<T, Edit>) -> (P
       and peer.state is not :live(_) | :joining(none)
   }
 
-  // So a save doesn't grow with each launch.
+  // So a save doesn't grow with each run.
   claim if succeeds {
     result.0.inherited is some(inherited) and inherited.changes.size <= 3
   }

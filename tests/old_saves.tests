@@ -11,7 +11,7 @@ import ./transport { Medium }
 import ./trips { board_with, trips }
 
 // The hub has merged Ann's tea, and its answer with a bun was lost. She has since added one tally
-// in each of five launches. wire.tests has a pair in JSON.
+// in each of five runs. wire.tests has a pair in JSON.
 const board_at_hub = "hVsHkAnJYC6D+fEBgmwtFJ5EUGxhbmRDdGVhAUNidW4BoQuyC3MR3zAYN/VP2F0HZP+1qb7y1iL/hYcWfJU4noer5ugAgjM9h6thwk0pQ2J1bgEbT4UbHGAb3Ks6WwHgQ2FuboIHZEXkHnRxRDQCpxUAggdkReQeFtyf9vucAgCCB2RF5B4W3J/2+5wCAIOqCsCQNqcedHFENAKnFR50cUQ0AqcVAACCB2RF5B4W3J/2+5wCAOAAYGHBMz1hwk0pQ2J1biA="
 const board_at_peer = "iJAJsgtNGRg3B2R3dtTJIv+CbC0UnkRQbGFubEN0ZWEBQ2phbQFEbWlsawFEb2F0cwFEcmljZQFEc2FsdAGFhxZ8lTieh6vm6ACCMz2Hq2HCTSlDdGVhARvcqzpbYBszpYhgAIPFCqiPqb7gggdkReQeFtyf9vucAgCCB2RF5B4W3J/2+5wCAIIHZEXkHnRxRDQCpxUAg6oKwJA2px73L3YrL7sBHnRxRDQCpxUFAIKQCWPsgmwtFJ5EUGxhbmxDdGVhAUNqYW0BRG1pbGsBRG9hdHMBRHJpY2UBRHNhbHQBpQIzPQdkYcJNKUNqYW0Bg6oKwJA2px50cUQ0AqcVHnRxRDQCpxUAYcJNKURtaWxrAYOqCsCQNqce3X7ZcDpwBh50cUQ0AqcVAWHCTSlEb2F0cwGDqgrAkDanHoTuqk+3UBIedHFENAKnFQJhwk0pRHJpY2UBg6oKwJA2px5PDRDd1f4XHnRxRDQCpxUDYcJNKURzYWx0AYOqCsCQNqce2ByaOh1rBx50cUQ0AqcVBIJsLRSeRFBsYW5g"
 

@@ -1,4 +1,4 @@
-// A save mustn't grow with the number of peers that lack a change, or with the number of launches.
+// A save mustn't grow with the number of peers that lack a change, or with the number of runs.
 
 import json
 import random
@@ -110,7 +110,7 @@ test "a peer's own change isn't saved more often than the hub's, once that peer 
   expect json.encode(server.save()).count(word(0)) <= 3
 }
 
-test "a peer's save doesn't grow as she adds a letter in each of 200 launches" {
+test "a peer's save doesn't grow as she adds a letter in each of 200 runs" {
   set_time_limit(120s)
   var server = new_server(Board { title: "a".repeat(100_000) }), ann = visitor(0, edit server)
   for _ in 0..200 {
@@ -125,12 +125,12 @@ test "a peer's save doesn't grow as she adds a letter in each of 200 launches" {
 
 type Deed = retitle | add | take_away | send
 
-test "whatever a peer does offline, its save is no larger for being launched more often" (
-  launches: List<List<Deed>>,
+test "whatever a peer does offline, its save is no larger for being restored more often" (
+  runs: List<List<Deed>>,
 ) {
   var (_, ann) = plan()
-  for n in 0..20 * launches.size {
-    for deed in launches[n % launches.size] {
+  for n in 0..20 * runs.size {
+    for deed in runs[n % runs.size] {
       match deed {
         :retitle => ann.value.title = word(n)
         :add => ann.value.add("tea", 1)

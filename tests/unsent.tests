@@ -1,4 +1,4 @@
-// A resync's `unsent` is the net change, however many launches it spans.
+// A resync's `unsent` is the net change, however many runs it spans.
 
 import shadowsync { Differ, Resync }
 import ./ends { Client, Server }
@@ -69,7 +69,7 @@ test "a change that's undone after a restart doesn't overrule another peer's" {
   expect [shop.value, ann.value, bo.value].all(list => list == Map.of_pairs([("tea", 1)]))
 }
 
-test "a jam in each of 200 launches is one unsent edit" {
+test "a jam in each of 200 runs is one unsent edit" {
   var (shop, ann) = after_backup()
   for _ in 0..200 {
     ann.value.increment("jam")
@@ -84,19 +84,19 @@ test "a jam in each of 200 launches is one unsent edit" {
 type Item = eggs | jam | milk
 type Count = Int where 0 <= it <= 2
 
-// What Ann sets each item to in one launch. With 0, she crosses it off.
-type Launch = List<(Item, Count)>
+// What Ann sets each item to in one run. With 0, she crosses it off.
+type Recounts = List<(Item, Count)>
 
-fn make_changes(edit list: Shopping, launch: Launch) {
-  for (item, count) in launch {
+fn make_changes(edit list: Shopping, run: Recounts) {
+  for (item, count) in run {
     if count == 0 { _ = list.swap_remove(item.name) } else { list[item.name] = count }
   }
 }
 
 test "after going back to a backup, restarts make no difference to what's handed back" (
-  before_backup: (Launch, Launch),
-  launches: List<Launch>,
-  last: Launch,
+  before_backup: (Recounts, Recounts),
+  runs: List<Recounts>,
+  last: Recounts,
 ) {
   var (shop, ann) = after_backup()
   _ = catch_up(edit ann, edit shop)
@@ -110,8 +110,8 @@ test "after going back to a backup, restarts make no difference to what's handed
   _ = catch_up(edit ann, edit shop)
 
   ann.restore(backup)
-  for launch in launches {
-    make_changes(edit ann.value, launch)
+  for run in runs {
+    make_changes(edit ann.value, run)
     ann.restart()
   }
 
