@@ -320,6 +320,14 @@ fn World.hub_receives_request(edit self, request: Id) {
 
   _ = @hub.receive(:ours, edit @at_hub, :join(request))
   @note_session()
+
+  // Taking the invariant in parts keeps the search short.
+  prove @is_peer_sound()
+  prove @is_hub_sound()
+  prove every key, session in @sessions { session.id == key and @is_session_sound(session) }
+  prove every sent in @to_hub { @may_reach_hub(sent) }
+  prove every sent in @to_peer { @may_reach_peer(sent) }
+  prove @is_accounted_for()
 }
 
 fn World.hub_receives_update(edit self, id: Id, update: Update<Gain>) {
