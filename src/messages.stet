@@ -3,14 +3,17 @@
 part of shadowsync
 
 // A run is the life of one Peer or Hub, from when it's made or restored until it stops. Each run
-// draws a random number to go by. That's below 2^53, so that it survives a relay that parses JSON
-// numbers as floats.
-type RunNumber = Int
+// draws a random number to go by. An Id holds just that number, and a Run adds a Peer's history.
 
 // Names a request or a session. Each run counts its own, so a late message from before a restart
 // can't be taken for a new one.
-pub data Id { run: RunNumber, count: Int }
+pub data Id {
+  // The number of the run that gave it out.
+  run: Int,
+  count: Int,
+}
 
+// The number is below 2^53, so that it survives a relay that parses JSON numbers as floats.
 fn Id.first() -> Id { Id { run: clock.random_id(1 << 53), count: 0 } }
 
 fn Id.next(self) -> Id { Id { run: @run, count: @count + 1 } }
@@ -20,11 +23,12 @@ internal fn Id.is_before(self, other: Id) -> Bool { @run == other.run and @count
 
 // One run of a Peer, and where it came from.
 pub data Run {
-  // The number of the run that made the Peer, and how many restores have led from there to this
-  // one.
-  first: RunNumber,
+  // The number of the run that made the Peer.
+  first: Int,
+  // How many restores have led from there to this run.
   restores: Int,
-  own: RunNumber,
+  // This run's number.
+  own: Int,
 }
 
 // The run of a Peer that has never been restored, and that made this request.
