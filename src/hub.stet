@@ -286,12 +286,7 @@ fn Hub.start_session(
   run: Run,
 ) -> HubOutcome<Edit> {
   id = @new_id()
-  previous = if @sessions.get(name) is some(session) {
-    last_used(session.ending(), session.previous)
-  } else {
-    none
-  }
-
+  previous = if @sessions.get(name) is some(session) { session.last_used() } else { none }
   first_session = @sessions.get(name)?.first_session else id
   link = Link.new(:hub, @differ, working)
   taken = Taken.now(edit @clock)
@@ -322,21 +317,21 @@ fn Hub.receive_update(
   id: Id,
   update: Update<Edit>,
 ) -> HubOutcome<Edit> {
-  current = @sessions.get(name)?.id
-  if current != id {
-    // This message may only be a late one, so it mustn't displace a resync of the current session.
-    if current is none or @resyncs_owed.get(name) != current { @resyncs_owed[name] = id }
-    return :unknown_session
-  }
-
-  match @sessions[name].receive(@differ, edit working, update) {
-    :ignored => :ignored
-    :merged(report) => :merged(report)
-    :out_of_step => {
-      @resyncs_owed[name] = id
-      :out_of_step
+  if edit @sessions.get(name) is some(session) and session.id == id {
+    return match session.receive(@differ, edit working, update) {
+      :ignored => :ignored
+      :merged(report) => :merged(report)
+      :out_of_step => {
+        @resyncs_owed[name] = id
+        :out_of_step
+      }
     }
   }
+
+  // This message may only be a late one, so it mustn't displace a resync of the current session.
+  current = @sessions.get(name)?.id
+  if current is none or @resyncs_owed.get(name) != current { @resyncs_owed[name] = id }
+  :unknown_session
 }
 
 spec fn Hub.knows(self, name: Name) -> Bool { @sessions.has(name) or @resyncs_owed.has(name) }

@@ -268,7 +268,6 @@ fn SavedSession.successor<Name: Key + Owned + Copy, Edit: Owned + Copy, T: Owned
   link: Link<T, Edit>,
   taken: Taken,
 ) -> Session<T, Edit> {
-  ending = Ending { session: @started_as, receipt: @link.receipt(), run: @run }
   Session {
     id,
     started_as: id,
@@ -277,11 +276,17 @@ fn SavedSession.successor<Name: Key + Owned + Copy, Edit: Owned + Copy, T: Owned
     run: @run,
     link,
     taken,
-    previous: last_used(ending, @previous),
+    previous: @last_used(),
     first_session: @first_session,
     phase: :starting,
     owed: Owed {},
   }
+}
+
+// As `Session.last_used`.
+fn SavedSession.last_used(self) -> Ending? {
+  if @link.version == 0 { return @previous }
+  Ending { session: @started_as, receipt: @link.receipt(), run: @run }
 }
 
 // This leaves out what a peer chose, since no peer should be able to spoil the hub's saves.

@@ -130,13 +130,12 @@ fn Session.snapshot(self, revision: u32) -> Snapshot<T> {
   }
 }
 
-fn Session.ending(self) -> Ending {
-  Ending { session: @started_as, receipt: @link.receipt(), run: @run }
-}
-
-// Returns the `previous` of the session that follows one which ended like this. A session in which
-// nothing was merged may be one that the peer never heard of, so it mustn't push out the receipt
-// that the peer is waiting for.
-fn last_used(take ending: Ending, previous: Ending?) -> Ending? {
-  if ending.receipt.version == 0 { previous } else { ending }
+// A session in which nothing was merged may be one that the peer never heard of, so it mustn't push
+// out the receipt that the peer is waiting for.
+fn Session.last_used(self) -> Ending? {
+  if @link.version == 0 {
+    @previous
+  } else {
+    Ending { session: @started_as, receipt: @link.receipt(), run: @run }
+  }
 }
