@@ -1,29 +1,30 @@
 #!/bin/sh
-# Callers copy the README's examples, so this checks them just as they're written there.
+# Callers copy the examples in README.md and docs/, so this checks them just as they're written there.
 set -e
 mkdir -p tmp/readme tmp/saving tmp/quiet tmp/upgraded
 
+# Prints the example on a page.
 block() {
-  awk -v wanted="$1" '/^```$/ { inside = 0 } inside; /^```stet$/ { inside = ++count == wanted }' README.md |
+  awk '/^```$/ { inside = 0 } inside; /^```stet$/ { inside = 1 }' "$1" |
     sed 's|team/shadowsync|../../shadowsync|'
 }
 
-# The second needs the first's types and functions. Each run of it is a restart of both ends.
-{ block 2; block 1 | sed '/^import/d; /^fn main/,$d'; } > tmp/saving/main.stet
+# The one on saving needs the README's types and functions. Each run of it is a restart of both ends.
+{ block docs/saving.md; block README.md | sed '/^import/d; /^fn main/,$d'; } > tmp/saving/main.stet
 stet build tmp/saving/main.stet --dev -o tmp/saving/app
 rm -f tmp/saving/*.json
 for likes in 0 1 2; do
   test "$(cd tmp/saving && ./app)" = "Plan: $likes at the hub, $((likes + 1)) here"
 done
 
-# The fourth replaces two of the second's lines, and carries on from its saves.
-{ sed '/^data Note/d; /^fn differ()/d' tmp/saving/main.stet; block 4; } > tmp/upgraded/main.stet
+# The one on upgrading replaces two of that one's lines, and carries on from its saves.
+{ sed '/^data Note/d; /^fn differ()/d' tmp/saving/main.stet; block docs/upgrading.md; } > tmp/upgraded/main.stet
 stet build tmp/upgraded/main.stet --dev -o tmp/upgraded/app
 test "$(cd tmp/saving && ../upgraded/app)" = "Plan: 3 at the hub, 4 here"
 
-# The third replaces the second's main. Its second run restores both ends, and its third has a hub
-# that starts afresh.
-{ sed '/^fn main/,/^}/d' tmp/saving/main.stet; block 3; } > tmp/quiet/main.stet
+# The one on staying quiet replaces that one's main. Its second run restores both ends, and its third
+# has a hub that starts afresh.
+{ sed '/^fn main/,/^}/d' tmp/saving/main.stet; block docs/staying-quiet.md; } > tmp/quiet/main.stet
 stet build tmp/quiet/main.stet --dev -o tmp/quiet/app
 rm -f tmp/quiet/*.json
 test "$(cd tmp/quiet && ./app)" = "1 at the hub, in 3 messages"
@@ -32,7 +33,7 @@ rm tmp/quiet/server.json
 test "$(cd tmp/quiet && ./app)" = "1 at the hub, in 3 messages"
 
 example=tmp/readme/main.stet
-block 1 > $example
+block README.md > $example
 test "$(stet run $example)" = "Plan: 1 like"
 
 cat >> $example <<'END'

@@ -45,7 +45,7 @@ test "old saves of types that have versions are refused, and never upgraded twic
 type OldSave = distinct AtHub
 OldSave is Json, Bytes
 
-test "an app that knows which versions an old save holds can read it as README.md says" {
+test "an app that knows which versions an old save holds can read it as the docs say" {
   save = each(
     json.decode<OldSave>(cents_at_hub),
     try bytes.try_decode<OldSave>(from_base64(cents_at_hub_in_bytes)),

@@ -1,5 +1,5 @@
 // A hub and its peers, each of which runs one of two releases of an app. Messages go as JSON, and
-// each end saves when README.md says to.
+// each end saves when docs/saving.md says to.
 
 import bytes { Anywhere, Bytes }
 import json { Json }

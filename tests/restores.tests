@@ -38,8 +38,8 @@ type Member {
   fresh: Tallies = Set(),
 }
 
-// Careful apps join before anything else happens, save when the README says to, and only restore
-// their latest save.
+// Careful apps join before anything else happens, save when docs/saving.md says to, and only
+// restore their latest save.
 type Habit = careless | careful
 
 type World {
@@ -223,7 +223,8 @@ fn play(seed: u32, habit: Habit, incidents: [Incident]) -> World {
 }
 
 // Takes a few random steps at a time, since more edits would wake ends that were wrongly silent.
-// After each spell, the ends only send on a yes, except for the README's one round trip.
+// After each spell, the ends only send on a yes, except for the one round trip in
+// docs/staying-quiet.md.
 fn play_quietly(seed: u32, habit: Habit, incidents: [Incident]) -> World {
   var (world, network) = start(seed, habit)
   for _ in 0..25 {
@@ -261,7 +262,7 @@ test "a change made after restoring is never unconfirmed while the hub stays up"
   expect world.fresh_unconfirmed == 0
 }
 
-test "apps that save as the README says can crash at any time with no resync" (seed: u32) {
+test "apps that save as the docs say can crash at any time with no resync" (seed: u32) {
   expect play(seed, :careful, [:restore_peer, :restore_hub]).snapshots == 0
 }
 
