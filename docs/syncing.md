@@ -32,7 +32,10 @@ These edits are only in `replaced`:
 ## Endless resyncs
 Both ends need the same patch, checksum and revision, or they'll keep resyncing.
 
-## The order of keys
+## Checksums and the order of keys
+`Differ.new` uses a checksum of the value's JSON. If your value has no JSON or contains itself,
+supply your own, as `Differ { diff, patch, checksum }`.
+
 The default checksum ignores the order of a Map or a Set at any depth, so a relay or a database may
 sort your JSON's keys. It still notices the order of a list. An app whose Map or Set order matters
 needs its own checksum, and a transport that leaves that order alone. It matters, for example, if

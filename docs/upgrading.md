@@ -1,7 +1,7 @@
 # Upgrading your app
 **Raise your Differ's `revision` in each release that changes the type of your value or your
-edits.** It starts at 0. To add a field to the `Note` in [Saving](saving.md), you only change these
-two lines:
+edits.** It starts at 0, and `Differ.new` and `Differ { … }` both take it. To add a field to the
+`Note` in [Saving](saving.md), you only change these two lines:
 
 ```stet
 data Note is Json { title: Text = "", likes: Size = 0, pinned: Bool = false }
