@@ -86,21 +86,29 @@ fn altered<Save: Json + Owned>(save: Save, words: Str, replacement: Str) -> Save
   json.decode<Save>("{before}{replacement}{after else panic("{text} doesn't have {words}")}")
 }
 
-test "a hub's save that contradicts itself is refused" {
+test "a hub's save that contradicts itself is refused, even by a later revision" {
   (server, _) = busy_ends()
   (words, replacement) = each(
     (`"name":"bo"`, `"name":"ann"`),
     (`"next_count":3`, `"next_count":2`),
     (`"next_count":3`, `"next_count":9223372036854775807`),
-    (`"shadow":0`, `"shadow":2`),
     (`"owes_snapshot":false`, `"owes_snapshot":true`),
     (`"count":0},"started_as"`, `"count":-1},"started_as"`),
     (`"count":0},"owes_snapshot"`, `"count":1},"owes_snapshot"`),
     (`"count":1},"receipt"`, `"count":2},"receipt"`),
     (`"count":1},"receipt"`, `"count":0},"receipt"`),
-    (`"title":"Bo's"`, `"title":"Cy's"`),
+    (`"is_last_batch_own":false`, `"is_last_batch_own":true`),
   )
-  expect Server.from_save(differ(), altered(server.save(), words, replacement)) fails :contradiction
+  save = altered(server.save(), words, replacement)
+  expect Hub.restore(Differ { ..differ(), revision: each(0, 1) }, save) fails :contradiction
+}
+
+test "a hub's save whose shadows can't be rebuilt is refused, unless an upgrade drops them" {
+  (server, _) = busy_ends()
+  (words, replacement) = each((`"shadow":0`, `"shadow":2`), (`"title":"Bo's"`, `"title":"Cy's"`))
+  save = altered(server.save(), words, replacement)
+  expect Hub.restore(differ(), save) fails :contradiction
+  expect Hub.restore(Differ { ..differ(), revision: 1 }, save).1 == save.working
 }
 
 test "a peer's save that contradicts itself is refused" {
